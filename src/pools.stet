@@ -1,0 +1,50 @@
+// An amount for each place that water can be. The water is counted in one of these, and the dye in
+// another.
+import ./grid { Square, square_count }
+
+pub type Place =
+  | surface(Square)  // on the roof or the ground
+  | pipe(Square)
+  | store(Square)  // in a barrel, a garden or a tank
+  | soil
+  | creek
+
+pub data Pools {
+  surface: [Size; square_count] = [0; square_count],
+  pipes: [Size; square_count] = [0; square_count],
+  stores: [Size; square_count] = [0; square_count],
+  soaked: Size = 0,
+  discharged: Size = 0,
+}
+
+pub fn Pools.at(self, place: Place) -> Size {
+  match place {
+    :surface(square) => @surface[square]
+    :pipe(square) => @pipes[square]
+    :store(square) => @stores[square]
+    :soil => @soaked
+    :creek => @discharged
+  }
+}
+
+// All that's still in the neighborhood.
+pub fn Pools.stored(self) -> Int { @surface.sum() + @pipes.sum() + @stores.sum() }
+
+pub spec fn Pools.total(self) -> Int {
+  @surface.sum() + @pipes.sum() + @stores.sum() + @soaked + @discharged
+}
+
+pub fn Pools.set(edit self, place: Place, amount: Size) {
+  claim @total() == (old self).total() - (old self).at(place) + amount
+  claim every other: Place {
+    @at(other) == if other == place { amount } else { (old self).at(other) }
+  }
+
+  match place {
+    :surface(square) => @surface[square] = amount
+    :pipe(square) => @pipes[square] = amount
+    :store(square) => @stores[square] = amount
+    :soil => @soaked = amount
+    :creek => @discharged = amount
+  }
+}

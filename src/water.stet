@@ -1,0 +1,79 @@
+// Where every liter is. Water only arrives by `rain` and only goes anywhere by `move`, so the rules
+// here hold whatever the rest of the model asks for.
+import ./grid { Square, square_count }
+import ./pools { Place, Pools }
+
+// `out_of` is how much there was at `from` just before.
+pub data Move { from: Place, to: Place, liters: Size, out_of: Size } where 0 < liters <= out_of
+
+pub type Water {
+  pub readonly liters: Pools = Pools {},
+  pub readonly rained: Size = 0,
+  // The liters that each square's pipe holds when it's full.
+  pub readonly pipe_volumes: [Size; square_count],
+  // The moves since the latest rain, in order, for the dye to follow.
+  pub readonly moves: List<Move> = [],
+}
+  // Rainfall equals water stored, soaked away and discharged, to the liter.
+  claim @rained == @liters.total()
+  // No pipe is ever more than full.
+  claim every square in 0..square_count { @liters.pipes[square] <= @pipe_volumes[square] }
+
+pub fn Water.new(pipe_volumes: [Size; square_count]) -> Water { Water { pipe_volumes } }
+
+pub fn Water.room_in_pipe(self, square: Square) -> Size {
+  @pipe_volumes[square] - @liters.pipes[square]
+}
+
+// Begins a tick by dropping the same rain, which may be none, on every square.
+pub fn Water.rain(edit self, liters_each: Size) {
+  claim @rained == old @rained + liters_each * square_count
+  claim every square in 0..square_count {
+    @liters.surface[square] == (old @liters).surface[square] + liters_each
+  }
+
+  @moves.clear()
+  for square in 0..square_count {
+    invariant @rained == old @rained + liters_each * square and @rained == @liters.total()
+    invariant @liters.pipes == (old @liters).pipes
+    invariant every other in 0..square_count {
+      @liters.surface[other]
+        == (old @liters).surface[other] + if other < square { liters_each } else { 0 }
+    }
+
+    @liters.surface[square] += liters_each
+    @rained += liters_each
+  }
+}
+
+// Moves as much of `wanted` as is there and will fit.
+pub fn Water.move(edit self, from: Place, to: Place, wanted: Size) {
+  require from != to
+
+  spec available = min(wanted, (old @liters).at(from))
+  spec accepted = if to is :pipe(square) {
+    min(available, (old self).room_in_pipe(square))
+  } else {
+    available
+  }
+
+  // What a full pipe can't accept stays where it was, and no other place changes.
+  claim @liters.at(to) == (old @liters).at(to) + accepted
+  claim @liters.at(from) == (old @liters).at(from) - accepted
+  claim every other: Place {
+    other == from or other == to or @liters.at(other) == (old @liters).at(other)
+  }
+
+  claim @rained == old @rained
+
+  out_of = @liters.at(from)
+  var liters = min(wanted, out_of)
+  if to is :pipe(square) { liters = min(liters, @room_in_pipe(square)) }
+  if liters == 0 { return }
+
+  @liters.set(from, out_of - liters)
+  @liters.set(to, @liters.at(to) + liters)
+  @moves.push(Move { from, to, liters, out_of })
+}
+
+pub fn Water.move_all(edit self, from: Place, to: Place) { @move(from, to, @liters.at(from)) }
