@@ -44,6 +44,11 @@ pub fn neighbors(square: Square) -> List<Square> {
 // The creek runs along the south edge, just off the map.
 pub fn is_by_creek(square: Square) -> Bool { row_of(square) == rows - 1 }
 
+// One tick's part of an hourly amount, rounded so that the parts add up to it exactly.
+pub fn share_of_hour(per_hour: Size, tick: Size) -> Size {
+  per_hour * (tick + 1) / ticks_per_hour - per_hour * tick / ticks_per_hour
+}
+
 test "the map doesn't wrap around at its edges" {
   expect neighbors(square_at(0, 0)) == [square_at(1, 0), square_at(0, 1)]
   expect neighbor(square_at(columns - 1, 3), :east) is none

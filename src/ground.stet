@@ -1,0 +1,97 @@
+// Water on the ground, which soaks into lawns and runs downhill around the buildings.
+import ./grid { Square, columns, liters_per_mm, rows, square_count }
+import ./layout { Cover, Layout }
+import ./water { Water }
+
+const lawn_soak_mm_per_hour = 15
+
+// What clings to a square and never runs off it.
+table film_liters(cover: Cover) -> Size {
+  :lawn            => 3 * liters_per_mm
+  :paving or :roof => 5
+}
+
+table roughness(cover: Cover) -> Int {
+  :lawn            => 900
+  :paving or :roof => 200
+}
+
+// The height of the water's surface, in liters on a square.
+pub fn level(layout: Layout, water: Water, square: Square) -> Int {
+  layout.plots[square].ground_level() + water.liters.surface[square]
+}
+
+// The liters that run off a square in one tick, toward a level that's `drop` lower. As in Manning's
+// formula, speed goes with the root of the slope.
+fn runoff(cover: Cover, liters: Size, drop: Int) -> Size {
+  loose = liters - film_liters(cover)
+  if loose <= 0 or drop <= 0 { return 0 }
+  flow = (loose * drop.isqrt()).ceil_div(roughness(cover))
+  min(min(flow, loose), drop / 2)
+}
+
+fn run_toward(edit water: Water, layout: Layout, from: Square, to: Square) {
+  require from != to
+
+  // Water only runs to a lower level, and never piles up there higher than where it came from.
+  claim water.liters.surface[from] <= (old water).liters.surface[from]
+  claim water.liters.surface[to] == (old water).liters.surface[to]
+    or level(layout, water, to) <= level(layout, water, from)
+  claim water.rained == old water.rained
+
+  drop = level(layout, water, from) - level(layout, water, to)
+  liters = runoff(layout.plots[from].cover, water.liters.surface[from], drop)
+  water.move(:surface(from), :surface(to), liters)
+}
+
+fn run_between(edit water: Water, layout: Layout, a: Square, b: Square) {
+  if layout.is_roof(a) or layout.is_roof(b) { return }
+  if level(layout, water, a) > level(layout, water, b) {
+    run_toward(edit water, layout, a, b)
+  } else {
+    run_toward(edit water, layout, b, a)
+  }
+}
+
+pub fn run_downhill(edit water: Water, layout: Layout) {
+  // Taking every other pair keeps water from crossing the whole map in one sweep, which would make
+  // it run faster to the south and east.
+  for parity in 0..2 {
+    for row in 0..rows {
+      for column in parity..columns - 1 by 2 {
+        run_between(
+          edit water,
+          layout,
+          grid.square_at(column, row),
+          grid.square_at(column + 1, row),
+        )
+      }
+    }
+
+    for row in parity..rows - 1 by 2 {
+      for column in 0..columns {
+        run_between(
+          edit water,
+          layout,
+          grid.square_at(column, row),
+          grid.square_at(column, row + 1),
+        )
+      }
+    }
+  }
+
+  for column in 0..columns {
+    square = grid.square_at(column, rows - 1)
+    if layout.is_roof(square) { continue }
+    drop = level(layout, water, square)
+    liters = runoff(layout.plots[square].cover, water.liters.surface[square], drop)
+    water.move(:surface(square), :creek, liters)
+  }
+}
+
+pub fn soak_lawns(edit water: Water, layout: Layout, tick: Size) {
+  liters = grid.share_of_hour(lawn_soak_mm_per_hour * liters_per_mm, tick)
+  for square in 0..square_count {
+    if layout.plots[square].cover is :lawn { water.move(:surface(square), :soil, liters) }
+  }
+}
