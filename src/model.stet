@@ -3,12 +3,19 @@ import ./grid { square_count }
 import ./ground
 import ./layout { Layout }
 import ./roofs { Downspout }
+import ./sewer { Sewer }
 import ./water { Water }
 
 // A layout, with the routes that follow from it.
-pub type Model { pub readonly layout: Layout, pub readonly downspouts: List<Downspout> }
+pub type Model {
+  pub readonly layout: Layout,
+  pub readonly sewer: Sewer,
+  pub readonly downspouts: List<Downspout>,
+}
 
-pub fn Model.new(layout: Layout) -> Model { Model { layout, downspouts: roofs.downspouts(layout) } }
+pub fn Model.new(layout: Layout) -> Model {
+  Model { layout, sewer: Sewer.new(layout), downspouts: roofs.downspouts(layout) }
+}
 
 pub fn Model.dry_water(self) -> Water {
   var volumes: [Size; square_count] = [0; square_count]
@@ -21,6 +28,8 @@ pub fn Model.step(self, edit water: Water, rain_liters: Size, tick: Size) {
 
   water.rain(rain_liters)
   roofs.shed(edit water, @downspouts)
+  @sewer.flow(edit water, @layout)
+  sewer.take_in_drains(edit water, @layout)
   ground.soak_lawns(edit water, @layout, tick)
   ground.run_downhill(edit water, @layout)
 }

@@ -1,5 +1,6 @@
 import ./grid { Square, square_at, ticks_per_hour }
-import ./layout { Cover, Plot }
+import ./layout { Cover, Pipe, PipeSize, Plot }
+import ./pools { Place }
 
 // A level yard, with the row by the creek raised as a wall.
 fn walled(cover: Cover) -> Layout {
@@ -56,4 +57,100 @@ test "a roof sheds onto the lowest ground beside it, and no water runs onto it" 
 test "a roof over the whole map sheds into the creek" {
   water = after_rain(walled(:roof), 10, 1, 20)
   expect water.liters.discharged == water.rained
+}
+
+const upper_drain = square_at(5, 2)
+const manhole = square_at(5, 6)
+const lower_drain = square_at(5, 10)
+
+// A paved slope with one line of large pipe, which has this size from just below its manhole on.
+fn street(lower_size: PipeSize) -> Layout {
+  var slope = Layout.empty()
+  for edit plot in slope.plots { plot.cover = :paving }
+  for row in 2..grid.rows {
+    slope.plots[square_at(5, row)].pipe = Pipe { size: if row <= 6 { 9 } else { lower_size } }
+  }
+
+  slope.plots[upper_drain].pipe = Pipe { size: 9, opening: :drain }
+  slope.plots[manhole].pipe = Pipe { size: 9, opening: :manhole }
+  slope
+}
+
+// The liters that went straight from one place to the other in the last tick.
+fn moved(water: Water, from: Place, to: Place) -> Int {
+  water.moves.filter(move => move.from == from and move.to == to).sum(move => move.liters)
+}
+
+fn spilled(water: Water, onto: Square) -> Int {
+  grid.neighbors(onto).sum(feeder => moved(water, :pipe(feeder), :surface(onto)))
+}
+
+fn pipe_discharge(water: Water) -> Int { moved(water, :pipe(square_at(5, 14)), :creek) }
+
+// This is enough to keep every drain taking its 75 liters a tick.
+fn in_a_downpour(plan: Layout) -> Water { after_rain(plan, 60, 200, 0) }
+
+test "a pipe that's large enough carries all that its drain takes" {
+  water = in_a_downpour(street(3))
+  expect pipe_discharge(water) == 75 and spilled(water, manhole) == 0
+}
+
+test "what a small pipe can't accept comes up through the manhole above it" {
+  water = in_a_downpour(street(1))
+  expect pipe_discharge(water) == 30 and spilled(water, manhole) == 45
+}
+
+test "with no manhole, it stays upstream and the drain takes less" {
+  var plan = street(1)
+  plan.plots[manhole].pipe = Pipe { size: 9 }
+  water = in_a_downpour(plan)
+  expect water.room_in_pipe(upper_drain) == 0 and spilled(water, manhole) == 0
+  expect moved(water, :surface(upper_drain), :pipe(upper_drain)) == 30
+}
+
+test "a drain further down takes water if its pipe has room, and not if it's full" {
+  var plan = street(1)
+  plan.plots[lower_drain].pipe = Pipe { size: 1, opening: :drain }
+  expect moved(in_a_downpour(plan), :surface(lower_drain), :pipe(lower_drain)) == 0
+
+  for row in 10..grid.rows { plan.plots[square_at(5, row)].pipe = Pipe { size: 9 } }
+  plan.plots[lower_drain].pipe = Pipe { size: 9, opening: :drain }
+  expect pipe_discharge(in_a_downpour(plan)) == 105
+}
+
+test "a pipe that's cut off from the creek backs up too" {
+  var plan = street(3)
+  plan.plots[lower_drain].pipe = none
+  water = in_a_downpour(plan)
+  expect pipe_discharge(water) == 0 and spilled(water, manhole) == 75
+  expect Model.new(plan).sewer.direction_at(square_at(5, 9)) is none
+}
+
+test "water doesn't come up through a manhole that's higher than every drain" {
+  var plan = street(1)
+  plan.plots[manhole].height = 2000
+  expect spilled(in_a_downpour(plan), manhole) == 0
+}
+
+test "two pipes that meet at a full one both back up" {
+  var plan = street(1)
+  branch = square_at(4, 6)
+  plan.plots[branch].pipe = Pipe { size: 9 }
+  for row in 3..=6 { plan.plots[square_at(3, row)].pipe = Pipe { size: 9 } }
+  plan.plots[square_at(3, 2)].pipe = Pipe { size: 9, opening: :drain }
+  water = in_a_downpour(plan)
+  expect moved(water, :pipe(branch), :surface(manhole)) == 60 and spilled(water, manhole) == 120
+}
+
+test "a fork fills both of its pipes before anything spills" {
+  var plan = street(1)
+  (west, east) = (square_at(4, 6), square_at(6, 6))
+  for row in 7..grid.rows {
+    plan.plots[square_at(5, row)].pipe = none
+    for column in [4, 6] { plan.plots[square_at(column, row)].pipe = Pipe { size: 2 } }
+  }
+
+  for side in [west, east] { plan.plots[side].pipe = Pipe { size: 2, opening: :manhole } }
+  water = in_a_downpour(plan)
+  expect moved(water, :pipe(manhole), :pipe(west)) + moved(water, :pipe(manhole), :pipe(east)) == 75
 }
