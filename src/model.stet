@@ -1,20 +1,32 @@
 // One tick of the water's travels. Nothing here knows about dye.
-import ./grid { square_count }
+import ./fixes { Fix, Fixes }
+import ./grid { Square, square_count }
 import ./ground
 import ./layout { Layout }
 import ./roofs { Downspout }
 import ./sewer { Sewer }
 import ./water { Water }
 
-// A layout, with the routes that follow from it.
+// A layout and its fixes, with the routes that follow from them.
 pub type Model {
   pub readonly layout: Layout,
+  pub readonly fixes: Fixes,
   pub readonly sewer: Sewer,
   pub readonly downspouts: List<Downspout>,
 }
 
-pub fn Model.new(layout: Layout) -> Model {
-  Model { layout, sewer: Sewer.new(layout), downspouts: roofs.downspouts(layout) }
+pub fn Model.new(layout: Layout, fixes: Fixes = Fixes {}) -> Model {
+  Model { layout, fixes, sewer: Sewer.new(layout), downspouts: roofs.downspouts(layout, fixes) }
+}
+
+// Adds, replaces or removes a fix. Whatever was there tips its water out on the square.
+pub fn Model.set_fix(edit self, edit water: Water, square: Square, fix: Fix?) {
+  claim water.rained == old water.rained
+
+  if @fixes.on[square] == fix { return }
+  water.move_all(:store(square), :surface(square))
+  @fixes.on[square] = fix
+  @downspouts = roofs.downspouts(@layout, @fixes)
 }
 
 pub fn Model.dry_water(self) -> Water {
@@ -27,9 +39,10 @@ pub fn Model.step(self, edit water: Water, rain_liters: Size, tick: Size) {
   claim water.rained == old water.rained + rain_liters * square_count
 
   water.rain(rain_liters)
-  roofs.shed(edit water, @downspouts)
-  @sewer.flow(edit water, @layout)
+  roofs.shed(edit water, @downspouts, @fixes)
+  @sewer.flow(edit water, @layout, @fixes)
   sewer.take_in_drains(edit water, @layout)
+  @fixes.work(edit water, tick)
   ground.soak_lawns(edit water, @layout, tick)
   ground.run_downhill(edit water, @layout)
 }

@@ -1,4 +1,4 @@
-import ./grid { Square, square_at, ticks_per_hour }
+import ./grid { square_at, ticks_per_hour }
 import ./layout { Cover, Pipe, PipeSize, Plot }
 import ./pools { Place }
 
@@ -153,4 +153,71 @@ test "a fork fills both of its pipes before anything spills" {
   for side in [west, east] { plan.plots[side].pipe = Pipe { size: 2, opening: :manhole } }
   water = in_a_downpour(plan)
   expect moved(water, :pipe(manhole), :pipe(west)) + moved(water, :pipe(manhole), :pipe(east)) == 75
+}
+
+// Adds one fix, and then steps through these ticks with the same rain in each.
+fn with_fix(
+  plan: Layout,
+  square: Square,
+  fix: Fix,
+  liters_each: Size,
+  ticks: Size,
+) -> (Model, Water) {
+  var model = Model.new(plan), water = model.dry_water()
+  model.set_fix(edit water, square, fix)
+  for tick in 0..ticks { model.step(edit water, liters_each, tick) }
+  (model, water)
+}
+
+fn yard_with_roof(roof: Square) -> Layout {
+  var yard = walled(:paving)
+  yard.plots[roof].cover = :roof
+  yard
+}
+
+test "a barrel catches its roof's water until it's full" {
+  roof = square_at(5, 5)
+  (_, early) = with_fix(yard_with_roof(roof), roof, :barrel, 2, 100)
+  expect early.liters.stores[roof] + early.liters.surface[roof] == 200
+  (model, late) = with_fix(yard_with_roof(roof), roof, :barrel, 2, 300)
+  expect late.liters.stores[roof] == 400
+  expect moved(late, :surface(roof), model.downspouts[0].onto) == 2
+}
+
+test "a garden beside a house takes its downspout, even uphill" {
+  (roof, bed) = (square_at(5, 5), square_at(6, 5))
+  var yard = yard_with_roof(roof)
+  yard.plots[bed].height += 50
+  (_, water) = with_fix(yard, bed, :garden, 2, 100)
+  expect moved(water, :surface(roof), :surface(bed)) == 2
+}
+
+test "a garden holds 5,000 liters and soaks away 100 mm an hour" {
+  bed = square_at(6, 5)
+  (_, water) = with_fix(walled(:paving), bed, :garden, 10, ticks_per_hour)
+  expect water.liters.soaked == 2500
+  expect water.liters.stores[bed] + moved(water, :store(bed), :soil) == 5000
+}
+
+test "a tank on a pipe takes what would have spilled, until it's full" {
+  (_, early) = with_fix(street(1), manhole, :tank, 60, 40)
+  expect moved(early, :pipe(square_at(5, 5)), :store(manhole)) == 45
+  expect spilled(early, manhole) == 0
+  (_, late) = with_fix(street(1), manhole, :tank, 60, 200)
+  expect late.liters.stores[manhole] == 15_000 and spilled(late, manhole) == 45
+}
+
+test "a tank empties into its pipe after the storm" {
+  (model, full) = with_fix(street(1), manhole, :tank, 60, 200)
+  var water = full
+  for tick in 0..3 * ticks_per_hour { model.step(edit water, 0, tick) }
+  expect water.liters.stores[manhole] == 0
+}
+
+test "a fix that's removed tips its water out" {
+  (built, full) = with_fix(street(1), manhole, :tank, 60, 200)
+  var model = built, water = copy full
+  model.set_fix(edit water, manhole, none)
+  expect water.liters.stores[manhole] == 0
+  expect water.liters.surface[manhole] == full.liters.surface[manhole] + 15_000
 }

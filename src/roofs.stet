@@ -1,4 +1,5 @@
 // Each building's gutters take all of its rain to one downspout.
+import ./fixes { Fixes }
 import ./grid { Square }
 import ./layout { Layout }
 import ./pools { Place }
@@ -9,21 +10,26 @@ const shedding_ticks = 10
 
 pub data Downspout { roofs: List<Square>, onto: Place }
 
-// The lowest ground beside the building. One that covers the whole map has only the creek.
-fn downspout_place(layout: Layout, building: [Square]) -> Place {
+// A garden or a tank beside the building, or else the lowest ground there. A building that covers
+// the whole map has only the creek.
+fn downspout_place(layout: Layout, fixes: Fixes, building: [Square]) -> Place {
   beside = building.flat_map(roof => grid.neighbors(roof)).filter(next => not layout.is_roof(next))
-  lowest = beside.min_by(square => layout.plots[square].height) else return :creek
-  :surface(lowest)
+  best = beside.min_by(square => (fixes.on[square] is none, layout.plots[square].height))
+  if best is some(square) { :surface(square) } else { :creek }
 }
 
-pub fn downspouts(layout: Layout) -> List<Downspout> {
-  layout.buildings().map(roofs => Downspout { roofs, onto: downspout_place(layout, roofs) })
+pub fn downspouts(layout: Layout, fixes: Fixes) -> List<Downspout> {
+  layout.buildings().map(roofs => Downspout { roofs, onto: downspout_place(layout, fixes, roofs) })
 }
 
-pub fn shed(edit water: Water, spouts: [Downspout]) {
+// A roof's barrel fills before any of its water reaches the downspout.
+pub fn shed(edit water: Water, spouts: [Downspout], fixes: Fixes) {
   for spout in spouts {
     for roof in spout.roofs {
-      water.move(:surface(roof), spout.onto, water.liters.surface[roof].ceil_div(shedding_ticks))
+      liters = water.liters.surface[roof].ceil_div(shedding_ticks)
+      caught = min(liters, fixes.room_at(water, roof))
+      water.move(:surface(roof), :store(roof), caught)
+      water.move(:surface(roof), spout.onto, liters - caught)
     }
   }
 }

@@ -1,4 +1,5 @@
 // The pipes: which way they run, what they carry, and where they back up.
+import ./fixes { Fixes }
 import ./grid { Square, square_count }
 import ./ground
 import ./layout { Layout }
@@ -82,12 +83,16 @@ pub fn Sewer.direction_at(self, square: Square) -> grid.Direction? {
 }
 
 // Moves the water in the pipes one square along, starting downstream to make room for the rest.
-pub fn Sewer.flow(self, edit water: Water, layout: Layout) {
+pub fn Sewer.flow(self, edit water: Water, layout: Layout, fixes: Fixes) {
   for outfall in @outfalls { water.move_all(:pipe(outfall), :creek) }
   for tier in @tiers {
     for junction in tier { share_room(edit water, junction) }
 
     // Nothing spills until both sides of a fork have taken what they can.
+    for junction in tier {
+      if fixes.on[junction.square] == :tank { overflow_into_tank(edit water, fixes, junction) }
+    }
+
     for junction in tier {
       if layout.plots[junction.square].has(:manhole) { @back_up(edit water, layout, junction) }
     }
@@ -104,6 +109,12 @@ fn share_room(edit water: Water, junction: Junction) {
     share = water.room_in_pipe(junction.square) * held / waiting
     water.move(:pipe(feeder), :pipe(junction.square), share)
     waiting -= held
+  }
+}
+
+fn overflow_into_tank(edit water: Water, fixes: Fixes, tank: Junction) {
+  for feeder in tank.feeders {
+    water.move(:pipe(feeder), :store(tank.square), fixes.room_at(water, tank.square))
   }
 }
 
