@@ -5,7 +5,8 @@ pub const rows = 15
 pub const square_count = columns * rows
 
 // A square is 5 m on a side, so a millimeter of water on it is 25 liters.
-pub const liters_per_mm = 25
+pub const square_meters = 25
+pub const liters_per_mm = square_meters
 
 pub const seconds_per_tick = 3
 pub const ticks_per_minute = 60 / seconds_per_tick

@@ -15,9 +15,9 @@ const covers = [
   ".HH.HH.==.HH.HH..=......",
   ".HH.HH.==.HH.HH..=-HH...",
   ".......==........=.HH...",
-  ".HH.HH.==.HH.HH..=......",
-  "..-..-.==..-..-.===-HHH.",
-  "===================.HHH.",
+  ".HH.HH.==.HH.HH..=...HH.",
+  "..-..-.==..-..-.===--HH.",
+  "===================.....",
   "..-..-.....-....===.....",
   ".HH.HH....HHH.HH...HH...",
   ".HH.HH....HHH.HH...HH...",
@@ -25,35 +25,20 @@ const covers = [
 ]
 
 // Each is a straight run of pipe, from one column and row to another, and its size.
-const pipe_runs: [(Int, Int, Int, Int, PipeSize); 7] = [
+const pipe_runs: [(Int, Int, Int, Int, PipeSize); 8] = [
   (2, 3, 6, 3, 2),
   (7, 1, 7, 9, 3),
   (11, 3, 16, 3, 2),
   (17, 1, 17, 9, 4),
   (2, 10, 6, 10, 2),
-  (7, 10, 17, 10, 4),
+  (7, 10, 9, 10, 3),
+  (10, 10, 17, 10, 5),
   (17, 11, 17, 14, 4),
 ]
 
-const drains = [
-  (2, 3),
-  (5, 3),
-  (7, 1),
-  (7, 4),
-  (7, 8),
-  (11, 3),
-  (14, 3),
-  (17, 2),
-  (17, 4),
-  (17, 8),
-  (2, 10),
-  (5, 10),
-  (10, 10),
-  (14, 10),
-  (17, 11),
-]
-
-const manholes = [(7, 3), (17, 3), (7, 10), (12, 10), (17, 6), (17, 10)]
+const north_drains = [(2, 3), (5, 3), (7, 1), (7, 5), (11, 3), (14, 3), (17, 1), (17, 4)]
+const south_drains = [(2, 10), (5, 10), (7, 8), (10, 10), (16, 10), (17, 6), (17, 10)]
+const manholes = [(7, 3), (17, 3), (7, 10), (14, 10), (17, 8)]
 
 // The land falls toward the low corner, and a bank stands between that and the creek.
 fn height_at(column: Int, row: Int) -> Int {
@@ -81,14 +66,17 @@ pub fn neighborhood() -> Layout {
     }
   }
 
-  for (column, row) in drains { open(edit layout, square_at(column, row), :drain) }
-  for (column, row) in manholes { open(edit layout, square_at(column, row), :manhole) }
+  open(edit layout, north_drains, :drain)
+  open(edit layout, south_drains, :drain)
+  open(edit layout, manholes, :manhole)
   layout
 }
 
-fn open(edit layout: Layout, square: Square, opening: Opening) {
-  edit pipe = layout.plots[square].pipe else panic("the sample has an opening with no pipe")
-  pipe.opening = opening
+fn open(edit layout: Layout, places: [(Int, Int)], opening: Opening) {
+  for (column, row) in places {
+    edit pipe = layout.plots[square_at(column, row)].pipe else panic("an opening has no pipe")
+    pipe.opening = opening
+  }
 }
 
 test "the corner is the lowest place" {

@@ -6,7 +6,7 @@ pub const max_rate = 300
 pub const max_bar_minutes = 60
 
 // A run goes on for this long after the last rain, to show the streets draining.
-const draining_minutes = 40
+const draining_minutes = 60
 
 pub type Bar = Int where 0 <= it < bar_count
 pub type Rate = Int where 0 <= it <= max_rate  // in millimeters an hour

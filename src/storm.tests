@@ -13,7 +13,7 @@ test "a drizzle isn't rounded away" {
 
 test "a dry spell in the middle doesn't end the run" {
   storm = Storm.of([20, 0, 0, 30], 5)
-  expect storm.rain_minutes() == 20 and storm.run_ticks() == 60 * ticks_per_minute
+  expect storm.rain_minutes() == 20 and storm.run_ticks() == 80 * ticks_per_minute
   expect storm.rate_at(99) == 20 and storm.rate_at(100) == 0 and storm.rate_at(300) == 30
   expect storm.fall_during(150) == 0
 }

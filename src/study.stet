@@ -1,0 +1,79 @@
+// The residents' neighborhood and the untouched one, side by side in one storm.
+import ./fixes { Fix, Fixes }
+import ./floods { Floods, Period, period_count }
+import ./grid { Square, square_count }
+import ./layout { Layout }
+import ./model { Model }
+import ./run { Run }
+import ./storm { Storm }
+
+pub type Study {
+  pub readonly storm: Storm,
+  pub readonly dyed: List<Square>,
+  pub readonly tick: Size = 0,
+  pub readonly yours: Run,
+  pub readonly untouched: Run,
+  pub readonly your_floods: Floods,
+  pub readonly untouched_floods: Floods,
+}
+  // Each has had exactly the rain of this storm so far.
+  claim @yours.water.rained == @storm.fallen_before(@tick) * square_count
+  claim @untouched.water.rained == @storm.fallen_before(@tick) * square_count
+  // The untouched one is the same neighborhood with nothing added.
+  claim identical(@untouched.model.layout, @yours.model.layout)
+  claim every fix in @untouched.model.fixes.on { fix is none }
+
+// A study begins dry, just before the storm. To change the layout or the storm, begin another.
+pub fn Study.new(layout: Layout, fixes: Fixes, storm: Storm, dyed: [Square]) -> Study {
+  Study {
+    storm,
+    dyed: copy dyed,
+    yours: Run.new(Model.new(layout, fixes)),
+    untouched: Run.new(Model.new(layout)),
+    your_floods: Floods.new(),
+    untouched_floods: Floods.new(),
+  }
+}
+
+pub fn Study.layout(self) -> read Layout { @yours.model.layout }
+pub fn Study.fixes(self) -> read Fixes { @yours.model.fixes }
+
+pub fn Study.rewound(self) -> Study { Study.new(@layout(), @fixes(), @storm, @dyed) }
+
+pub fn Study.is_over(self) -> Bool { @tick >= @storm.run_ticks() }
+
+pub fn Study.step(edit self) {
+  require not @is_over()
+
+  claim @tick == old @tick + 1 and identical(@storm, old @storm)
+
+  rain_liters = @storm.fall_during(@tick)
+  period = Period(@tick * period_count / @storm.run_ticks())
+  @yours.step(rain_liters, @tick, @dyed)
+  @untouched.step(rain_liters, @tick, @dyed)
+  @your_floods.record(@yours, period)
+  @untouched_floods.record(@untouched, period)
+  @tick += 1
+}
+
+// Stops early if the run ends.
+pub fn Study.advance(edit self, ticks: Size) {
+  for _ in 0..ticks {
+    if @is_over() { return }
+    @step()
+  }
+}
+
+pub fn Study.set_fix(edit self, square: Square, fix: Fix?) {
+  claim identical(@untouched, old @untouched)
+    and identical(@untouched_floods, old @untouched_floods)
+
+  @yours.set_fix(square, fix)
+}
+
+// Rain that falls on a dyed roof from now on is violet, in both neighborhoods.
+pub fn Study.set_dye(edit self, roof: Square, is_dyed: Bool) {
+  claim identical(self, Study { ..old self, dyed: @dyed })
+
+  if is_dyed { @dyed.push_unique(roof) } else { @dyed.retain(each => each != roof) }
+}

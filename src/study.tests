@@ -1,0 +1,104 @@
+import ./grid { square_at }
+import ./sample { low_corner }
+import ./storm { Preset, Rate }
+
+fn cloudburst() -> Study {
+  Study.new(sample.neighborhood(), Fixes {}, Preset.cloudburst.storm(), [])
+}
+
+fn Study.finish(edit self) { @advance(@storm.run_ticks()) }
+
+test "a cloudburst floods the low corner, which drains afterward" {
+  var study = cloudburst()
+  study.finish()
+  expect study.is_over() and study.your_floods.worst_square() == low_corner
+  depths = study.your_floods.depths_mm(low_corner)
+  expect depths.size == period_count and depths.max() == study.your_floods.deepest_mm()
+  expect study.your_floods.deepest_mm() > 200 and depths.last() == 0
+}
+
+test "with nothing added, the two neighborhoods are alike" {
+  var study = cloudburst()
+  study.finish()
+  expect study.yours == study.untouched and study.your_floods == study.untouched_floods
+}
+
+test "tanks that are added while it rains lower the flood" {
+  var study = cloudburst()
+  study.advance(20 * grid.ticks_per_minute)
+  for square in [low_corner, square_at(16, 10)] { study.set_fix(square, :tank) }
+  study.finish()
+
+  // The tanks hold 30,000 liters, which is 40 mm of a flood that covers about 750 m².
+  expect study.your_floods.deepest_mm() + 35 < study.untouched_floods.deepest_mm()
+  expect study.your_floods.area_m2() < study.untouched_floods.area_m2()
+}
+
+test "rewinding keeps the fixes and the dye, and dries everything" {
+  var study = cloudburst()
+  study.set_dye(square_at(1, 0), true)
+  study.advance(300)
+  study.set_fix(low_corner, :tank)
+  again = study.rewound()
+  expect again.tick == 0 and again.yours.water.liters.stored() == 0
+  expect again.fixes() == study.fixes() and again.dyed == study.dyed
+}
+
+type Ticks = Int where 0 <= it <= 12
+type Action = wait(Ticks) | fix(Square, Fix?) | dye(Square, Bool)
+
+fn Study.act(edit self, action: Action) {
+  match action {
+    :wait(ticks) => @advance(ticks)
+    :fix(square, fix) => @set_fix(square, fix)
+    :dye(square, is_dyed) => @set_dye(square, is_dyed)
+  }
+}
+
+fn expect_in_bounds(run: Run) {
+  (liters, ml) = (run.water.liters, run.dye.ml)
+  expect run.water.rained == liters.stored() + liters.soaked + liters.discharged
+  for square in 0..square_count {
+    expect liters.stores[square] <= run.model.fixes.capacity_at(square)
+    expect liters.pipes[square] <= run.model.layout.plots[square].pipe_volume()
+    expect ml.surface[square] <= liters.surface[square] * 1000
+    expect ml.pipes[square] <= liters.pipes[square] * 1000
+    expect ml.stores[square] <= liters.stores[square] * 1000
+  }
+}
+
+test "on any layout, dye changes no water, and fixes don't touch the untouched" (
+  layout: Layout,
+  rate: Rate,
+  actions: List<Action>,
+) {
+  var study = Study.new(layout, Fixes {}, Storm.of([300, rate], 1), [])
+  study.advance(15)
+  var undyed = copy study, unfixed = copy study
+  for action in actions {
+    study.act(action)
+    if action is not :dye(_, _) { undyed.act(action) }
+    if action is not :fix(_, _) { unfixed.act(action) }
+    expect_in_bounds(study.yours)
+  }
+
+  expect study.yours.water == undyed.yours.water
+  expect study.untouched == unfixed.yours
+}
+
+test "nothing overfills in the heaviest rain, with a fix on every square" {
+  layout = sample.neighborhood()
+  roofs = layout.buildings().join([])
+  var study = Study.new(layout, Fixes {}, Storm.of([300; 24], 5), roofs)
+  for square, plot in layout.plots {
+    study.set_fix(
+      square,
+      if plot.cover is :roof { :barrel } else if square % 2 == 0 { :tank } else { :garden },
+    )
+  }
+
+  while not study.is_over() {
+    study.advance(50)
+    expect_in_bounds(study.yours)
+  }
+}
