@@ -16,6 +16,8 @@ table roughness(cover: Cover) -> Int {
   :paving or :roof => 200
 }
 
+pub fn loose_liters(cover: Cover, liters: Size) -> Size { max(liters - film_liters(cover), 0) }
+
 // The height of the water's surface, in liters on a square.
 pub fn level(layout: Layout, water: Water, square: Square) -> Int {
   layout.plots[square].ground_level() + water.liters.surface[square]
@@ -24,8 +26,8 @@ pub fn level(layout: Layout, water: Water, square: Square) -> Int {
 // The liters that run off a square in one tick, toward a level that's `drop` lower. As in Manning's
 // formula, speed goes with the root of the slope.
 fn runoff(cover: Cover, liters: Size, drop: Int) -> Size {
-  loose = liters - film_liters(cover)
-  if loose <= 0 or drop <= 0 { return 0 }
+  loose = loose_liters(cover, liters)
+  if loose == 0 or drop <= 0 { return 0 }
   flow = (loose * drop.isqrt()).ceil_div(roughness(cover))
   min(min(flow, loose), drop / 2)
 }

@@ -31,6 +31,11 @@ pub fn Run.set_fix(edit self, square: Square, fix: Fix?) {
   @dye.follow(@water.moves[already_followed..])
 }
 
+// Whether water came up from the pipes onto this square in the last tick.
+pub fn Run.is_spilling(self, square: Square) -> Bool {
+  @water.moves.any(move => move.from is :pipe(_) and move.to == :surface(square))
+}
+
 // Dye never changes the flow: two runs that differ only in their dye, and in which roofs are dyed,
 // still do after a tick, and after a fix is added or removed.
 pub fn dye_is_passive_in_a_tick(

@@ -1,0 +1,178 @@
+// The neighborhood as it is now. Each square is two cells: its background is the ground and the
+// water on it, and its marks are the pipes and fixes.
+import extra/tui { Frame, Style }
+import ./fixes { Fix }
+import ./floods
+import ./grid { Direction, Square, square_count }
+import ./ground
+import ./layout { Cover, Layout, Pipe }
+import ./palette { Rgb }
+import ./pools { Place }
+import ./run { Run }
+import ./study { Study }
+
+pub const width = 2 * grid.columns
+pub const height = grid.rows + 1  // with the creek
+
+// These are indexed by the sides that are joined: 1 for north, 2 east, 4 south and 8 west.
+const pipe_marks = "·│─└││┌├─┘─┴┐┤┬┼".char_list()
+const full_pipe_marks = "•┃━┗┃┃┏┣━┛━┻┓┫┳╋".char_list()
+
+const gauge_marks = " ▁▂▃▄▅▆▇█".char_list()
+
+// Only a part that's empty is blank, and only one that's complete is a whole block.
+pub fn gauge(part: Size, whole: Size) -> Char {
+  gauge_marks[if part == 0 { 0 } else if part >= whole { 8 } else { 1 + part * 7 / whole }]
+}
+
+pub fn put(edit frame: Frame, square: Square, marks: Str, style: Style) {
+  frame.put(2 * grid.column_of(square), grid.row_of(square), marks, style)
+}
+
+pub table cover_color(cover: Cover) -> Rgb {
+  :lawn   => palette.lawn
+  :paving => palette.paving
+  :roof   => palette.roof
+}
+
+pub table fix_mark(fix: Fix) -> Char {
+  :barrel => 'b'
+  :garden => '✿'
+  :tank   => 'T'
+}
+
+pub fn draw(study: Study, run: Run) -> Frame {
+  var frame = Frame.new((width, height))
+  for square in 0..square_count {
+    (marks, style) = picture(study, run, square)
+    put(edit frame, square, marks, style)
+  }
+
+  draw_creek(edit frame, study.tick)
+  draw_outfalls(edit frame, run)
+  frame
+}
+
+fn picture(study: Study, run: Run, square: Square) -> (Text, Style) {
+  plot = run.model.layout.plots[square]
+  background = background_at(study, run, square)
+  if run.model.fixes.on[square] is some(fix) {
+    contents = gauge(run.water.liters.stores[square], fix.liters)
+    ink = if has_dye(run, :store(square)) { palette.pale_violet } else { palette.white }
+    return ("{fix_mark(fix)}{contents}", Style { ..ink.on(background), bold: true })
+  }
+
+  if plot.pipe is some(pipe) and plot.cover is not :roof {
+    return pipe_picture(run, square, pipe, background)
+  }
+
+  if plot.cover is :roof {
+    marks = if study.dyed.has(square) { "▓▓" } else { "░░" }
+    return (marks, background.toward(palette.white, 22).on(background))
+  }
+
+  (ground_marks(study, run, square), background.toward(palette.white, 35).on(background))
+}
+
+fn background_at(study: Study, run: Run, square: Square) -> Rgb {
+  cover = run.model.layout.plots[square].cover
+  if cover is :roof {
+    return if study.dyed.has(square) { palette.violet } else { palette.roof }
+  }
+
+  fix = run.model.fixes.on[square]
+  dry = if fix == :garden {
+    palette.garden
+  } else if fix == :tank {
+    palette.tank
+  } else {
+    cover_color(cover)
+  }
+
+  loose = ground.loose_liters(cover, run.water.liters.surface[square])
+  if loose == 0 { return dry }
+  dry.under_water(loose / grid.liters_per_mm, run.dye.per_mille(run.water.liters, :surface(square)))
+}
+
+fn has_dye(run: Run, place: Place) -> Bool {
+  palette.dye_strength(run.dye.per_mille(run.water.liters, place)) > 0
+}
+
+fn ground_marks(study: Study, run: Run, square: Square) -> Str {
+  puddle = floods.puddle_at(run, square)
+  ripple = (square + grid.row_of(square) + study.tick / 8) % 2 == 0
+  if puddle.depth_mm() >= 3 * floods.flood_mm {
+    return if ripple { "≈~" } else { "≈≈" }
+  }
+
+  if puddle.is_flood() {
+    return if ripple { "~ " } else { " ~" }
+  }
+
+  if scatter(square, study.tick) < study.storm.rate_at(study.tick) { return "\u{2571} " }
+  if run.model.layout.plots[square].cover is :lawn and scatter(square, 0) < 400 {
+    " ,"
+  } else {
+    "  "
+  }
+}
+
+// A number below 1,000 that looks random.
+fn scatter(square: Square, tick: Size) -> Int {
+  mixed = u64(square + 1 + tick * square_count) *% 0x9e3779b97f4a7c15
+  Int((((mixed ^ (mixed >> 29)) *% 0xbf58476d1ce4e5b9) >> 32) % 1000)
+}
+
+fn is_joined(layout: Layout, square: Square, side: Direction) -> Bool {
+  next = grid.neighbor(square, side) else return side is :south
+  layout.plots[next].pipe is not none
+}
+
+fn pipe_picture(run: Run, square: Square, pipe: Pipe, background: Rgb) -> (Text, Style) {
+  layout = run.model.layout
+  is_full = run.water.room_in_pipe(square) == 0
+  sides =
+    Direction.all.sum(side => if is_joined(layout, square, side) { 1 << Int(side) } else { 0 })
+  marks = if is_full { full_pipe_marks } else { pipe_marks }
+  is_spilling = pipe.opening is :manhole and run.is_spilling(square)
+  first = match pipe.opening {
+    :sealed => marks[sides]
+    :drain => '#'
+    :manhole => if is_spilling { '◉' } else { '○' }
+  }
+
+  second = if is_joined(layout, square, :east) { marks[2] } else { ' ' }
+  ink = if is_spilling {
+    palette.white
+  } else if has_dye(run, :pipe(square)) {
+    palette.pale_violet
+  } else if is_full {
+    palette.warning
+  } else if run.water.liters.pipes[square] > 0 {
+    palette.flowing
+  } else {
+    palette.idle
+  }
+
+  ("{first}{second}", Style { ..ink.on(background), bold: is_spilling })
+}
+
+pub fn draw_creek(edit frame: Frame, tick: Size) {
+  style = palette.shallows.on(palette.depths.toward(palette.black, 45))
+  frame.put(-(tick / 4 % 4), grid.rows, "~   ".repeat(width / 4 + 1), style)
+  frame.put(1, grid.rows, " creek ", style)
+}
+
+fn draw_outfalls(edit frame: Frame, run: Run) {
+  for column in 0..grid.columns {
+    outfall = grid.square_at(column, grid.rows - 1)
+    if run.water.liters.pipes[outfall] == 0 { continue }
+    dye = run.dye.per_mille(run.water.liters, :pipe(outfall))
+    frame.put(
+      2 * column - 1,
+      grid.rows,
+      "≈≈≈",
+      palette.white.on(palette.shallows.under_water(50, dye)),
+    )
+  }
+}
