@@ -10,6 +10,8 @@ pub const period_count = 48
 
 pub type Period = Int where 0 <= it < period_count
 
+pub fn period_of(tick: Size, run_ticks: Size) -> Period { tick * period_count / run_ticks }
+
 pub data Puddle { liters: Size = 0, violet_ml: Size = 0 }
 
 pub fn Puddle.depth_mm(self) -> Size { @liters / liters_per_mm }

@@ -15,8 +15,8 @@ const covers = [
   ".HH.HH.==.HH.HH..=......",
   ".HH.HH.==.HH.HH..=-HH...",
   ".......==........=.HH...",
-  ".HH.HH.==.HH.HH..=...HH.",
-  "..-..-.==..-..-.===--HH.",
+  ".HH.HH.==.HH.HH..=....HH",
+  "..-..-.==..-..-.===---HH",
   "===================.....",
   "..-..-.....-....===.....",
   ".HH.HH....HHH.HH...HH...",

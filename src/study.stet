@@ -1,6 +1,6 @@
 // The residents' neighborhood and the untouched one, side by side in one storm.
 import ./fixes { Fix, Fixes }
-import ./floods { Floods, Period, period_count }
+import ./floods { Floods }
 import ./grid { Square, square_count }
 import ./layout { Layout }
 import ./model { Model }
@@ -48,7 +48,7 @@ pub fn Study.step(edit self) {
   claim @tick == old @tick + 1 and identical(@storm, old @storm)
 
   rain_liters = @storm.fall_during(@tick)
-  period = Period(@tick * period_count / @storm.run_ticks())
+  period = floods.period_of(@tick, @storm.run_ticks())
   @yours.step(rain_liters, @tick, @dyed)
   @untouched.step(rain_liters, @tick, @dyed)
   @your_floods.record(@yours, period)

@@ -13,7 +13,7 @@ test "a cloudburst floods the low corner, which drains afterward" {
   study.finish()
   expect study.is_over() and study.your_floods.worst_square() == low_corner
   depths = study.your_floods.depths_mm(low_corner)
-  expect depths.size == period_count and depths.max() == study.your_floods.deepest_mm()
+  expect depths.size == floods.period_count and depths.max() == study.your_floods.deepest_mm()
   expect study.your_floods.deepest_mm() > 200 and depths.last() == 0
 }
 

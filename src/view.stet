@@ -2,14 +2,17 @@
 import extra/term_ui as ui
 import extra/tui { Frame, Key, Style }
 import ./app { App }
+import ./chart
 import ./grid { Square }
 import ./live_map
 import ./palette
+import ./panel
 
 const min_columns = 80
 const min_rows = 24
 
 const map_row = 2
+const chart_row = map_row + live_map.height
 const message_row = 21
 
 const key_help = [
@@ -61,6 +64,8 @@ fn draw(edit frame: Frame, state: App) {
   status = status_text(state)
   frame.put(min_columns - status.char_count(), 0, status, Style {})
   draw_map(edit frame, 0, live_map.draw(state.study, state.study.yours), state.cursor)
+  frame.put_frame(live_map.width + 1, 1, panel.draw(state.study, state.cursor))
+  frame.put_frame(0, chart_row, chart.draw(state.study, state.cursor))
   frame.put(0, message_row, state.message, Style { color: palette.warning.color() })
   for index, line in key_help { draw_keys(edit frame, message_row + 1 + index, line) }
 }
@@ -80,12 +85,12 @@ fn status_text(state: App) -> Text {
 }
 
 fn draw_map(edit frame: Frame, column: Size, take map: Frame, cursor: Square) {
-  under_cursor = map.text().lines()[grid.row_of(cursor)].pad_end(live_map.width).char_list()
+  line = map.text().lines()[grid.row_of(cursor)].pad_end(live_map.width).char_list()
   at = 2 * grid.column_of(cursor)
-  live_map.put(edit map, cursor, "{under_cursor[at]}{under_cursor[at + 1]}", Style {
-    reverse: true,
-  })
 
+  // A roof's shading would hide the cursor.
+  marks = if line[at] is '░' | '▓' { "  " } else { "{line[at]}{line[at + 1]}" }
+  live_map.put(edit map, cursor, marks, Style { reverse: true })
   frame.put_frame(column, map_row, map)
 }
 

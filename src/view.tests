@@ -5,8 +5,8 @@ const up = "\x1b[A"
 const right = "\x1b[C"
 
 // From the low corner, where the cursor starts, to the nearest house.
-const to_house = up + right.repeat(4)
-const house = square_at(21, 9)
+const to_house = up + right.repeat(5)
+const house = square_at(22, 9)
 
 type Screen { state: App, session: ui.Session }
 
@@ -81,4 +81,39 @@ test "a tank can be added while it rains" {
 test "a window that's too small says so" {
   var screen = Screen.new(60, 20)
   expect screen.press("").contains("Make the window 80 by 24")
+}
+
+// The two numbers in the panel's row that has this label.
+fn liters_shown(shown: Str, label: Str) -> List<Int> {
+  row = shown.cut_text(label).1 else panic("{label} isn't on the screen")
+  row.lines()[0]
+    .words()
+    .map(word => word.replace(",", "").to_int() else panic("{word} isn't a number"))
+}
+
+test "the liters on the screen add up, in both neighborhoods" {
+  var screen = Screen.new()
+  _ = screen.press("t{to_house}bv{up.repeat(2)}gff ")
+  for _ in 0..8 {
+    shown = screen.wait(7)
+    rained = liters_shown(shown, "Rained")
+    expect rained[0] == rained[1] and rained[0] > 0
+    for side in 0..2 {
+      expect rained[side]
+        == ["Stored", "Soaked", "Discharged"].sum(label => liters_shown(shown, label)[side])
+    }
+  }
+
+  shown = screen.press("e")
+  expect liters_shown(shown, "Rained") == [236_160, 236_160]
+  expect liters_shown(shown, "Dyed") == [2_624, 2_624]
+  expect liters_shown(shown, "Stored")[0] > liters_shown(shown, "Stored")[1]
+}
+
+test "the panel describes the square under the cursor" {
+  var screen = Screen.new()
+  expect screen.press("").contains("Here: paving, drain")
+  expect screen.press("t").contains("Tank holds 0 of 15,000 L")
+  _ = screen.press("ff ")
+  expect screen.wait(18).contains("60 L/s     pipe full  pipe full")
 }
