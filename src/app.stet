@@ -14,11 +14,21 @@ pub table Speed | ticks_per_frame: Size | next: Speed {
   fastest       | 30                    | :slow
 }
 
+// What the map shows.
+pub table Lens | next: Lens {
+  live         | :peaks
+  peaks        | :change
+  change       | :live
+}
+
 pub data App {
   study: Study,
   cursor: Square = sample.low_corner,
   is_running: Bool = false,
   speed: Speed = :usual,
+  lens: Lens = :live,
+  // This only matters where there's no room for both maps.
+  shows_untouched: Bool = false,
   // The answer to the last key, if it needs one.
   message: Text = "",
 }
@@ -32,6 +42,11 @@ pub fn App.new() -> App {
 
 pub fn App.move_cursor(edit self, direction: Direction) {
   if grid.neighbor(@cursor, direction) is some(next) { @cursor = next }
+}
+
+pub fn App.go_to_worst_flood(edit self) {
+  worst = @study.your_floods.worst_square() else @study.untouched_floods.worst_square()
+  if worst is some(square) { @cursor = square } else { @message = "Nothing has flooded." }
 }
 
 pub fn App.rewind(edit self) {
@@ -63,6 +78,7 @@ pub fn App.toggle_fix(edit self, fix: Fix) {
     return
   }
 
+  @shows_untouched = false
   is_there = @study.fixes().on[@cursor] == fix
   squares = if fix is :barrel { @study.layout().building_at(@cursor) } else { [@cursor] }
   for square in squares {

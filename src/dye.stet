@@ -1,6 +1,6 @@
 // Violet dye. It's told where the water went, and has no way to change that.
 import ./grid { Square }
-import ./pools { Place, Pools }
+import ./pools { Pools }
 import ./water { Move }
 
 // Dyed water is counted in milliliters, so that rounding doesn't strand a weak trace of it.
@@ -35,9 +35,9 @@ pub fn Dye.follow(edit self, moves: [Move]) {
   }
 }
 
-// How many parts in a thousand of the water at a place are dyed.
-pub fn Dye.per_mille(self, liters: Pools, place: Place) -> Size {
-  if liters.at(place) == 0 { 0 } else { @ml.at(place) * 1000 / (liters.at(place) * ml_per_liter) }
+// How many parts in a thousand of some water are dyed.
+pub fn per_mille(dyed_ml: Size, liters: Size) -> Size {
+  if liters == 0 { 0 } else { dyed_ml * 1000 / (liters * ml_per_liter) }
 }
 
 test "a move takes its share of the dye, and the last one takes the rest" {

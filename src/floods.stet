@@ -1,4 +1,5 @@
 // How deep the water has stood on the ground during a run.
+import ./dye
 import ./grid { Square, liters_per_mm, square_count }
 import ./run { Run }
 
@@ -17,6 +18,8 @@ pub data Puddle { liters: Size = 0, violet_ml: Size = 0 }
 pub fn Puddle.depth_mm(self) -> Size { @liters / liters_per_mm }
 
 pub fn Puddle.is_flood(self) -> Bool { @depth_mm() >= flood_mm }
+
+pub fn Puddle.violet_per_mille(self) -> Size { dye.per_mille(@violet_ml, @liters) }
 
 pub fn puddle_at(run: Run, square: Square) -> Puddle {
   Puddle { liters: run.water.liters.surface[square], violet_ml: run.dye.ml.surface[square] }

@@ -91,12 +91,10 @@ fn background_at(study: Study, run: Run, square: Square) -> Rgb {
 
   loose = ground.loose_liters(cover, run.water.liters.surface[square])
   if loose == 0 { return dry }
-  dry.under_water(loose / grid.liters_per_mm, run.dye.per_mille(run.water.liters, :surface(square)))
+  dry.under_water(loose / grid.liters_per_mm, run.dye_per_mille(:surface(square)))
 }
 
-fn has_dye(run: Run, place: Place) -> Bool {
-  palette.dye_strength(run.dye.per_mille(run.water.liters, place)) > 0
-}
+fn has_dye(run: Run, place: Place) -> Bool { palette.dye_strength(run.dye_per_mille(place)) > 0 }
 
 fn ground_marks(study: Study, run: Run, square: Square) -> Str {
   puddle = floods.puddle_at(run, square)
@@ -167,7 +165,7 @@ fn draw_outfalls(edit frame: Frame, run: Run) {
   for column in 0..grid.columns {
     outfall = grid.square_at(column, grid.rows - 1)
     if run.water.liters.pipes[outfall] == 0 { continue }
-    dye = run.dye.per_mille(run.water.liters, :pipe(outfall))
+    dye = run.dye_per_mille(:pipe(outfall))
     frame.put(
       2 * column - 1,
       grid.rows,

@@ -16,6 +16,8 @@ pub const violet = rgb(170, 60, 255)
 pub const pale_violet = rgb(222, 150, 255)
 pub const flowing = rgb(120, 220, 240)
 pub const warning = rgb(255, 176, 56)
+pub const better = rgb(16, 150, 90)
+pub const worse = rgb(210, 50, 40)
 pub const idle = rgb(140, 140, 146)
 pub const white = rgb(245, 245, 245)
 pub const black = rgb(0, 0, 0)

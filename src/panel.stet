@@ -20,7 +20,7 @@ pub fn centimeters(mm: Size) -> Text { "{mm / 10}.{mm % 10} cm" }
 
 fn violet_share(puddle: Puddle) -> Text {
   if puddle.violet_ml == 0 { return "-" }
-  per_mille = puddle.violet_ml * 1000 / (puddle.liters * ml_per_liter)
+  per_mille = puddle.violet_per_mille()
   if per_mille == 0 { "<0.1%" } else { "{per_mille / 10}.{per_mille % 10}%" }
 }
 

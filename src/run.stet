@@ -3,6 +3,7 @@ import ./dye { Dye }
 import ./fixes { Fix }
 import ./grid { Square, square_count }
 import ./model { Model }
+import ./pools { Place }
 import ./water { Water }
 
 pub type Run { pub readonly model: Model, pub readonly water: Water, pub readonly dye: Dye }
@@ -29,6 +30,10 @@ pub fn Run.set_fix(edit self, square: Square, fix: Fix?) {
   already_followed = @water.moves.size
   @model.set_fix(edit @water, square, fix)
   @dye.follow(@water.moves[already_followed..])
+}
+
+pub fn Run.dye_per_mille(self, place: Place) -> Size {
+  dye.per_mille(@dye.ml.at(place), @water.liters.at(place))
 }
 
 // Whether water came up from the pipes onto this square in the last tick.

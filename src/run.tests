@@ -1,5 +1,4 @@
 import ./grid { square_at }
-import ./pools
 import ./sample
 
 const uphill_roof = square_at(4, 1)
@@ -35,7 +34,7 @@ test "a barrel that's removed tips out its dye with its water" {
   var run = Run.new(Model.new(sample.neighborhood()))
   run.set_fix(uphill_roof, :barrel)
   for tick in 0..50 { run.step(2, tick, [uphill_roof]) }
-  expect run.dye.per_mille(run.water.liters, :store(uphill_roof)) == 1000
+  expect run.dye_per_mille(:store(uphill_roof)) == 1000
   run.set_fix(uphill_roof, none)
   expect run.dye.ml.stores[uphill_roof] == 0 and run.dye.ml.surface[uphill_roof] == 100_000
 }

@@ -117,3 +117,36 @@ test "the panel describes the square under the cursor" {
   _ = screen.press("ff ")
   expect screen.wait(18).contains("60 L/s     pipe full  pipe full")
 }
+
+// The two cells that a map which begins at this column has for a square.
+fn marks_at(shown: Str, square: Square, map_column: Int = 0) -> Text {
+  line = shown.lines()[map_row + grid.row_of(square)].char_list()
+  at = map_column + 2 * grid.column_of(square)
+  "{line[at]}{line[at + 1]}"
+}
+
+test "Tab and u compare the peak depths" {
+  var screen = Screen.new()
+  _ = screen.press("t{up}te")
+  corner = square_at(17, 10)
+  yours = screen.state.study.your_floods.peaks[corner].depth_mm()
+  untouched = screen.state.study.untouched_floods.peaks[corner].depth_mm()
+  expect marks_at(screen.press("\t"), corner) == "{yours / 10}"
+  expect marks_at(screen.press("u"), corner) == "{untouched / 10}"
+  expect marks_at(screen.press("u\t"), corner) == "-{(untouched - yours) / 10}"
+}
+
+test "a wide window shows both neighborhoods, and a fix only in one" {
+  var screen = Screen.new(130, 24)
+  shown = screen.press("t")
+  expect shown.contains("Yours, now") and shown.contains("Untouched, now")
+  expect marks_at(shown, square_at(17, 10)) == "T "
+  expect marks_at(shown, square_at(17, 10), second_map_column) == "# "
+}
+
+test "w goes to the worst flood, if there's been one" {
+  var screen = Screen.new()
+  expect screen.press("{to_house}w").contains("Nothing has flooded.")
+  _ = screen.press("ew")
+  expect screen.state.cursor == square_at(17, 10)
+}
