@@ -2,7 +2,7 @@
 import ./fixes { Fix, Fixes }
 import ./grid { Direction, Square }
 import ./sample
-import ./storm { Preset }
+import ./storm { Bar, BarMinutes, Preset, Rate, Storm }
 import ./study { Study }
 
 pub const frame_time = 100ms
@@ -21,9 +21,13 @@ pub table Lens | next: Lens {
   change       | :live
 }
 
+pub type Mode = watching | designing_storm
+
 pub data App {
   study: Study,
+  mode: Mode = :watching,
   cursor: Square = sample.low_corner,
+  bar: Bar = 0,
   is_running: Bool = false,
   speed: Speed = :usual,
   lens: Lens = :live,
@@ -38,6 +42,12 @@ pub fn App.new() -> App {
     study: Study.new(sample.neighborhood(), Fixes {}, Preset.cloudburst.storm(), []),
     message: "This corner floods. Press Space for a storm, or v on a roof to dye its water.",
   }
+}
+
+// The storm waits while another screen is open.
+pub fn App.open(edit self, mode: Mode) {
+  @mode = mode
+  @is_running = false
 }
 
 pub fn App.move_cursor(edit self, direction: Direction) {
@@ -55,6 +65,7 @@ pub fn App.rewind(edit self) {
 }
 
 pub fn App.run_or_pause(edit self) {
+  @mode = :watching
   if @study.is_over() { @rewind() }
   @is_running = not @is_running
 }
@@ -103,4 +114,27 @@ pub fn App.toggle_dye(edit self) {
 
 fn App.replay_hint(self) -> Str {
   if @study.is_over() { " Space runs the storm again." } else { "" }
+}
+
+// Both neighborhoods start again, so that neither has had any of the old storm.
+pub fn App.set_storm(edit self, design: Storm) {
+  if design == @study.storm { return }
+  @study = Study.new(@study.layout(), @study.fixes(), design, @study.dyed)
+}
+
+pub fn App.move_bar(edit self, step: Int) {
+  if Bar.of(@bar + step) is some(next) { @bar = next }
+}
+
+// Like a slider, this stops at each end of the range.
+pub fn App.change_rate(edit self, change: Int) {
+  var design = copy @study.storm
+  design.rates[@bar] = Rate((design.rates[@bar] + change).clamp(0, storm.max_rate))
+  @set_storm(design)
+}
+
+pub fn App.change_bar_minutes(edit self, change: Int) {
+  if BarMinutes.of(@study.storm.bar_minutes + change) is some(bar_minutes) {
+    @set_storm(Storm { ..@study.storm, bar_minutes })
+  }
 }

@@ -1,13 +1,15 @@
 // What the screen shows, and what each key does.
 import extra/term_ui as ui
 import extra/tui { Frame, Key, Style }
-import ./app { App }
+import ./app { App, Mode }
 import ./chart
 import ./flood_map
 import ./grid { Square }
 import ./live_map
 import ./palette
 import ./panel
+import ./storm { Preset }
+import ./storm_screen
 
 const min_columns = 80
 const min_rows = 24
@@ -16,13 +18,20 @@ const min_rows = 24
 const second_map_column = min_columns + 2
 
 const map_row = 2
+const panel_column = live_map.width + 1
 const chart_row = map_row + live_map.height
 const message_row = 21
 
-const key_help = [
-  "Space run/pause  e end  r rewind  f speed  Tab compare  u untouched  q quit",
-  "←↑↓→ move  w worst flood  v dye  b barrels  g garden  t tank",
-]
+table key_help(mode: Mode) -> [Str; 2] {
+  :watching        => [
+    "Space run/pause  e end  r rewind  f speed  Tab compare  u untouched  q quit",
+    "←↑↓→ move  w worst  v dye  b barrels  g garden  t tank  s storm",
+  ]
+  :designing_storm => [
+    "←→ choose  ↑↓ 5 mm/h  PgUp/PgDn 25  +/- 1  [/] shorter or longer bars",
+    "1 cloudburst  2 two showers  3 all day  0 clear  Space run  Esc back",
+  ]
+}
 
 pub fn show(edit state: App) {
   ui.intercept_keys(event => {
@@ -41,11 +50,22 @@ pub fn show(edit state: App) {
 
 fn press(edit state: App, key: Key) {
   match key {
+    :char('q') => ui.quit()
+    :char(' ') => state.run_or_pause()
+    :escape => state.mode = :watching
+    else => match state.mode {
+      :watching => press_while_watching(edit state, key)
+      :designing_storm => press_while_designing(edit state, key)
+    }
+  }
+}
+
+fn press_while_watching(edit state: App, key: Key) {
+  match key {
     :up => state.move_cursor(:north)
     :down => state.move_cursor(:south)
     :left => state.move_cursor(:west)
     :right => state.move_cursor(:east)
-    :char(' ') => state.run_or_pause()
     :char('e') => state.skip_to_end()
     :char('r') => state.rewind()
     :char('f') => state.speed = state.speed.next
@@ -56,7 +76,28 @@ fn press(edit state: App, key: Key) {
     :char('b') => state.toggle_fix(:barrel)
     :char('g') => state.toggle_fix(:garden)
     :char('t') => state.toggle_fix(:tank)
-    :char('q') => ui.quit()
+    :char('s') => state.open(:designing_storm)
+    else => {}
+  }
+}
+
+fn press_while_designing(edit state: App, key: Key) {
+  match key {
+    :left => state.move_bar(-1)
+    :right => state.move_bar(1)
+    :up => state.change_rate(5)
+    :down => state.change_rate(-5)
+    :page_up => state.change_rate(25)
+    :page_down => state.change_rate(-25)
+    :char('+') | :char('=') => state.change_rate(1)
+    :char('-') => state.change_rate(-1)
+    :char('[') => state.change_bar_minutes(-1)
+    :char(']') => state.change_bar_minutes(1)
+    :char('1') => state.set_storm(Preset.cloudburst.storm())
+    :char('2') => state.set_storm(Preset.two_showers.storm())
+    :char('3') => state.set_storm(Preset.all_day_rain.storm())
+    :char('0') => state.set_storm(Preset.dry.storm())
+    :char('s') => state.mode = :watching
     else => {}
   }
 }
@@ -70,17 +111,20 @@ fn draw(edit frame: Frame, state: App) {
   frame.put(0, 0, "Where the Drains Back Up", Style { bold: true })
   status = status_text(state)
   frame.put(min_columns - status.char_count(), 0, status, Style {})
-  draw_maps(edit frame, state)
-  frame.put_frame(live_map.width + 1, 1, panel.draw(state.study, state.cursor))
-  frame.put_frame(0, chart_row, chart.draw(state.study, state.cursor))
+  match state.mode {
+    :watching => {
+      draw_maps(edit frame, state)
+      frame.put_frame(panel_column, 1, panel.draw(state.study, state.cursor))
+      frame.put_frame(0, chart_row, chart.draw(state.study, state.cursor))
+    }
+    :designing_storm => frame.put_frame(0, 1, storm_screen.draw(state.study.storm, state.bar))
+  }
+
   frame.put(0, message_row, state.message, Style { color: palette.warning.color() })
-  for index, line in key_help { draw_keys(edit frame, message_row + 1 + index, line) }
+  for index, line in key_help(state.mode) { draw_keys(edit frame, message_row + 1 + index, line) }
 }
 
-fn clock(tick: Size) -> Text {
-  minutes = tick / grid.ticks_per_minute
-  "{minutes / 60}:{(minutes % 60).zero_pad(2)}"
-}
+fn clock(tick: Size) -> Text { storm_screen.clock(tick / grid.ticks_per_minute) }
 
 fn status_text(state: App) -> Text {
   study = state.study

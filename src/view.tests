@@ -150,3 +150,26 @@ test "w goes to the worst flood, if there's been one" {
   _ = screen.press("ew")
   expect screen.state.cursor == square_at(17, 10)
 }
+
+test "a storm of your own falls on both neighborhoods" {
+  var screen = Screen.new()
+  shown = screen.press("s0{up}{up}++{right}{right}{up}]")
+  expect shown.contains("From 0:12 to 0:18, 5 mm/h")
+  expect shown.contains("In all, 1.6 mm over 0:18, or 15,120 L")
+  expect liters_shown(screen.press("se"), "Rained") == [15_120, 15_120]
+}
+
+test "looking at the storm only pauses it, and changing it starts again" {
+  var screen = Screen.new()
+  _ = screen.press(" ")
+  _ = screen.wait(10)
+  _ = screen.press("s{right}")
+  expect screen.wait(10).contains("0:01 of 1:40   60×   paused")
+  expect liters_shown(screen.press("{up}s"), "Rained") == [0, 0]
+}
+
+test "a bar stops at no rain and at the heaviest" {
+  var screen = Screen.new()
+  expect screen.press("s0-").contains("From 0:00 to 0:05, 0 mm/h")
+  expect screen.press("{up.repeat(61)}{"[".repeat(5)}").contains("From 0:00 to 0:01, 300 mm/h")
+}
