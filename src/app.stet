@@ -1,9 +1,11 @@
 // The state of the interface, and what the user can do to it. There's no screen here.
 import ./fixes { Fix, Fixes }
 import ./grid { Direction, Square }
+import ./layout { Layout }
 import ./sample
 import ./storm { Bar, BarMinutes, Preset, Rate, Storm }
 import ./study { Study }
+import ./tools { Tool }
 
 pub const frame_time = 100ms
 
@@ -21,7 +23,10 @@ pub table Lens | next: Lens {
   change       | :live
 }
 
-pub type Mode = watching | designing_storm
+pub type Mode = watching | designing_storm | laying_out
+
+// The layout before a change, and the fixes and the dye that the change took away.
+pub data Undo { layout: Layout, lost_fixes: Fixes, lost_dye: List<Square> }
 
 pub data App {
   study: Study,
@@ -33,6 +38,13 @@ pub data App {
   lens: Lens = :live,
   // This only matters where there's no room for both maps.
   shows_untouched: Bool = false,
+  shows_heights: Bool = false,
+  tool: Tool = :cover(:paving),
+  // While the pen is down, the last tool is used on each square that the cursor moves to.
+  is_pen_down: Bool = false,
+  // These are frozen because the whole App is copied for every event.
+  undo_history: List<Frozen<Undo>> = [],
+  is_confirming_quit: Bool = false,
   // The answer to the last key, if it needs one.
   message: Text = "",
 }
@@ -47,6 +59,7 @@ pub fn App.new() -> App {
 // The storm waits while another screen is open.
 pub fn App.open(edit self, mode: Mode) {
   @mode = mode
+  @is_pen_down = false
   @is_running = false
 }
 
@@ -137,4 +150,54 @@ pub fn App.change_bar_minutes(edit self, change: Int) {
   if BarMinutes.of(@study.storm.bar_minutes + change) is some(bar_minutes) {
     @set_storm(Storm { ..@study.storm, bar_minutes })
   }
+}
+
+pub fn App.use_tool(edit self, tool: Tool) {
+  @tool = tool
+  var plan = copy @study.layout()
+  plan.plots[@cursor] = tool.applied_to(plan.plots[@cursor]) catch refusal {
+    @message = refusal.message
+    return
+  }
+
+  if plan == @study.layout() { return }
+  @change_layout(plan, @study.fixes().suited_to(plan))
+}
+
+pub fn App.move_pen(edit self, direction: Direction) {
+  start = @cursor
+  @move_cursor(direction)
+  if @is_pen_down and @cursor != start { @use_tool(@tool) }
+}
+
+pub fn App.clear_map(edit self) {
+  @change_layout(Layout.empty(), Fixes {})
+  @message = "This is a bare lawn that slopes to the creek. u brings back what was here."
+}
+
+fn App.change_layout(edit self, plan: Layout, kept_fixes: Fixes) {
+  var lost_fixes = Fixes {}
+  for square, fix in @study.fixes().on {
+    if kept_fixes.on[square] is none { lost_fixes.on[square] = fix }
+  }
+
+  lost_dye = @study.dyed.filter(roof => not plan.is_roof(roof))
+  @undo_history.push(Frozen.of(Undo { layout: @study.layout(), lost_fixes, lost_dye }))
+  @study = Study.new(plan, kept_fixes, @study.storm, @study.dyed.filter(roof => plan.is_roof(roof)))
+}
+
+// The fixes and the dye that have been added since the change stay, where they still suit.
+pub fn App.undo(edit self) {
+  last = @undo_history.pop() else {
+    @message = "There's nothing to undo."
+    return
+  }
+
+  var restored = @study.fixes().suited_to(last.layout)
+  for square, fix in last.lost_fixes.on {
+    if restored.on[square] is none { restored.on[square] = fix }
+  }
+
+  dyed = @study.dyed.filter(roof => last.layout.is_roof(roof)) + last.lost_dye
+  @study = Study.new(last.layout, restored, @study.storm, dyed)
 }

@@ -1,6 +1,6 @@
 // Barrels, gardens and tanks: what the residents add to hold water back.
 import ./grid { Square, liters_per_mm, square_count }
-import ./layout { Cover }
+import ./layout { Cover, Layout }
 import ./water { Water }
 
 pub table Fix | liters: Size | title: Str {
@@ -18,6 +18,15 @@ const intake_liters_per_second = 50
 pub data Fixes { on: [Fix?; square_count] = [none; square_count] }
 
 pub fn Fix.suits(self, cover: Cover) -> Bool { (self is :barrel) == (cover is :roof) }
+
+pub fn Fixes.suited_to(self, layout: Layout) -> Fixes {
+  var kept = Fixes {}
+  for square, built in @on {
+    if built is some(fix) and fix.suits(layout.plots[square].cover) { kept.on[square] = fix }
+  }
+
+  kept
+}
 
 pub fn Fixes.capacity_at(self, square: Square) -> Size { @on[square]?.liters else 0 }
 

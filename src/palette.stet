@@ -10,6 +10,7 @@ pub const paving = rgb(66, 66, 70)
 pub const roof = rgb(158, 88, 62)
 pub const garden = rgb(40, 128, 62)
 pub const tank = rgb(24, 96, 104)
+pub const hilltop = rgb(170, 130, 60)
 pub const shallows = rgb(72, 148, 208)
 pub const depths = rgb(10, 44, 168)
 pub const violet = rgb(170, 60, 255)

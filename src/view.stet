@@ -5,6 +5,8 @@ import ./app { App, Mode }
 import ./chart
 import ./flood_map
 import ./grid { Square }
+import ./layout { PipeSize }
+import ./layout_screen
 import ./live_map
 import ./palette
 import ./panel
@@ -25,11 +27,15 @@ const message_row = 21
 table key_help(mode: Mode) -> [Str; 2] {
   :watching        => [
     "Space run/pause  e end  r rewind  f speed  Tab compare  u untouched  q quit",
-    "←↑↓→ move  w worst  v dye  b barrels  g garden  t tank  s storm",
+    "←↑↓→ move  w worst  v dye  b barrels  g garden  t tank  s storm  l layout",
   ]
   :designing_storm => [
     "←→ choose  ↑↓ 5 mm/h  PgUp/PgDn 25  +/- 1  [/] shorter or longer bars",
     "1 cloudburst  2 two showers  3 all day  0 clear  Space run  Esc back",
+  ]
+  :laying_out      => [
+    "r roof  p paving  g grass  1-9 pipe  0 no pipe  d drain  m manhole  c cap",
+    "+/- ground  Enter pen  Tab heights  u undo  n new  Space run  Esc back",
   ]
 }
 
@@ -49,13 +55,19 @@ pub fn show(edit state: App) {
 }
 
 fn press(edit state: App, key: Key) {
+  was_asked = replace(edit state.is_confirming_quit, false)
   match key {
-    :char('q') => ui.quit()
+    :char('q') if was_asked or state.undo_history.is_empty() => ui.quit()
+    :char('q') => {
+      state.is_confirming_quit = true
+      state.message = "Your layout won't be kept. Press q again to quit."
+    }
     :char(' ') => state.run_or_pause()
     :escape => state.mode = :watching
     else => match state.mode {
       :watching => press_while_watching(edit state, key)
       :designing_storm => press_while_designing(edit state, key)
+      :laying_out => press_while_laying_out(edit state, key)
     }
   }
 }
@@ -77,6 +89,7 @@ fn press_while_watching(edit state: App, key: Key) {
     :char('g') => state.toggle_fix(:garden)
     :char('t') => state.toggle_fix(:tank)
     :char('s') => state.open(:designing_storm)
+    :char('l') => state.open(:laying_out)
     else => {}
   }
 }
@@ -102,6 +115,31 @@ fn press_while_designing(edit state: App, key: Key) {
   }
 }
 
+fn press_while_laying_out(edit state: App, key: Key) {
+  match key {
+    :up => state.move_pen(:north)
+    :down => state.move_pen(:south)
+    :left => state.move_pen(:west)
+    :right => state.move_pen(:east)
+    :char('r') => state.use_tool(:cover(:roof))
+    :char('p') => state.use_tool(:cover(:paving))
+    :char('g') => state.use_tool(:cover(:lawn))
+    :char('0') => state.use_tool(:no_pipe)
+    :char(digit) if digit.to_digit(10) is some(size) => state.use_tool(:pipe(PipeSize(size)))
+    :char('d') => state.use_tool(:opening(:drain))
+    :char('m') => state.use_tool(:opening(:manhole))
+    :char('c') => state.use_tool(:opening(:sealed))
+    :char('+') | :char('=') => state.use_tool(:raise)
+    :char('-') => state.use_tool(:lower)
+    :enter => state.is_pen_down = not state.is_pen_down
+    :tab => state.shows_heights = not state.shows_heights
+    :char('u') => state.undo()
+    :char('n') => state.clear_map()
+    :char('l') => state.mode = :watching
+    else => {}
+  }
+}
+
 fn draw(edit frame: Frame, state: App) {
   if frame.columns < min_columns or frame.rows < min_rows {
     frame.put(0, 0, "Make the window {min_columns} by {min_rows} or larger.", Style {})
@@ -118,6 +156,7 @@ fn draw(edit frame: Frame, state: App) {
       frame.put_frame(0, chart_row, chart.draw(state.study, state.cursor))
     }
     :designing_storm => frame.put_frame(0, 1, storm_screen.draw(state.study.storm, state.bar))
+    :laying_out => draw_layout(edit frame, state)
   }
 
   frame.put(0, message_row, state.message, Style { color: palette.warning.color() })
@@ -133,6 +172,25 @@ fn status_text(state: App) -> Text {
   motion = if state.is_running { "running" } else if study.is_over() { "over" } else { "paused" }
   speedup = state.speed.ticks_per_frame * grid.seconds_per_tick * 1000 / app.frame_time.ms()
   "{weather}{clock(study.tick)} of {clock(study.storm.run_ticks())}   {speedup}×   {motion.pad_end(7)}"
+}
+
+fn draw_layout(edit frame: Frame, state: App) {
+  model = state.study.yours.model
+  (title, map) = if state.shows_heights {
+    ("Layout: ground height, in tenths of a meter", layout_screen.draw_heights(model.layout))
+  } else {
+    ("Layout: pipes and their sizes", layout_screen.draw_pipes(model))
+  }
+
+  draw_map(edit frame, 0, title, map, state.cursor)
+  frame.put_frame(panel_column, 1, layout_screen.draw_panel(model, state.cursor))
+  pen = if state.is_pen_down {
+    "The pen is down, so each move uses: {state.tool.title()}. Enter lifts it."
+  } else {
+    "Enter puts the pen down, to repeat the last tool as you move."
+  }
+
+  frame.put(0, chart_row + 1, pen, Style { bold: state.is_pen_down, dim: not state.is_pen_down })
 }
 
 fn draw_maps(edit frame: Frame, state: App) {

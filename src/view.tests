@@ -173,3 +173,56 @@ test "a bar stops at no rain and at the heaviest" {
   expect screen.press("s0-").contains("From 0:00 to 0:05, 0 mm/h")
   expect screen.press("{up.repeat(61)}{"[".repeat(5)}").contains("From 0:00 to 0:01, 300 mm/h")
 }
+
+const down = "\x1b[B"
+const escape = "\x1b"
+
+test "a larger pipe to the creek eases the flood, in both neighborhoods" {
+  var screen = Screen.new()
+  _ = screen.press("e")
+  before = screen.state.study.untouched_floods.deepest_mm()
+  expect screen.press("l8\r{down.repeat(4)}").contains("Pipe of 160 L/s, runs south")
+  expect screen.state.study.tick == 0
+  _ = screen.press("le")
+  expect screen.state.study.untouched_floods.deepest_mm() < before - 50
+  expect screen.state.study.yours == screen.state.study.untouched
+}
+
+test "a neighborhood can be laid out from nothing, and its dye reaches the creek" {
+  var screen = Screen.new()
+  _ = screen.press("lnr{down}pd3")
+  expect screen.press("").contains("Pipe of 30 L/s, dead end")
+  _ = screen.press("\r{down.repeat(3)}\r{up.repeat(3)}")
+  expect screen.press("").contains("Pipe of 30 L/s, runs south")
+  _ = screen.press("{up}{escape}ve")
+  expect screen.state.study.yours.dye.ml.discharged > 600_000
+}
+
+test "paving over a roof takes its barrel and dye, and undo brings them back" {
+  var screen = Screen.new()
+  _ = screen.press("{to_house}bv")
+  before = copy screen.state.study
+  _ = screen.press("lp")
+  expect screen.state.study.fixes().count(:barrel) == 3 and screen.state.study.dyed.size == 3
+  _ = screen.press("nuu")
+  expect screen.state.study.layout() == before.layout()
+  expect screen.state.study.fixes() == before.fixes()
+  expect screen.state.study.dyed.sorted() == before.dyed.sorted()
+  expect screen.press("u").contains("nothing to undo")
+}
+
+test "undo leaves a tank that was added after the change" {
+  var screen = Screen.new()
+  _ = screen.press("l9l{up}tlu")
+  expect screen.state.study.layout() == App.new().study.layout()
+  expect screen.state.study.fixes().count(:tank) == 1
+}
+
+test "quitting asks first once the layout has changed" {
+  var screen = Screen.new()
+  expect screen.press("lgq").contains("Press q again") and not screen.session.has_quit()
+  _ = screen.press("{up}q")
+  expect not screen.session.has_quit()
+  _ = screen.press("q")
+  expect screen.session.has_quit()
+}

@@ -1,0 +1,114 @@
+// The map and the panel for laying out the neighborhood.
+import extra/tui { Frame, Style }
+import ./flood_map
+import ./grid { Direction, Square }
+import ./layout { Layout, Plot }
+import ./live_map
+import ./model { Model }
+import ./palette
+import ./panel
+
+table arrow(direction: Direction) -> Char {
+  :north => '↑'
+  :east  => '→'
+  :south => '↓'
+  :west  => '←'
+}
+
+pub fn draw_pipes(model: Model) -> Frame {
+  var frame = Frame.new((live_map.width, live_map.height))
+  for square, plot in model.layout.plots {
+    background = live_map.cover_color(plot.cover)
+    pipe = plot.pipe else {
+      marks = match plot.cover {
+        :roof => "░░"
+        :lawn => " ,"
+        :paving => "  "
+      }
+
+      live_map.put(edit frame, square, marks, background.toward(palette.white, 22).on(background))
+      continue
+    }
+
+    direction = model.sewer.direction_at(square)
+    mark = match pipe.opening {
+      :drain => '#'
+      :manhole => '○'
+      :sealed => if direction is some(way) { arrow(way) } else { '×' }
+    }
+
+    ink = if direction is none {
+      palette.warning
+    } else if pipe.opening is :sealed {
+      palette.flowing
+    } else {
+      palette.white
+    }
+
+    live_map.put(edit frame, square, "{mark}{pipe.size}", ink.on(background))
+  }
+
+  live_map.draw_creek(edit frame, 0)
+  frame
+}
+
+pub fn draw_heights(plan: Layout) -> Frame {
+  var frame = Frame.new((live_map.width, live_map.height))
+  var lowest = layout.max_height, highest = 0
+  for plot in plan.plots {
+    (lowest, highest) = (min(lowest, plot.height), max(highest, plot.height))
+  }
+
+  for square, plot in plan.plots {
+    percent = (plot.height - lowest) * 100 / (highest - lowest + 1)
+    color = if plot.cover is :roof {
+      palette.paving
+    } else {
+      palette.tank.toward(palette.hilltop, percent)
+    }
+
+    text = if plot.cover is :roof { "░░" } else { "{plot.height / 100}".pad_start(2) }
+    flood_map.put_number(edit frame, square, text, color)
+  }
+
+  live_map.draw_creek(edit frame, 0)
+  frame
+}
+
+fn pipe_text(model: Model, square: Square, plot: Plot) -> Text {
+  pipe = plot.pipe else return "No pipe"
+  way = if model.sewer.direction_at(square) is some(direction) {
+    "runs {direction.name}"
+  } else {
+    "dead end"
+  }
+
+  "Pipe of {layout.liters_per_second(pipe.size)} L/s, {way}"
+}
+
+pub fn draw_panel(model: Model, cursor: Square) -> Frame {
+  var frame = Frame.new((panel.width, 17))
+  plot = model.layout.plots[cursor]
+  frame.put(0, 0, "Here: {panel.describe(plot)}", Style { bold: true })
+  frame.put(0, 1, "Ground {panel.centimeters(plot.height)} above creek", Style {})
+  frame.put(0, 2, pipe_text(model, cursor, plot), Style {})
+
+  frame.put(0, 4, "Pipe sizes, in L/s", Style { bold: true })
+  for index in 0..9 {
+    size = index + 1
+    frame.put(10 * (index / 3), 5 + index % 3, "{size}: {layout.liters_per_second(size)}", Style {})
+  }
+
+  notes = [
+    "A square is 5 m across.",
+    "Pipes that touch are joined,",
+    "and run the shortest way to",
+    "the creek. × is a dead end.",
+    "",
+    "The layout is the same in both",
+    "neighborhoods, so a change to",
+    "it starts the storm again.",
+  ]
+  for index, note in notes { frame.put(0, 9 + index, note, Style { dim: true }) }
+  frame
+}
