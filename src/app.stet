@@ -23,7 +23,7 @@ pub table Lens | next: Lens {
   change       | :live
 }
 
-pub type Mode = watching | designing_storm | laying_out
+pub type Mode = watching | designing_storm | laying_out | reading_help
 
 // The layout before a change, and the fixes and the dye that the change took away.
 pub data Undo { layout: Layout, lost_fixes: Fixes, lost_dye: List<Square> }
@@ -52,7 +52,7 @@ pub data App {
 pub fn App.new() -> App {
   App {
     study: Study.new(sample.neighborhood(), Fixes {}, Preset.cloudburst.storm(), []),
-    message: "This corner floods. Press Space for a storm, or v on a roof to dye its water.",
+    message: "This corner floods. Press Space for a storm, v to dye a roof, or ? for help.",
   }
 }
 

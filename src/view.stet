@@ -5,6 +5,7 @@ import ./app { App, Mode }
 import ./chart
 import ./flood_map
 import ./grid { Square }
+import ./help_screen
 import ./layout { PipeSize }
 import ./layout_screen
 import ./live_map
@@ -26,8 +27,8 @@ const message_row = 21
 
 table key_help(mode: Mode) -> [Str; 2] {
   :watching        => [
-    "Space run/pause  e end  r rewind  f speed  Tab compare  u untouched  q quit",
-    "←↑↓→ move  w worst  v dye  b barrels  g garden  t tank  s storm  l layout",
+    "Space run/pause  e end  r rewind  f speed  Tab compare  u untouched  w worst",
+    "←↑↓→ move  v dye  b barrel  g garden  t tank  s storm  l layout  ? help  q quit",
   ]
   :designing_storm => [
     "←→ choose  ↑↓ 5 mm/h  PgUp/PgDn 25  +/- 1  [/] shorter or longer bars",
@@ -37,6 +38,7 @@ table key_help(mode: Mode) -> [Str; 2] {
     "r roof  p paving  g grass  1-9 pipe  0 no pipe  d drain  m manhole  c cap",
     "+/- ground  Enter pen  Tab heights  u undo  n new  Space run  Esc back",
   ]
+  :reading_help    => ["Space run  Esc back  q quit", ""]
 }
 
 pub fn show(edit state: App) {
@@ -63,11 +65,13 @@ fn press(edit state: App, key: Key) {
       state.message = "Your layout won't be kept. Press q again to quit."
     }
     :char(' ') => state.run_or_pause()
+    :char('?') if state.mode is not :reading_help => state.open(:reading_help)
     :escape => state.mode = :watching
     else => match state.mode {
       :watching => press_while_watching(edit state, key)
       :designing_storm => press_while_designing(edit state, key)
       :laying_out => press_while_laying_out(edit state, key)
+      :reading_help => state.mode = :watching
     }
   }
 }
@@ -157,6 +161,7 @@ fn draw(edit frame: Frame, state: App) {
     }
     :designing_storm => frame.put_frame(0, 1, storm_screen.draw(state.study.storm, state.bar))
     :laying_out => draw_layout(edit frame, state)
+    :reading_help => frame.put_frame(0, 1, help_screen.draw())
   }
 
   frame.put(0, message_row, state.message, Style { color: palette.warning.color() })

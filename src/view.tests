@@ -226,3 +226,13 @@ test "quitting asks first once the layout has changed" {
   _ = screen.press("q")
   expect screen.session.has_quit()
 }
+
+test "the keys fit in the smallest window" {
+  expect key_help(each(Mode.all)).all(line => line.char_count() <= min_columns)
+}
+
+test "? explains the map, and any key goes back" {
+  var screen = Screen.new()
+  expect screen.press("?").contains("On a pipe, it takes the overflow and empties later.")
+  expect screen.press("t").contains("Yours, now") and screen.state.study == App.new().study
+}
