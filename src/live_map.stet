@@ -58,7 +58,8 @@ fn picture(study: Study, run: Run, square: Square) -> (Text, Style) {
   background = background_at(study, run, square)
   if run.model.fixes.on[square] is some(fix) {
     contents = gauge(run.water.liters.stores[square], fix.liters)
-    ink = if has_dye(run, :store(square)) { palette.pale_violet } else { palette.white }
+    is_violet = has_dye(run, :store(square)) and not study.dyed.has(square)
+    ink = if is_violet { palette.pale_violet } else { palette.white }
     return ("{fix_mark(fix)}{contents}", Style { ..ink.on(background), bold: true })
   }
 

@@ -5,13 +5,15 @@ pub data Rgb { red: u8, green: u8, blue: u8 }
 
 fn rgb(red: u8, green: u8, blue: u8) -> Rgb { Rgb { red, green, blue } }
 
-pub const lawn = rgb(44, 82, 46)
+// These have little red, or a terminal with 256 colors turns lawns gray and clear water purple.
+pub const lawn = rgb(16, 84, 28)
+pub const shallows = rgb(8, 146, 208)
+
 pub const paving = rgb(66, 66, 70)
 pub const roof = rgb(158, 88, 62)
-pub const garden = rgb(40, 128, 62)
+pub const garden = rgb(44, 140, 44)
 pub const tank = rgb(24, 96, 104)
 pub const hilltop = rgb(170, 130, 60)
-pub const shallows = rgb(72, 148, 208)
 pub const depths = rgb(10, 44, 168)
 pub const violet = rgb(170, 60, 255)
 pub const pale_violet = rgb(222, 150, 255)
