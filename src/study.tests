@@ -58,7 +58,14 @@ fn Study.act(edit self, action: Action) {
 fn expect_in_bounds(run: Run) {
   (liters, ml) = (run.water.liters, run.dye.ml)
   expect run.water.rained == liters.stored() + liters.soaked + liters.discharged
+
+  var piped_in = List.filled(square_count, 0)
+  for move in run.water.moves {
+    if move.to is :pipe(square) { piped_in[square] += move.liters }
+  }
+
   for square in 0..square_count {
+    expect piped_in[square] <= run.model.layout.plots[square].pipe_volume()
     expect liters.stores[square] <= run.model.fixes.capacity_at(square)
     expect liters.pipes[square] <= run.model.layout.plots[square].pipe_volume()
     expect ml.surface[square] <= liters.surface[square] * 1000

@@ -236,3 +236,27 @@ test "? explains the map, and any key goes back" {
   expect screen.press("?").contains("On a pipe, it takes the overflow and empties later.")
   expect screen.press("t").contains("Yours, now") and screen.state.study == App.new().study
 }
+
+// Pressing e in a long storm would make each run slow, so time passes by frames here.
+const any_keys = [up, down, right, "\x1b[D", "\x1b[5~", "\x1b[6~", escape, "\r", "\t"]
+  + " rfuwvbgtsl?pdmcn+-[]01239".char_list().map(key => "{key}")
+
+test "no keys leave dye off a roof, or a fix where it can't go" (choices: List<u8>, start: Square) {
+  var screen = Screen.new(130, 24)
+  screen.state.cursor = start
+  screen.state.advance(20)
+  for choice in choices {
+    screen.session.advance(app.frame_time)
+    _ = screen.press(any_keys[choice % any_keys.size])
+    study = screen.state.study
+    expect study.dyed.all(roof => study.layout().is_roof(roof))
+    expect Set.of(study.dyed).size == study.dyed.size
+    expect study.fixes().suited_to(study.layout()) == study.fixes()
+  }
+}
+
+test "every screen can be drawn at any size" (columns: u8, rows: u8, mode: Mode, lens: app.Lens) {
+  var screen = Screen.new(Int(columns), Int(rows))
+  (screen.state.mode, screen.state.lens) = (mode, lens)
+  _ = screen.press("")
+}

@@ -1,6 +1,6 @@
 // Types into the built program, PROGRAM, on a terminal of its own, and checks what it draws.
 //
-// Keep this to starting, a key or two and quitting. Test whole screens with a ui.Session.
+// It runs the largest storm that can be designed, which is a day at 300 mm an hour.
 import exec
 import net
 import settings
@@ -10,7 +10,7 @@ import extra/tui
 // Plays the program's output on `screen`, which is a terminal emulator, until that shows `text`.
 fn wait_for(terminal: net.Conn, edit screen: tui.Pane, text: Str) {
   while not screen.frame(0).text().contains(text) {
-    output = tasks.limit_waits(10s, () => terminal.next()) catch _ { none }
+    output = tasks.limit_waits(60s, () => terminal.next()) catch _ { none }
     _ = screen.push(output else panic("it didn't show {text}, but {screen.frame(0).text()}"))
   }
 }
@@ -31,6 +31,12 @@ fn main() {
   wait_for(terminal, edit screen, "paused")
   terminal.add(" ".bytes)
   wait_for(terminal, edit screen, "0:01 of 1:40")
+
+  heaviest_bar = "\x1b[5~".repeat(12) + "\x1b[C"
+  terminal.add("s{heaviest_bar.repeat(24)}{"]".repeat(55)}".bytes)
+  wait_for(terminal, edit screen, "7200.0 mm over 24:00")
+  terminal.add("se".bytes)
+  wait_for(terminal, edit screen, "Rained    64,800,000 64,800,000")
   terminal.add("q".bytes)
 
   // Read to the end, since it can't end while the terminal's buffer is full.
