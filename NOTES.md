@@ -11,3 +11,19 @@
 4. Dye never changes the flow.
 5. Violet water only comes from roofs that I dyed, and none of it goes missing.
 6. Water on the street only runs downhill.
+
+## Other rules
+- The map is 24 by 15 squares of 5 m, with the creek along its south edge. The creek never backs up. No water crosses the other edges.
+- A storm has 24 bars of 1 to 60 minutes, each of up to 300 mm an hour. The same rain falls on every square, in whole liters. A run ends an hour after the last rain, even if water is still standing.
+- Changing the layout or the storm starts both neighborhoods again. Fixes and dye stay, so a fix that was added during one run is there from the start of the next.
+- Roof squares that share a side are one building. It sheds onto a garden or a tank beside it, or else onto the lowest ground there. Street water goes around buildings.
+- A lawn soaks up 15 mm an hour, and holds 3 mm that never runs off. Paving soaks up nothing, and holds 5 liters a square.
+- Pipes that touch are joined, and run the shortest way to the creek, whatever the ground does. So a relief pipe isn't used if it's a longer way. Pipes that don't reach the creek run to their lowest square and back up from there.
+- Pipes that meet share the room in proportion to what they bring. A drain takes up to 25 liters a second, of the room that's left.
+- Water only comes up through manholes, and no higher than the highest drain upstream. Drains and manholes can't be under a roof.
+- A barrel holds 400 liters for each square of roof, and doesn't empty during a run.
+- A garden holds 5,000 liters and soaks away 100 mm an hour. A tank holds 15,000 liters. Each takes up to 50 liters a second from its square.
+- A tank on a pipe also takes what that pipe can't accept, and lets out 2 liters a second while the pipe is under half full. Elsewhere it stays full.
+- A fix that's removed or replaced tips its water out on its square.
+- "Stored" is all the water that's still on roofs and streets, or in pipes and fixes. A flood is 5 cm or more, and "Flooded" is the area that has had one during the run.
+- Dye marks the rain that falls after it's applied, in both neighborhoods. There's one violet, so dye one building at a time to see its share.
