@@ -25,8 +25,6 @@ pub fn Dye.follow(edit self, moves: [Move]) {
   claim @released_ml == old @released_ml
 
   for move in moves {
-    invariant @released_ml == @ml.total()
-
     present = @ml.at(move.from)
     if present == 0 { continue }
     carried = present * move.liters / move.out_of

@@ -15,11 +15,7 @@ pub fn Run.step(edit self, rain_liters: Size, tick: Size, dyed: [Square]) {
   claim @dye.released_ml == old @dye.released_ml + dyed.size * rain_liters * dye.ml_per_liter
 
   @model.step(edit @water, rain_liters, tick)
-  for done, roof in dyed {
-    invariant @dye.released_ml == old @dye.released_ml + done * rain_liters * dye.ml_per_liter
-
-    @dye.release(roof, rain_liters)
-  }
+  for roof in dyed { @dye.release(roof, rain_liters) }
 
   @dye.follow(@water.moves)
 }

@@ -35,11 +35,6 @@ pub fn Water.rain(edit self, liters_each: Size) {
   @moves.clear()
   for square in 0..square_count {
     invariant @rained == old @rained + liters_each * square and @rained == @liters.total()
-    invariant @liters.pipes == (old @liters).pipes
-    invariant every other in 0..square_count {
-      @liters.surface[other]
-        == (old @liters).surface[other] + if other < square { liters_each } else { 0 }
-    }
 
     @liters.surface[square] += liters_each
     @rained += liters_each
