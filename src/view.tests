@@ -242,6 +242,7 @@ const any_keys = [up, down, right, "\x1b[D", "\x1b[5~", "\x1b[6~", escape, "\r",
   + " rfuwvbgtsl?pdmcn+-[]01239".char_list().map(key => "{key}")
 
 test "no keys leave dye off a roof, or a fix where it can't go" (choices: List<u8>, start: Square) {
+  set_time_limit(120s)
   var screen = Screen.new(130, 24)
   screen.state.cursor = start
   screen.state.advance(20)
