@@ -17,7 +17,12 @@ pub data Puddle { liters: Size = 0, violet_ml: Size = 0 }
 
 pub fn Puddle.depth_mm(self) -> Size { @liters / liters_per_mm }
 
-pub fn Puddle.is_flood(self) -> Bool { @depth_mm() >= flood_mm }
+pub fn Puddle.is_flood(self) -> Bool {
+  // That's 5 cm of water on 25 m².
+  claim result == (@liters >= 1250)
+
+  @depth_mm() >= flood_mm
+}
 
 pub fn Puddle.violet_per_mille(self) -> Size { dye.per_mille(@violet_ml, @liters) }
 
@@ -34,7 +39,21 @@ pub type Floods {
 
 pub fn Floods.new() -> Floods { Floods {} }
 
+// A peak is only replaced by a deeper puddle, and then has that puddle's water and its dye.
+pub spec fn Floods.follows(self, before: Floods, run: Run) -> Bool {
+  every square in 0..square_count {
+    if run.water.liters.surface[square] > before.peaks[square].liters {
+      @peaks[square].liters == run.water.liters.surface[square]
+        and @peaks[square].violet_ml == run.dye.ml.surface[square]
+    } else {
+      @peaks[square] == before.peaks[square]
+    }
+  }
+}
+
 pub fn Floods.record(edit self, run: Run, period: Period) {
+  claim @follows(old self, run)
+
   while @periods.size <= period { @periods.push([0; square_count]) }
   for square in 0..square_count {
     puddle = puddle_at(run, square)
@@ -54,9 +73,21 @@ pub fn Floods.worst_square(self) -> Square? {
 }
 
 pub fn Floods.deepest_mm(self) -> Size {
+  claim every peak in @peaks { peak.liters / 25 <= result }
+  claim any peak in @peaks { peak.liters / 25 == result }
+
   var deepest = 0
-  for peak in @peaks { deepest = max(deepest, peak.depth_mm()) }
+  for at, peak in @peaks {
+    invariant (at == 0 and deepest == 0) or any seen in @peaks { seen.liters / 25 == deepest }
+
+    deepest = max(deepest, peak.depth_mm())
+  }
+
   deepest
 }
 
-pub fn Floods.area_m2(self) -> Size { @peaks.count(peak => peak.is_flood()) * grid.square_meters }
+pub fn Floods.area_m2(self) -> Size {
+  claim result == 25 * @peaks.count(peak => peak.liters >= 1250)
+
+  @peaks.count(peak => peak.is_flood()) * grid.square_meters
+}

@@ -47,6 +47,10 @@ pub fn Study.step(edit self) {
 
   claim @tick == old @tick + 1 and identical(@storm, old @storm)
 
+  // Each neighborhood's peaks are its own.
+  claim @your_floods.follows(old @your_floods, @yours)
+  claim @untouched_floods.follows(old @untouched_floods, @untouched)
+
   rain_liters = @storm.fall_during(@tick)
   period = floods.period_of(@tick, @storm.run_ticks())
   @yours.step(rain_liters, @tick, @dyed)
