@@ -1,7 +1,7 @@
 // A study and a way to read colors, for the tests of what's drawn.
 import extra/tui { Frame, Style }
 import ./fixes { Fixes }
-import ./grid { Square, square_at }
+import ./grid { square_at }
 import ./sample { low_corner }
 import ./storm { Preset }
 import ./study { Study }
@@ -30,13 +30,39 @@ pub fn receding() -> Study {
   study
 }
 
-// The two cells that a map has for a square, and the style of the first.
-pub fn square_on(map: Frame, square: Square) -> (Text, Style) {
-  var cells = List<(Char, Style)>()
-  for run in map.runs()[grid.row_of(square)] {
-    for mark in run.text.chars { cells.push((mark, run.style)) }
+// A square's two cells, and the style of the first.
+pub data Look { marks: Text, style: Style }
+
+// Every square of the map that begins at this column and row.
+pub fn squares_on(frame: Frame, left: Size = 0, top: Size = 0) -> List<Look> {
+  var looks = List<Look>()
+  for line in frame.runs()[top..][..grid.rows] {
+    var cells = List<(Char, Style)>()
+    for run in line {
+      for mark in run.text.chars { cells.push((mark, run.style)) }
+    }
+
+    for pair in cells[left..][..2 * grid.columns].chunks(2) {
+      looks.push(Look { marks: "{pair[0].0}{pair[1].0}", style: pair[0].1 })
+    }
   }
 
-  at = 2 * grid.column_of(square)
-  ("{cells[at].0}{cells[at + 1].0}", cells[at].1)
+  looks
+}
+
+// The same water, with no roof dyed.
+pub fn without_dye(study: Study) -> Study {
+  var plain = Study.new(study.layout(), study.fixes(), study.storm, [])
+  plain.advance(study.tick)
+  plain
+}
+
+// Violet is the only color here that has more red and more blue than green.
+pub fn is_violet(color: tui.Color) -> Bool {
+  color is :rgb(red, green, blue) and blue > red > green
+}
+
+pub fn is_more_violet(color: tui.Color, than: tui.Color) -> Bool {
+  (:rgb(red, _, blue), :rgb(other_red, _, other_blue)) = (color, than) else return false
+  red > other_red and blue > other_blue
 }

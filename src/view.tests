@@ -1,5 +1,7 @@
 // A Session runs the view with no terminal.
 import ./grid { square_at }
+import ./sample
+import ./scenes
 
 const up = "\x1b[A"
 const right = "\x1b[C"
@@ -14,11 +16,13 @@ fn Screen.new(columns: Int = 80, rows: Int = 24) -> Screen {
   Screen { state: App.new(), session: ui.Session.new((columns, rows)) }
 }
 
-// Returns the text on the screen after these keys.
-fn Screen.press(edit self, keys: Str) -> Text {
+fn Screen.frame_after(edit self, keys: Str) -> Frame {
   @session.send_keys(keys, uses_alt: false)
-  @session.render((edit provider) => with ui.View = edit provider { show(edit @state) }).text()
+  @session.render((edit provider) => with ui.View = edit provider { show(edit @state) })
 }
+
+// Returns the text on the screen after these keys.
+fn Screen.press(edit self, keys: Str) -> Text { @frame_after(keys).text() }
 
 fn Screen.wait(edit self, frames: Int) -> Text {
   for _ in 0..frames {
@@ -142,6 +146,68 @@ test "a wide window shows both neighborhoods, and a fix only in one" {
   expect shown.contains("Yours, now") and shown.contains("Untouched, now")
   expect marks_at(shown, square_at(17, 10)) == "T "
   expect marks_at(shown, square_at(17, 10), second_map_column) == "# "
+}
+
+// The cursor is left out, since it's drawn over the map.
+fn expect_map(shown: Frame, column: Size, title: Str, map: Frame) {
+  expect shown.text().lines()[map_row - 1].char_list()[column..][..title.size] == title.char_list()
+  (seen, drawn) = (scenes.squares_on(shown, column, map_row), scenes.squares_on(map))
+  for square in 0..grid.square_count {
+    if square != sample.low_corner { expect seen[square] == drawn[square] }
+  }
+}
+
+test "each map is of the neighborhood that its title names" {
+  var wide = Screen.new(130, 24), narrow = Screen.new()
+  study = scenes.receding()
+  (wide.state.study, narrow.state.study) = (study, study)
+  your_peaks = flood_map.draw_peaks(study, study.your_floods)
+  untouched_peaks = flood_map.draw_peaks(study, study.untouched_floods)
+  untouched_now = live_map.draw(study, study.untouched)
+  for (keys, your_title, yours, untouched_title, untouched) in [
+    ("", "Yours, now", live_map.draw(study, study.yours), "Untouched, now", untouched_now),
+    ("\t", "Yours, peak", your_peaks, "Untouched, peak", untouched_peaks),
+    ("\t", "Change in peak", flood_map.draw_change(study), "Untouched, peak", untouched_peaks),
+  ] {
+    both = wide.frame_after(keys)
+    expect_map(both, 0, your_title, yours)
+    expect_map(both, second_map_column, untouched_title, untouched)
+    expect_map(narrow.frame_after("{keys}u"), 0, untouched_title, untouched)
+    expect_map(narrow.frame_after("u"), 0, your_title, yours)
+  }
+}
+
+test "the panel and the chart are about the square under the cursor" {
+  var screen = Screen.new()
+  screen.state.study = scenes.receding()
+  shown = screen.press(up)
+  (study, cursor) = (screen.state.study, square_at(17, 9))
+  for part in [panel.draw(study, cursor), chart.draw(study, cursor)] {
+    for line in part.text().lines() { expect shown.contains(line) }
+  }
+}
+
+test "w goes to your own worst flood, or to the untouched one if you have none" {
+  var screen = Screen.new()
+
+  // A tank that's tipped out on a lawn makes a deeper flood than the corner's.
+  _ = screen.press("{right.repeat(2)}t")
+  screen.state.advance(40 * grid.ticks_per_minute)
+  _ = screen.press("t")
+  screen.state.advance(1)
+  _ = screen.press("{to_house}w")
+  expect screen.state.study.untouched_floods.worst_square() == sample.low_corner
+  expect screen.state.cursor == screen.state.study.your_floods.worst_square()
+  expect screen.state.cursor != sample.low_corner
+
+  screen.state.rewind()
+  for square, plot in sample.neighborhood().plots {
+    if plot.cover is :paving { screen.state.study.set_fix(square, :tank) }
+  }
+
+  _ = screen.press("ew")
+  expect screen.state.study.your_floods.worst_square() is none
+  expect screen.state.cursor == sample.low_corner
 }
 
 test "w goes to the worst flood, if there's been one" {

@@ -1,0 +1,59 @@
+import ./fixes { Fixes }
+import ./grid { square_at }
+import ./sample { low_corner }
+import ./scenes { is_more_violet, squares_on }
+import ./storm { Preset }
+
+test "the map of peaks has each one's centimeters, and its violet, after the flood has drained" {
+  var study = scenes.before_storm()
+  study.advance(study.storm.run_ticks())
+  plain = scenes.without_dye(study)
+  for (record, clear_record) in [
+    (study.your_floods, plain.your_floods),
+    (study.untouched_floods, plain.untouched_floods),
+  ] {
+    (dyed, clear) =
+      (squares_on(draw_peaks(study, record)), squares_on(draw_peaks(plain, clear_record)))
+    expect is_more_violet(dyed[low_corner].style.background, clear[low_corner].style.background)
+    for square, peak in record.peaks {
+      expect dyed[square].marks.trim().to_int()
+        == if peak.liters >= 250 { peak.liters / 250 } else { none }
+      if peak.liters < 250 { continue }
+      is_tinted = is_more_violet(dyed[square].style.background, clear[square].style.background)
+      expect is_tinted == (peak.violet_ml >= 2 * peak.liters)
+    }
+  }
+}
+
+test "the map of changes is green where yours is lower, and red where it's higher" {
+  var study = Study.new(sample.neighborhood(), Fixes {}, Preset.cloudburst.storm(), [])
+  (kept, tipped) = (low_corner, square_at(7, 10))
+  for square in [kept, tipped] { study.set_fix(square, :tank) }
+  study.advance(30 * grid.ticks_per_minute)
+  study.set_fix(tipped, none)
+  study.advance(1)
+
+  var marks_seen = Set<Text>()
+  for square, look in squares_on(draw_change(study)) {
+    yours_mm = study.your_floods.peaks[square].liters / 25
+    cm = (yours_mm - study.untouched_floods.peaks[square].liters / 25) / 10
+    if cm == 0 {
+      expect look.marks.to_int() is none
+      continue
+    }
+
+    // From 10 cm, there's no room for a sign.
+    expect look.marks.to_int() == if cm.abs() < 10 { cm } else { cm.abs() }
+    :rgb(red, green, _) = look.style.background else panic("it has no color")
+    expect (red > green) == (cm > 0)
+    marks_seen.add(if cm >= 10 { "large" } else { look.marks[..1] })
+  }
+
+  expect marks_seen == Set.of(["-", "+", "large"])
+}
+
+test label {
+  1   => " 1"
+  99  => "99"
+  100 => "++"
+}
