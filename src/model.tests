@@ -35,6 +35,33 @@ test "a paved slope sheds all but a film into the creek" {
   expect water.liters.discharged == 95 * square_count
 }
 
+test "3 mm stays on a lawn, and any more runs off" {
+  slope = Layout.empty()
+  var water = Model.new(slope).dry_water()
+  water.rain(75)
+  ground.run_downhill(edit water, slope)
+  expect water.moves.is_empty()
+  water.rain(1)
+  for _ in 0..100 { ground.run_downhill(edit water, slope) }
+  expect water.liters.surface.all(liters => liters == 75)
+}
+
+test "water runs faster over paving than lawn, and twice as fast down four times the slope" {
+  (cover, film, level_mm, liters) =
+    each((Cover.paving, 5, 400, 900), (Cover.paving, 5, 1600, 1800), (Cover.lawn, 75, 400, 200))
+
+  // Only the row by the creek is open, and its water stands 40 or 160 cm above the bank.
+  var bank = walled(:roof)
+  for column in 0..grid.columns {
+    bank.plots[square_at(column, grid.rows - 1)] = Plot { cover, height: level_mm - 72 - film / 25 }
+  }
+
+  var water = Model.new(bank).dry_water()
+  water.rain(1800 + film)
+  ground.run_downhill(edit water, bank)
+  expect water.liters.discharged == liters * grid.columns
+}
+
 test "water gathers in a hollow, and settles level" {
   var yard = walled(:paving)
   (deep, shallow) = (square_at(5, 5), square_at(6, 5))
@@ -52,6 +79,10 @@ test "a roof sheds onto the lowest ground beside it, and no water runs onto it" 
   yard.plots[hollow].height = 990
   expect Model.new(yard).downspouts == [Downspout { roofs: [roof], onto: :surface(hollow) }]
   expect after_rain(yard, 500, 1, 100).liters.surface[roof] == 0
+}
+
+test "a roof sheds a tenth of its water in a tick" {
+  expect after_rain(walled(:roof), 100, 1, 1).liters.surface.all(liters => liters == 81)
 }
 
 test "a roof over the whole map sheds into the creek" {
@@ -95,6 +126,17 @@ test "a pipe that's large enough carries all that its drain takes" {
   expect pipe_discharge(water) == 75 and spilled(water, manhole) == 0
 }
 
+test "each size of pipe carries its liters a second, when it's given more" {
+  size = each(1..10)
+  var plan = street(size)
+  for row in 0..=12 {
+    plan.plots[square_at(5, row)].pipe = Pipe { size: 9, opening: :drain }
+  }
+
+  liters_per_second = [10, 20, 30, 40, 60, 80, 120, 160, 240][size - 1]
+  expect pipe_discharge(after_rain(plan, 100, 40, 0)) == 3 * liters_per_second
+}
+
 test "what a small pipe can't accept comes up through the manhole above it" {
   water = in_a_downpour(street(1))
   expect pipe_discharge(water) == 30 and spilled(water, manhole) == 45
@@ -130,6 +172,55 @@ test "water doesn't come up through a manhole that's higher than every drain" {
   var plan = street(1)
   plan.plots[manhole].height = 2000
   expect spilled(in_a_downpour(plan), manhole) == 0
+}
+
+test "a manhole fills a pit to the level of the highest drain upstream, and no higher" {
+  var plan = street(1)
+  for edit plot in plan.plots { plot.cover = :roof }
+  for row in [2, 4, 6] { plan.plots[square_at(5, row)].cover = :paving }
+  plan.plots[square_at(5, 4)].pipe = Pipe { size: 9, opening: :drain }
+
+  // The roofs all shed by the garden on the upper drain, so only the manhole feeds its pit.
+  (upper_height, lower_height) = each((900, 800), (800, 900))
+  plan.plots[upper_drain].height = upper_height
+  plan.plots[square_at(5, 4)].height = lower_height
+  (model, wet) = with_fix(plan, upper_drain, :garden, 100, 1)
+  var water = wet
+  for tick in 0..400 { model.step(edit water, 0, tick) }
+  expect ground.level(plan, water, manhole) == 900 * 25
+}
+
+test "a relief pipe that's a longer way to the creek isn't used" {
+  var plan = street(1)
+  plan.plots[square_at(6, 5)].pipe = Pipe { size: 9 }
+  for row in 5..grid.rows { plan.plots[square_at(7, row)].pipe = Pipe { size: 9 } }
+  water = in_a_downpour(plan)
+  expect spilled(water, manhole) == 45 and water.liters.pipes[square_at(7, 14)] == 0
+  expect Model.new(plan).sewer.direction_at(square_at(6, 5)) == :east
+}
+
+test "pipes run to the creek whatever the ground does, or else to their lowest square" {
+  var plan = street(3)
+  plan.plots[square_at(5, 4)].height = 0
+  expect Model.new(plan).sewer.direction_at(manhole) == :south
+  plan.plots[lower_drain].pipe = none
+  sewer = Model.new(plan).sewer
+  expect sewer.direction_at(manhole) == :north and sewer.direction_at(upper_drain) == :south
+  expect sewer.direction_at(square_at(5, 4)) is none
+}
+
+test "pipes that meet share the room in proportion to what they bring" {
+  var plan = street(1)
+  (junction, branch) = (square_at(5, 7), square_at(4, 7))
+  plan.plots[branch].pipe = Pipe { size: 9 }
+  model = Model.new(plan)
+  var water = model.dry_water()
+  water.rain(400)
+  water.move(:surface(manhole), :pipe(manhole), 400)
+  water.move(:surface(branch), :pipe(branch), 100)
+  model.step(edit water, 0, 0)
+  expect moved(water, :pipe(manhole), :pipe(junction)) == 24
+  expect moved(water, :pipe(branch), :pipe(junction)) == 6
 }
 
 test "two pipes that meet at a full one both back up" {
@@ -220,4 +311,24 @@ test "a fix that's removed tips its water out" {
   model.set_fix(edit water, manhole, none)
   expect water.liters.stores[manhole] == 0
   expect water.liters.surface[manhole] == full.liters.surface[manhole] + 15_000
+}
+
+test "a fix that's replaced tips its water out, and one that's set again keeps it" {
+  (built, full) = with_fix(street(1), manhole, :tank, 60, 200)
+  var model = built, water = copy full
+  model.set_fix(edit water, manhole, :tank)
+  expect water == full
+  model.set_fix(edit water, manhole, :garden)
+  expect water.liters.stores[manhole] == 0
+  expect water.liters.surface[manhole] == full.liters.surface[manhole] + 15_000
+}
+
+test "a downspout goes back to the lowest ground when its garden is removed" {
+  (roof, bed, hollow) = (square_at(5, 5), square_at(6, 5), square_at(4, 5))
+  var yard = yard_with_roof(roof)
+  yard.plots[hollow].height -= 50
+  (built, wet) = with_fix(yard, bed, :garden, 2, 1)
+  var model = built, water = wet
+  model.set_fix(edit water, bed, none)
+  expect model.downspouts == [Downspout { roofs: [roof], onto: :surface(hollow) }]
 }

@@ -44,6 +44,20 @@ test "rewinding keeps the fixes and the dye, and dries everything" {
   expect again.fixes() == study.fixes() and again.dyed == study.dyed
 }
 
+test "dye marks the rain that falls while it's on, in both neighborhoods" {
+  roof = square_at(1, 0)
+
+  // This is 5 liters a tick.
+  var study = Study.new(sample.neighborhood(), Fixes {}, Storm.of([240], 5), [])
+  study.advance(10)
+  study.set_dye(roof, true)
+  expect study.yours.dye.ml.stored() == 0
+  study.advance(20)
+  study.set_dye(roof, false)
+  study.advance(10)
+  expect study.yours.dye.released_ml == 100_000 and study.untouched.dye == study.yours.dye
+}
+
 type Ticks = Int where 0 <= it <= 12
 type Action = wait(Ticks) | fix(Square, Fix?) | dye(Square, Bool)
 

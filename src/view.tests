@@ -234,6 +234,16 @@ test "looking at the storm only pauses it, and changing it starts again" {
   expect liters_shown(screen.press("{up}s"), "Rained") == [0, 0]
 }
 
+test "fixes and dye stay when the storm or the layout changes" {
+  var screen = Screen.new()
+  _ = screen.press("t{to_house}bve")
+  before = copy screen.state.study
+  _ = screen.press(each("s2", "s3", "s]", "l+", "l5"))
+  after = screen.state.study
+  expect after.tick == 0 and after.yours.water.rained == 0 and after.your_floods.deepest_mm() == 0
+  expect after.fixes() == before.fixes() and after.dyed == before.dyed
+}
+
 test "a bar stops at no rain and at the heaviest" {
   var screen = Screen.new()
   expect screen.press("s0-").contains("From 0:00 to 0:05, 0 mm/h")
