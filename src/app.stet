@@ -183,7 +183,7 @@ fn App.change_layout(edit self, plan: Layout, kept_fixes: Fixes) {
 
   lost_dye = @study.dyed.filter(roof => not plan.is_roof(roof))
   @undo_history.push(Frozen.of(Undo { layout: @study.layout(), lost_fixes, lost_dye }))
-  @study = Study.new(plan, kept_fixes, @study.storm, @study.dyed.filter(roof => plan.is_roof(roof)))
+  @study = Study.new(plan, kept_fixes, @study.storm, @study.dyed)
 }
 
 // The fixes and the dye that have been added since the change stay, where they still suit.
@@ -198,6 +198,5 @@ pub fn App.undo(edit self) {
     if restored.on[square] is none { restored.on[square] = fix }
   }
 
-  dyed = @study.dyed.filter(roof => last.layout.is_roof(roof)) + last.lost_dye
-  @study = Study.new(last.layout, restored, @study.storm, dyed)
+  @study = Study.new(last.layout, restored, @study.storm, @study.dyed + last.lost_dye)
 }

@@ -22,12 +22,25 @@ pub type Study {
   // The untouched one is the same neighborhood with nothing added.
   claim identical(@untouched.model.layout, @yours.model.layout)
   claim every fix in @untouched.model.fixes.on { fix is none }
+  // Only roofs are dyed, and none of them twice over.
+  claim every roof in @dyed { @yours.model.layout.plots[roof].cover is :roof }
+  claim every square: Square { @dyed.count_of(square) <= 1 }
 
-// A study begins dry, just before the storm. To change the layout or the storm, begin another.
+// A study begins dry, just before the storm. To change the layout or the storm, begin another. Any
+// dye on a square that's no longer a roof is dropped.
 pub fn Study.new(layout: Layout, fixes: Fixes, storm: Storm, dyed: [Square]) -> Study {
+  claim every square: Square {
+    result.dyed.has(square) == (dyed.has(square) and layout.is_roof(square))
+  }
+
+  var dyed_roofs = List<Square>()
+  for square in dyed {
+    if layout.is_roof(square) { dyed_roofs.push_unique(square) }
+  }
+
   Study {
     storm,
-    dyed: copy dyed,
+    dyed: dyed_roofs,
     yours: Run.new(Model.new(layout, fixes)),
     untouched: Run.new(Model.new(layout)),
     your_floods: Floods.new(),
@@ -75,9 +88,13 @@ pub fn Study.set_fix(edit self, square: Square, fix: Fix?) {
   @yours.set_fix(square, fix)
 }
 
-// Rain that falls on a dyed roof from now on is violet, in both neighborhoods.
+// Rain that falls on a dyed roof from now on is violet, in both neighborhoods. Other squares don't
+// take dye.
 pub fn Study.set_dye(edit self, roof: Square, is_dyed: Bool) {
   claim identical(self, Study { ..old self, dyed: @dyed })
+  claim @dyed.has(roof) == (is_dyed and @layout().is_roof(roof))
+  claim every other: Square { other == roof or @dyed.has(other) == (old @dyed).has(other) }
 
+  if not @layout().is_roof(roof) { return }
   if is_dyed { @dyed.push_unique(roof) } else { @dyed.retain(each => each != roof) }
 }

@@ -58,6 +58,14 @@ test "dye marks the rain that falls while it's on, in both neighborhoods" {
   expect study.yours.dye.released_ml == 100_000 and study.untouched.dye == study.yours.dye
 }
 
+test "only roofs take dye, and only once" {
+  roof = square_at(1, 0)
+  var study = Study.new(sample.neighborhood(), Fixes {}, Storm.of([], 5), [roof, low_corner, roof])
+  study.set_dye(roof, true)
+  study.set_dye(low_corner, true)
+  expect study.dyed == [roof]
+}
+
 type Ticks = Int where 0 <= it <= 12
 type Action = wait(Ticks) | fix(Square, Fix?) | dye(Square, Bool)
 
@@ -95,7 +103,9 @@ test "on any layout, dye changes no water, and fixes don't touch the untouched" 
 ) {
   var study = Study.new(layout, Fixes {}, Storm.of([300, rate], 1), [])
   study.advance(15)
-  var undyed = copy study, unfixed = copy study
+  var undyed = copy study
+  for square in 0..square_count by 2 { study.set_dye(square, true) }
+  var unfixed = copy study
   for action in actions {
     study.act(action)
     if action is not :dye(_, _) { undyed.act(action) }
