@@ -1,7 +1,7 @@
 // Violet dye. It's told where the water went, and has no way to change that.
 import ./grid { Square }
-import ./pools { Pools }
-import ./water { Move }
+import ./pools { Place, Pools }
+import ./water { Move, Water, held_after, liters_into, liters_out_of }
 
 // Dyed water is counted in milliliters, so that rounding doesn't strand a weak trace of it.
 pub const ml_per_liter = 1000
@@ -15,22 +15,66 @@ pub fn Dye.new() -> Dye { Dye {} }
 // Marks the rain that has just fallen on this roof.
 pub fn Dye.release(edit self, roof: Square, liters: Size) {
   claim @released_ml == old @released_ml + liters * ml_per_liter
+  claim every place: Place {
+    @ml.at(place) == (old @ml).at(place) + if place == :surface(roof) { 1000 * liters } else { 0 }
+  }
 
   @ml.surface[roof] += liters * ml_per_liter
   @released_ml += liters * ml_per_liter
 }
 
+// Goes with the water's moves, from the one at `first` on.
+pub fn Dye.follow(edit self, water: Water, first: Size) {
+  proved require first <= water.moves.size
+  proved require every place: Place {
+    @ml.at(place) <= 1000 * held_after(water.start, water.moves[..first], place)
+  }
+
+  claim @released_ml == old @released_ml
+  claim every place: Place { @ml.at(place) <= 1000 * water.liters.at(place) }
+
+  // Dye only comes and goes with water.
+  claim every place: Place {
+    -1000 * liters_out_of(water.moves[first..], place)
+      <= @ml.at(place) - (old @ml).at(place)
+      <= 1000 * liters_into(water.moves[first..], place)
+  }
+
+  for at in first..water.moves.size {
+    invariant every place: Place {
+      @ml.at(place) <= 1000 * held_after(water.start, water.moves[..at], place)
+    }
+
+    invariant every place: Place {
+      -1000 * liters_out_of(water.moves[first..at], place)
+        <= @ml.at(place) - (old @ml).at(place)
+        <= 1000 * liters_into(water.moves[first..at], place)
+    }
+
+    @go_with(water.moves[at])
+  }
+}
+
 // Each place's water is well mixed, so a move takes the same fraction of the dye as of the water.
-pub fn Dye.follow(edit self, moves: [Move]) {
+fn Dye.go_with(edit self, move: Move) {
+  proved require move.from != move.to and @ml.at(move.from) <= 1000 * move.out_of
+
+  spec share = (old @ml).at(move.from) * move.liters / move.out_of
+  claim @ml.at(move.from) == (old @ml).at(move.from) - share
+  claim @ml.at(move.to) == (old @ml).at(move.to) + share
+  claim every other: Place {
+    other == move.from or other == move.to or @ml.at(other) == (old @ml).at(other)
+  }
+
+  // Rounding leaves neither the water that goes nor the water that stays more than all dyed.
+  claim 0 <= share <= 1000 * move.liters and @ml.at(move.from) <= 1000 * (move.out_of - move.liters)
   claim @released_ml == old @released_ml
 
-  for move in moves {
-    present = @ml.at(move.from)
-    if present == 0 { continue }
-    carried = present * move.liters / move.out_of
-    @ml.set(move.from, present - carried)
-    @ml.set(move.to, @ml.at(move.to) + carried)
-  }
+  present = @ml.at(move.from)
+  if present == 0 { return }
+  carried = present * move.liters / move.out_of
+  @ml.set(move.from, present - carried)
+  @ml.set(move.to, @ml.at(move.to) + carried)
 }
 
 // How many parts in a thousand of some water are dyed.
@@ -39,10 +83,13 @@ pub fn per_mille(dyed_ml: Size, liters: Size) -> Size {
 }
 
 test "a move takes its share of the dye, and the last one takes the rest" {
-  var dye = Dye.new()
+  var water = Water.new([30; grid.square_count]), dye = Dye.new()
+  water.rain(3)
   dye.release(0, 1)
-  dye.follow([Move { from: :surface(0), to: :pipe(0), liters: 1, out_of: 3 }])
+  water.move(:surface(0), :pipe(0), 1)
+  dye.follow(water, 0)
   expect dye.ml.pipes[0] == 333 and dye.ml.surface[0] == 667
-  dye.follow([Move { from: :surface(0), to: :soil, liters: 2, out_of: 2 }])
+  water.move(:surface(0), :soil, 2)
+  dye.follow(water, 1)
   expect dye.ml.soaked == 667 and dye.ml.surface[0] == 0
 }

@@ -3,6 +3,7 @@ import ./fixes { Fix, Fixes }
 import ./grid { Square, square_count }
 import ./ground
 import ./layout { Layout }
+import ./pools { Place }
 import ./roofs { Downspout }
 import ./sewer { Sewer }
 import ./water { Water }
@@ -22,6 +23,7 @@ pub fn Model.new(layout: Layout, fixes: Fixes = Fixes {}) -> Model {
 // Adds, replaces or removes a fix. Whatever was there tips its water out on the square.
 pub fn Model.set_fix(edit self, edit water: Water, square: Square, fix: Fix?) {
   claim water.rained == old water.rained
+  claim identical(water.start, old water.start) and (old water.moves).is_prefix_of(water.moves)
 
   if @fixes.on[square] == fix { return }
   water.move_all(:store(square), :surface(square))
@@ -37,6 +39,10 @@ pub fn Model.dry_water(self) -> Water {
 
 pub fn Model.step(self, edit water: Water, rain_liters: Size, tick: Size) {
   claim water.rained == old water.rained + rain_liters * square_count
+  claim every place: Place {
+    water.start.at(place)
+      == (old water.liters).at(place) + if place is :surface(_) { rain_liters } else { 0 }
+  }
 
   water.rain(rain_liters)
   roofs.shed(edit water, @downspouts, @fixes)

@@ -4,28 +4,54 @@ import ./fixes { Fix }
 import ./grid { Square, square_count }
 import ./model { Model }
 import ./pools { Place }
-import ./water { Water }
+import ./water { Water, liters_into, liters_out_of }
 
 pub type Run { pub readonly model: Model, pub readonly water: Water, pub readonly dye: Dye }
+  // No place has more dyed water than it has water.
+  claim every place: Place { @dye.ml.at(place) <= 1000 * @water.liters.at(place) }
+
+pub spec fn has_no_repeats(squares: [Square]) -> Bool {
+  every square: Square { squares.count_of(square) <= 1 }
+}
+
+spec fn dyed_rain(dyed: [Square], rain_liters: Int, place: Place) -> Int {
+  if place is :surface(square) and dyed.has(square) { rain_liters } else { 0 }
+}
 
 pub fn Run.new(model: Model) -> Run { Run { model, water: model.dry_water(), dye: Dye.new() } }
 
 pub fn Run.step(edit self, rain_liters: Size, tick: Size, dyed: [Square]) {
+  proved require has_no_repeats(dyed)
+
   claim @water.rained == old @water.rained + rain_liters * square_count
   claim @dye.released_ml == old @dye.released_ml + dyed.size * rain_liters * dye.ml_per_liter
 
-  @model.step(edit @water, rain_liters, tick)
-  for roof in dyed { @dye.release(roof, rain_liters) }
+  // Each dyed square gets its own rain's dye. All other dye comes and goes with the water's moves.
+  claim every place: Place {
+    -1000 * liters_out_of(@water.moves, place)
+      <= @dye.ml.at(place) - (old @dye.ml).at(place) - 1000 * dyed_rain(dyed, rain_liters, place)
+      <= 1000 * liters_into(@water.moves, place)
+  }
 
-  @dye.follow(@water.moves)
+  @model.step(edit @water, rain_liters, tick)
+  for at, roof in dyed {
+    invariant every place: Place {
+      @dye.ml.at(place)
+        == (old @dye.ml).at(place) + 1000 * dyed_rain(dyed[..at], rain_liters, place)
+    }
+
+    @dye.release(roof, rain_liters)
+  }
+
+  @dye.follow(@water, 0)
 }
 
 pub fn Run.set_fix(edit self, square: Square, fix: Fix?) {
-  claim @water.rained == old @water.rained
+  claim @water.rained == old @water.rained and @dye.released_ml == old @dye.released_ml
 
   already_followed = @water.moves.size
   @model.set_fix(edit @water, square, fix)
-  @dye.follow(@water.moves[already_followed..])
+  @dye.follow(@water, already_followed)
 }
 
 pub fn Run.dye_per_mille(self, place: Place) -> Size {
@@ -47,7 +73,7 @@ pub fn dye_is_passive_in_a_tick(
   rain_liters: Size,
   tick: Size,
 ) -> ProofOnly<Bool> {
-  proved require flows_alike(a, b)
+  proved require flows_alike(a, b) and has_no_repeats(dyed_a) and has_no_repeats(dyed_b)
   claim result
 
   var first = a, second = b

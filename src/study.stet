@@ -24,7 +24,7 @@ pub type Study {
   claim every fix in @untouched.model.fixes.on { fix is none }
   // Only roofs are dyed, and none of them twice over.
   claim every roof in @dyed { @yours.model.layout.plots[roof].cover is :roof }
-  claim every square: Square { @dyed.count_of(square) <= 1 }
+  claim run.has_no_repeats(@dyed)
 
 // A study begins dry, just before the storm. To change the layout or the storm, begin another. Any
 // dye on a square that's no longer a roof is dropped.

@@ -6,6 +6,22 @@ import ./pools { Place, Pools }
 // `out_of` is how much there was at `from` just before.
 pub data Move { from: Place, to: Place, liters: Size, out_of: Size } where 0 < liters <= out_of
 
+pub spec fn liters_into(moves: [Move], place: Place) -> Int {
+  claim result >= 0
+
+  moves.sum(move => if move.to == place { move.liters } else { 0 })
+}
+
+pub spec fn liters_out_of(moves: [Move], place: Place) -> Int {
+  claim result >= 0
+
+  moves.sum(move => if move.from == place { move.liters } else { 0 })
+}
+
+pub spec fn held_after(start: Pools, moves: [Move], place: Place) -> Int {
+  start.at(place) + liters_into(moves, place) - liters_out_of(moves, place)
+}
+
 pub type Water {
   pub readonly liters: Pools = Pools {},
   pub readonly rained: Size = 0,
@@ -13,11 +29,19 @@ pub type Water {
   pub readonly pipe_volumes: [Size; square_count],
   // The moves since the latest rain, in order, for the dye to follow.
   pub readonly moves: List<Move> = [],
+  // Where the water was before those moves. Only claims read it, but a ProofOnly field would take
+  // `==` away from the tests.
+  pub readonly start: Pools = Pools {},
 }
   // Rainfall equals water stored, soaked away and discharged, to the liter.
   claim @rained == @liters.total()
   // No pipe is ever more than full.
   claim every square in 0..square_count { @liters.pipes[square] <= @pipe_volumes[square] }
+  // The moves are a true record, so a claim about them is a claim about the water.
+  claim every place: Place { @liters.at(place) == held_after(@start, @moves, place) }
+  claim every at, move in @moves {
+    move.from != move.to and move.out_of == held_after(@start, @moves[..at], move.from)
+  }
 
 pub fn Water.new(pipe_volumes: [Size; square_count]) -> Water { Water { pipe_volumes } }
 
@@ -32,6 +56,11 @@ pub fn Water.rain(edit self, liters_each: Size) {
     @liters.surface[square] == (old @liters).surface[square] + liters_each
   }
 
+  claim @moves.is_empty()
+  claim every place: Place {
+    @start.at(place) == (old @liters).at(place) + if place is :surface(_) { liters_each } else { 0 }
+  }
+
   @moves.clear()
   for square in 0..square_count {
     invariant @rained == old @rained + liters_each * square and @rained == @liters.total()
@@ -39,6 +68,8 @@ pub fn Water.rain(edit self, liters_each: Size) {
     @liters.surface[square] += liters_each
     @rained += liters_each
   }
+
+  @start = @liters
 }
 
 // Moves as much of `wanted` as is there and will fit.
@@ -60,6 +91,15 @@ pub fn Water.move(edit self, from: Place, to: Place, wanted: Size) {
   }
 
   claim @rained == old @rained
+  claim every place: Place {
+    liters_into(@moves, place)
+      == liters_into(old @moves, place) + if place == to { accepted } else { 0 }
+  }
+
+  claim every place: Place {
+    liters_out_of(@moves, place)
+      == liters_out_of(old @moves, place) + if place == from { accepted } else { 0 }
+  }
 
   out_of = @liters.at(from)
   var liters = min(wanted, out_of)
