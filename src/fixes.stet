@@ -39,6 +39,8 @@ pub fn Fixes.count(self, fix: Fix) -> Size { @on.count(each => each == fix) }
 // Gardens and tanks take the water that reaches them. A garden soaks it away, and a tank lets it
 // into the pipe on its square while that's under half full.
 pub fn Fixes.work(self, edit water: Water, tick: Size) {
+  claim water.left_no_pipe_since(old water)
+
   soak = grid.share_of_hour(garden_soak_mm_per_hour * liters_per_mm, tick)
   for square, built in @on {
     fix = built else continue

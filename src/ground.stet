@@ -47,6 +47,8 @@ fn run_toward(edit water: Water, layout: Layout, from: Square, to: Square) {
 }
 
 fn run_between(edit water: Water, layout: Layout, a: Square, b: Square) {
+  claim water.left_no_pipe_since(old water)
+
   if layout.is_roof(a) or layout.is_roof(b) { return }
   if level(layout, water, a) > level(layout, water, b) {
     run_toward(edit water, layout, a, b)
@@ -56,6 +58,8 @@ fn run_between(edit water: Water, layout: Layout, a: Square, b: Square) {
 }
 
 pub fn run_downhill(edit water: Water, layout: Layout) {
+  claim water.left_no_pipe_since(old water)
+
   // Taking every other pair keeps water from crossing the whole map in one sweep, which would make
   // it run faster to the south and east.
   for parity in 0..2 {
@@ -92,6 +96,8 @@ pub fn run_downhill(edit water: Water, layout: Layout) {
 }
 
 pub fn soak_lawns(edit water: Water, layout: Layout, tick: Size) {
+  claim water.left_no_pipe_since(old water)
+
   liters = grid.share_of_hour(lawn_soak_mm_per_hour * liters_per_mm, tick)
   for square in 0..square_count {
     if layout.plots[square].cover is :lawn { water.move(:surface(square), :soil, liters) }

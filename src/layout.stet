@@ -19,10 +19,32 @@ pub data Layout { plots: [Plot; square_count] }
 
 const capacities: [Size; 9] = [10, 20, 30, 40, 60, 80, 120, 160, 240]
 
-pub fn liters_per_second(size: PipeSize) -> Size { capacities[size - 1] }
+// The sizes as NOTES.md gives them, written apart from the code's list so that claims can check it.
+pub spec fn rated_liters_per_second(pipe: Pipe?) -> Int {
+  match pipe?.size else 0 {
+    1 => 10
+    2 => 20
+    3 => 30
+    4 => 40
+    5 => 60
+    6 => 80
+    7 => 120
+    8 => 160
+    9 => 240
+    else => 0
+  }
+}
+
+pub fn liters_per_second(size: PipeSize) -> Size {
+  claim result == rated_liters_per_second(Pipe { size })
+
+  capacities[size - 1]
+}
 
 // A pipe holds one tick's flow, so a full one is running at its capacity unless it's blocked.
 pub fn Plot.pipe_volume(self) -> Size {
+  claim result == 3 * rated_liters_per_second(@pipe)
+
   if @pipe is some(pipe) { liters_per_second(pipe.size) * grid.seconds_per_tick } else { 0 }
 }
 

@@ -2,11 +2,11 @@
 import ./fixes { Fix, Fixes }
 import ./grid { Square, square_count }
 import ./ground
-import ./layout { Layout }
+import ./layout { Layout, rated_liters_per_second }
 import ./pools { Place }
 import ./roofs { Downspout }
 import ./sewer { Sewer }
-import ./water { Water }
+import ./water { Water, liters_into, liters_out_of }
 
 // A layout and its fixes, with the routes that follow from them.
 pub type Model {
@@ -32,6 +32,10 @@ pub fn Model.set_fix(edit self, edit water: Water, square: Square, fix: Fix?) {
 }
 
 pub fn Model.dry_water(self) -> Water {
+  claim every square: Square {
+    result.pipe_volumes[square] == 3 * rated_liters_per_second(@layout.plots[square].pipe)
+  }
+
   var volumes: [Size; square_count] = [0; square_count]
   for square, plot in @layout.plots { volumes[square] = plot.pipe_volume() }
   Water.new(volumes)
@@ -42,6 +46,11 @@ pub fn Model.step(self, edit water: Water, rain_liters: Size, tick: Size) {
   claim every place: Place {
     water.start.at(place)
       == (old water.liters).at(place) + if place is :surface(_) { rain_liters } else { 0 }
+  }
+
+  claim every square: Square {
+    liters_into(water.moves, :pipe(square)) <= water.pipe_volumes[square]
+      and liters_out_of(water.moves, :pipe(square)) <= water.pipe_volumes[square]
   }
 
   water.rain(rain_liters)

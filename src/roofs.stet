@@ -8,7 +8,7 @@ import ./water { Water }
 // A roof sheds a tenth of its water in each tick.
 const shedding_ticks = 10
 
-pub data Downspout { roofs: List<Square>, onto: Place }
+pub data Downspout { roofs: List<Square>, onto: Place } where onto is :surface(_) | :creek
 
 // A garden or a tank beside the building, or else the lowest ground there. A building that covers
 // the whole map has only the creek.

@@ -2,6 +2,7 @@
 import ./dye { Dye }
 import ./fixes { Fix }
 import ./grid { Square, square_count }
+import ./layout { rated_liters_per_second }
 import ./model { Model }
 import ./pools { Place }
 import ./water { Water, liters_into, liters_out_of }
@@ -9,6 +10,10 @@ import ./water { Water, liters_into, liters_out_of }
 pub type Run { pub readonly model: Model, pub readonly water: Water, pub readonly dye: Dye }
   // No place has more dyed water than it has water.
   claim every place: Place { @dye.ml.at(place) <= 1000 * @water.liters.at(place) }
+  // A pipe holds three seconds' flow for its size in the layout, and a square with none holds none.
+  claim every square: Square {
+    @water.pipe_volumes[square] == 3 * rated_liters_per_second(@model.layout.plots[square].pipe)
+  }
 
 pub spec fn has_no_repeats(squares: [Square]) -> Bool {
   every square: Square { squares.count_of(square) <= 1 }
@@ -31,6 +36,12 @@ pub fn Run.step(edit self, rain_liters: Size, tick: Size, dyed: [Square]) {
     -1000 * liters_out_of(@water.moves, place)
       <= @dye.ml.at(place) - (old @dye.ml).at(place) - 1000 * dyed_rain(dyed, rain_liters, place)
       <= 1000 * liters_into(@water.moves, place)
+  }
+
+  // In a tick's three seconds, no pipe takes in or passes on more than its size allows.
+  claim every square: Square {
+    max(liters_into(@water.moves, :pipe(square)), liters_out_of(@water.moves, :pipe(square)))
+      <= 3 * rated_liters_per_second(@model.layout.plots[square].pipe)
   }
 
   @model.step(edit @water, rain_liters, tick)

@@ -45,6 +45,17 @@ pub type Water {
 
 pub fn Water.new(pipe_volumes: [Size; square_count]) -> Water { Water { pipe_volumes } }
 
+// No pipe has passed on more in this tick than it held when the tick began.
+pub spec fn Water.pipes_keep_pace(self) -> Bool {
+  every square: Square { liters_out_of(@moves, :pipe(square)) <= @start.pipes[square] }
+}
+
+pub spec fn Water.left_no_pipe_since(self, before: Water) -> Bool {
+  every square: Square {
+    liters_out_of(@moves, :pipe(square)) == liters_out_of(before.moves, :pipe(square))
+  }
+}
+
 pub fn Water.room_in_pipe(self, square: Square) -> Size {
   @pipe_volumes[square] - @liters.pipes[square]
 }
