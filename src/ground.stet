@@ -1,6 +1,7 @@
 // Water on the ground, which soaks into lawns and runs downhill around the buildings.
 import ./grid { Square, columns, liters_per_mm, rows, square_count }
 import ./layout { Cover, Layout }
+import ./pools { Place }
 import ./water { Water }
 
 const lawn_soak_mm_per_hour = 15
@@ -21,6 +22,37 @@ pub fn loose_liters(cover: Cover, liters: Size) -> Size { max(liters - film_lite
 // The height of the water's surface, in liters on a square.
 pub fn level(layout: Layout, water: Water, square: Square) -> Int {
   layout.plots[square].ground_level() + water.liters.surface[square]
+}
+
+// Where water on the street may go. This shares no helper with the code, so that it can check them.
+pub spec fn may_leave_street(
+  layout: Layout,
+  water: Water,
+  from: Square,
+  to: Place,
+  liters: Int,
+) -> Bool {
+  plot = layout.plots[from]
+  left = water.liters.surface[from] - liters
+  leaves_film = left >= if plot.cover is :lawn { 75 } else { 5 }
+  match to {
+    // It runs to the ground beside it, and doesn't pile up there higher than what it leaves.
+    :surface(next) => share_a_side(from, next)
+      and layout.plots[next].cover is not :roof
+      and leaves_film
+      and 25 * layout.plots[next].height + water.liters.surface[next] + liters
+        <= 25 * plot.height + left
+
+    // The creek is at the height of 0, and only along the south edge.
+    :creek => from / 24 == 14 and leaves_film and liters <= 25 * plot.height + left
+    :pipe(under) => under == from and plot.pipe?.opening == :drain and liters <= 3 * 25
+    :store(on) => on == from and liters <= 3 * 50
+    :soil => plot.cover is :lawn
+  }
+}
+
+spec fn share_a_side(a: Int, b: Int) -> Bool {
+  (a / 24 - b / 24).abs() + (a % 24 - b % 24).abs() == 1
 }
 
 // The liters that run off a square in one tick, toward a level that's `drop` lower. As in Manning's

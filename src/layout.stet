@@ -55,6 +55,10 @@ pub fn Plot.has(self, opening: Opening) -> Bool { @pipe is some(pipe) and pipe.o
 
 pub fn Layout.is_roof(self, square: Square) -> Bool { @plots[square].cover is :roof }
 
+pub spec fn Layout.are_roofs(self, squares: [Square]) -> Bool {
+  every square in squares { @plots[square].cover is :roof }
+}
+
 // A lawn that slopes evenly down to the creek.
 pub fn Layout.empty() -> Layout {
   var layout = Layout { plots: [Plot {}; square_count] }
@@ -69,6 +73,8 @@ pub fn Layout.empty() -> Layout {
 pub fn Layout.building_at(self, start: Square) -> List<Square> {
   require @is_roof(start)
 
+  claim @are_roofs(result)
+
   var building: List<Square> = [start], visited = 0
   while visited < building.size {
     for next in grid.neighbors(building[visited]) {
@@ -82,6 +88,8 @@ pub fn Layout.building_at(self, start: Square) -> List<Square> {
 }
 
 pub fn Layout.buildings(self) -> List<List<Square>> {
+  claim every building in result { @are_roofs(building) }
+
   var buildings = List<List<Square>>()
   for square in 0..square_count {
     if @is_roof(square) and not buildings.any(building => building.has(square)) {

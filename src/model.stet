@@ -15,6 +15,7 @@ pub type Model {
   pub readonly sewer: Sewer,
   pub readonly downspouts: List<Downspout>,
 }
+  claim every spout in @downspouts { @layout.are_roofs(spout.roofs) }
 
 pub fn Model.new(layout: Layout, fixes: Fixes = Fixes {}) -> Model {
   Model { layout, fixes, sewer: Sewer.new(layout), downspouts: roofs.downspouts(layout, fixes) }
@@ -51,6 +52,20 @@ pub fn Model.step(self, edit water: Water, rain_liters: Size, tick: Size) {
   claim every square: Square {
     liters_into(water.moves, :pipe(square)) <= water.pipe_volumes[square]
       and liters_out_of(water.moves, :pipe(square)) <= water.pipe_volumes[square]
+  }
+
+  // Water on the street only runs downhill, whichever part of the tick moves it.
+  claim before Water.move(now, from, to, liters) {
+    if liters > 0 and from is :surface(square) and @layout.plots[square].cover is not :roof {
+      ground.may_leave_street(@layout, now, square, to, liters)
+    }
+  }
+
+  // Water only comes up from the pipes through a manhole.
+  claim before Water.move(_, from, to, _) {
+    if from is :pipe(_) and to is :surface(square) {
+      @layout.plots[square].pipe?.opening == :manhole
+    }
   }
 
   water.rain(rain_liters)

@@ -19,6 +19,8 @@ fn downspout_place(layout: Layout, fixes: Fixes, building: [Square]) -> Place {
 }
 
 pub fn downspouts(layout: Layout, fixes: Fixes) -> List<Downspout> {
+  claim every spout in result { layout.are_roofs(spout.roofs) }
+
   layout.buildings().map(roofs => Downspout { roofs, onto: downspout_place(layout, fixes, roofs) })
 }
 
