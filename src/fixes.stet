@@ -17,6 +17,16 @@ const intake_liters_per_second = 50
 
 pub data Fixes { on: [Fix?; square_count] = [none; square_count] }
 
+// The sizes as NOTES.md gives them, written apart from the table so that claims can check it.
+pub spec fn rated_liters(fix: Fix?) -> Int {
+  match fix {
+    some(:barrel) => 400
+    some(:garden) => 5_000
+    some(:tank) => 15_000
+    none => 0
+  }
+}
+
 pub fn Fix.suits(self, cover: Cover) -> Bool { (self is :barrel) == (cover is :roof) }
 
 pub fn Fixes.suited_to(self, layout: Layout) -> Fixes {

@@ -1,5 +1,5 @@
 // One tick of the water's travels. Nothing here knows about dye.
-import ./fixes { Fix, Fixes }
+import ./fixes { Fix, Fixes, rated_liters }
 import ./grid { Square, square_count }
 import ./ground
 import ./layout { Layout, rated_liters_per_second }
@@ -25,6 +25,12 @@ pub fn Model.new(layout: Layout, fixes: Fixes = Fixes {}) -> Model {
 pub fn Model.set_fix(edit self, edit water: Water, square: Square, fix: Fix?) {
   claim water.rained == old water.rained
   claim identical(water.start, old water.start) and (old water.moves).is_prefix_of(water.moves)
+  claim @fixes.on[square] == fix
+  claim if (old @fixes).on[square] != fix {
+    water.liters.stores[square] == 0
+      and water.liters.surface[square]
+        == (old water.liters).surface[square] + (old water.liters).stores[square]
+  }
 
   if @fixes.on[square] == fix { return }
   water.move_all(:store(square), :surface(square))
@@ -65,6 +71,13 @@ pub fn Model.step(self, edit water: Water, rain_liters: Size, tick: Size) {
   claim before Water.move(_, from, to, _) {
     if from is :pipe(_) and to is :surface(square) {
       @layout.plots[square].pipe?.opening == :manhole
+    }
+  }
+
+  // Nothing is filled past its size.
+  claim before Water.move(now, _, to, liters) {
+    if to is :store(square) {
+      now.liters.stores[square] + liters <= rated_liters(@fixes.on[square])
     }
   }
 

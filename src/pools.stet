@@ -28,7 +28,11 @@ pub fn Pools.at(self, place: Place) -> Size {
 }
 
 // All that's still in the neighborhood.
-pub fn Pools.stored(self) -> Int { @surface.sum() + @pipes.sum() + @stores.sum() }
+pub fn Pools.stored(self) -> Int {
+  claim result + @soaked + @discharged == @total()
+
+  @surface.sum() + @pipes.sum() + @stores.sum()
+}
 
 pub spec fn Pools.total(self) -> Int {
   @surface.sum() + @pipes.sum() + @stores.sum() + @soaked + @discharged

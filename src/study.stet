@@ -55,10 +55,26 @@ pub fn Study.rewound(self) -> Study { Study.new(@layout(), @fixes(), @storm, @dy
 
 pub fn Study.is_over(self) -> Bool { @tick >= @storm.run_ticks() }
 
+// A claim can't call `Run.step`, which edits its run, so it calls this.
+fn stepped(take before: Run, rain_liters: Size, tick: Size, dyed: [Square]) -> Run {
+  proved require run.has_no_repeats(dyed)
+
+  var after = before
+  after.step(rain_liters, tick, dyed)
+  after
+}
+
 pub fn Study.step(edit self) {
   require not @is_over()
 
   claim @tick == old @tick + 1 and identical(@storm, old @storm)
+
+  // Each goes on from its own water and fixes alone.
+  claim identical(@yours, stepped(old @yours, @storm.fall_during(old @tick), old @tick, @dyed))
+  claim identical(
+    @untouched,
+    stepped(old @untouched, @storm.fall_during(old @tick), old @tick, @dyed),
+  )
 
   // Each neighborhood's peaks are its own.
   claim @your_floods.follows(old @your_floods, @yours)
