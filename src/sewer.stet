@@ -58,22 +58,18 @@ fn Sewer.trace_upstream(edit self, layout: Layout, ends: [Square]) {
   proved require every end in ends { @distances[end] is none }
 
   var tier = copy ends, distance = 0
-  for at, end in ends {
+  for end in ends {
     invariant are_in_order(@tiers, @distances)
-    invariant every each in ends { @distances[each] is none or @distances[each] == 0 }
-    invariant every each in ends[..at] { @distances[each] == 0 }
 
     @distances[end] = 0
   }
 
   while not tier.is_empty() {
-    invariant are_in_order(@tiers, @distances)
     invariant every square in tier { @distances[square] is some(own) and own == distance }
 
     if @tiers.size == distance { @tiers.push([]) }
     var next_tier = List<Square>()
     for square in tier {
-      invariant are_in_order(@tiers, @distances)
       invariant every each in tier { @distances[each] is some(own) and own == distance }
       invariant every each in next_tier { @distances[each] is some(own) and own == distance + 1 }
 
@@ -82,9 +78,6 @@ fn Sewer.trace_upstream(edit self, layout: Layout, ends: [Square]) {
       })
 
       for at, feeder in feeders {
-        invariant are_in_order(@tiers, @distances)
-        invariant every each in tier { @distances[each] is some(own) and own == distance }
-        invariant every each in next_tier { @distances[each] is some(own) and own == distance + 1 }
         invariant every each in feeders { (@distances[each] else distance + 1) == distance + 1 }
         invariant every each in feeders[..at] { @distances[each] is not none }
 
