@@ -25,6 +25,13 @@ spec fn dyed_rain(dyed: [Square], rain_liters: Int, place: Place) -> Int {
 
 pub fn Run.new(model: Model) -> Run { Run { model, water: model.dry_water(), dye: Dye.new() } }
 
+// A claim can't call `Model.step`, which edits the water, so it calls this.
+fn after_tick(model: Model, take before: Water, rain_liters: Size, tick: Size) -> Water {
+  var after = before
+  model.step(edit after, rain_liters, tick)
+  after
+}
+
 pub fn Run.step(edit self, rain_liters: Size, tick: Size, dyed: [Square]) {
   proved require has_no_repeats(dyed)
 
@@ -43,6 +50,9 @@ pub fn Run.step(edit self, rain_liters: Size, tick: Size, dyed: [Square]) {
     max(liters_into(@water.moves, :pipe(square)), liters_out_of(@water.moves, :pipe(square)))
       <= 3 * rated_liters_per_second(@model.layout.plots[square].pipe)
   }
+
+  // The water does what it would with no dye at all.
+  claim identical(@water, after_tick(@model, old @water, rain_liters, tick))
 
   @model.step(edit @water, rain_liters, tick)
   for at, roof in dyed {
