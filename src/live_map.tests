@@ -88,3 +88,20 @@ test "waves mark the floods, heavy lines the full pipes, and ◉ the manholes th
     }
   }
 }
+
+test "clear water is colored by its depth, and a pipe by whether it's full" {
+  var study = scenes.without_dye(scenes.before_storm())
+  study.advance(each(10, 25) * grid.ticks_per_minute)
+  (run, shown) = (study.untouched, looks(study, :untouched))
+  for square, plot in study.layout().plots {
+    (style, liters) = (shown[square].style, run.water.liters.surface[square])
+    if plot.cover is :paving and liters > 5 {
+      expect style.background == palette.paving.under_water((liters - 5) / 25, 0).color()
+    }
+
+    if plot.has(:sealed) {
+      is_full = run.water.liters.pipes[square] == plot.pipe_volume()
+      expect (style.color == palette.warning.color()) == is_full
+    }
+  }
+}

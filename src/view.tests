@@ -1,5 +1,6 @@
 // A Session runs the view with no terminal.
 import ./grid { square_at }
+import ./layout { Pipe, Plot }
 import ./sample
 import ./scenes
 
@@ -54,6 +55,14 @@ test "e skips to the end, and Space then starts again" {
   var screen = Screen.new()
   expect screen.press("e").contains("1:40 of 1:40   60×   over")
   expect screen.press(" ").contains("0:00 of 1:40   60×   running")
+}
+
+test "r goes back to before the storm, and waits there" {
+  var screen = Screen.new()
+  _ = screen.press("ff ")
+  _ = screen.wait(12)
+  _ = screen.press("r")
+  expect screen.wait(2).contains("paused") and screen.state.study == App.new().study
 }
 
 test "barrels and dye go on a whole building, and a second press takes them off" {
@@ -244,6 +253,18 @@ test "fixes and dye stay when the storm or the layout changes" {
   expect after.fixes() == before.fixes() and after.dyed == before.dyed
 }
 
+test "the storm's bars are as tall as their rain, in rows of 10 mm an hour" {
+  var screen = Screen.new()
+  (page_up, page_down) = ("\x1b[5~", "\x1b[6~")
+  shown = screen.press("s0{page_up}{down}{right}{page_up.repeat(3)}{page_down}")
+  expect screen.state.study.storm.rates[..3] == [20, 50, 0]
+  whole_blocks = [6, 9, 12].map(column => {
+    shown.lines().count(line => line.char_list().get(column) == '█')
+  })
+
+  expect whole_blocks == [2, 5, 0]
+}
+
 test "a bar stops at no rain and at the heaviest" {
   var screen = Screen.new()
   expect screen.press("s0-").contains("From 0:00 to 0:05, 0 mm/h")
@@ -292,6 +313,74 @@ test "undo leaves a tank that was added after the change" {
   _ = screen.press("l9l{up}tlu")
   expect screen.state.study.layout() == App.new().study.layout()
   expect screen.state.study.fixes().count(:tank) == 1
+}
+
+test "undo drops a tank or dye that the old layout has no place for" {
+  var screen = Screen.new()
+  _ = screen.press(each("{to_house}lplt", "lrlbv"))
+  expect screen.state.study.fixes() != App.new().study.fixes()
+  _ = screen.press("lu")
+  expect screen.state.study == App.new().study
+}
+
+// The square at the cursor after these keys, which starts as a drain in paving, 38 cm up.
+fn laid_out(keys: Str) -> Plot {
+  var screen = Screen.new()
+  _ = screen.press("l{keys}")
+  screen.state.study.layout().plots[sample.low_corner]
+}
+
+test "each of the layout's keys changes just its own part of the square" {
+  corner = Plot { cover: :paving, height: 380, pipe: Pipe { size: 5, opening: :drain } }
+  for (keys, expected) in [
+    ("", corner),
+    ("g", Plot { ..corner, cover: :lawn }),
+    ("gp", corner),
+    ("r", Plot { ..corner, cover: :roof, pipe: Pipe { size: 5 } }),
+    ("7", Plot { ..corner, pipe: Pipe { size: 7, opening: :drain } }),
+    ("0", Plot { ..corner, pipe: none }),
+    ("m", Plot { ..corner, pipe: Pipe { size: 5, opening: :manhole } }),
+    ("c", Plot { ..corner, pipe: Pipe { size: 5 } }),
+    ("0d", Plot { ..corner, pipe: Pipe { size: 2, opening: :drain } }),
+    ("+=", Plot { ..corner, height: 480 }),
+    ("-", Plot { ..corner, height: 330 }),
+  ] {
+    expect laid_out(keys) == expected
+  }
+}
+
+test "a tool that can't be used says why, and changes nothing" {
+  (setup, key, reason) = each(
+    ("r", "d", "can't go under a roof"),
+    ("r", "m", "can't go under a roof"),
+    ("0", "c", "no pipe here to cap"),
+    ("-------", "-", "can't go below the creek's bank"),
+  )
+
+  var screen = Screen.new()
+  _ = screen.press("l{setup}")
+  before = copy screen.state.study
+  expect screen.press(key).contains(reason) and screen.state.study == before
+}
+
+test "the layout's maps have each pipe's way and size, and the ground's height" {
+  var screen = Screen.new()
+
+  // This adds a spur on the east side, and a pipe that joins nothing.
+  pipes = screen.press("l{right}1{down}1{right.repeat(2)}9")
+  for (column, row, marks) in [
+    (17, 12, "↓4"),
+    (8, 10, "→3"),
+    (18, 11, "←1"),
+    (20, 11, "×9"),
+    (17, 8, "○4"),
+    (16, 10, "#5"),
+  ] {
+    expect marks_at(pipes, square_at(column, row)) == marks
+  }
+
+  heights = screen.press("\t")
+  expect marks_at(heights, sample.low_corner) == " 3" and marks_at(heights, 0) == "15"
 }
 
 test "quitting asks first once the layout has changed" {
