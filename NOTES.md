@@ -18,6 +18,7 @@
 - Changing the layout or the storm starts both neighborhoods again. Fixes and dye stay, so a fix that was added during one run is there from the start of the next.
 - Roof squares that share a side are one building. It sheds onto a garden or a tank beside it, or else onto the lowest ground there. Street water goes around buildings.
 - A lawn soaks up 15 mm an hour, and holds 3 mm that never runs off. Paving soaks up nothing, and holds 5 liters a square.
+- Pipe sizes 1 to 9 carry 10, 20, 30, 40, 60, 80, 120, 160 and 240 liters a second. A pipe holds three seconds' flow on each square.
 - Pipes that touch are joined, and run the shortest way to the creek, whatever the ground does. So a relief pipe isn't used if it's a longer way. Pipes that don't reach the creek run to their lowest square and back up from there.
 - Pipes that meet share the room in proportion to what they bring. A drain takes up to 25 liters a second, of the room that's left.
 - Water only comes up through manholes, and no higher than the highest drain upstream. Drains and manholes can't be under a roof.
@@ -26,4 +27,6 @@
 - A tank on a pipe also takes what that pipe can't accept, and lets out 2 liters a second while the pipe is under half full. Elsewhere it stays full.
 - A fix that's removed or replaced tips its water out on its square.
 - "Stored" is all the water that's still on roofs and streets, or in pipes and fixes. A flood is 5 cm or more, and "Flooded" is the area that has had one during the run.
+- Peaks are measured every three seconds, so water that's just been tipped out can be deeper than its square's peak. "Deepest" counts the water on roofs too.
+- A square's "violet" is the dyed share of its water when that first reached its peak. "in floods" is the dyed water on the squares that are flooded now. The maps show dye from 0.2%.
 - Dye marks the rain that falls after it's applied, in both neighborhoods. There's one violet, so dye one building at a time to see its share.
