@@ -33,6 +33,11 @@ pub fn Study.new(layout: Layout, fixes: Fixes, storm: Storm, dyed: [Square]) -> 
     result.dyed.has(square) == (dyed.has(square) and layout.is_roof(square))
   }
 
+  claim every square: Square {
+    result.your_floods.peaks[square].liters == 0
+      and result.untouched_floods.peaks[square].liters == 0
+  }
+
   var dyed_roofs = List<Square>()
   for square in dyed {
     if layout.is_roof(square) { dyed_roofs.push_unique(square) }
@@ -98,8 +103,7 @@ pub fn Study.advance(edit self, ticks: Size) {
 }
 
 pub fn Study.set_fix(edit self, square: Square, fix: Fix?) {
-  claim identical(@untouched, old @untouched)
-    and identical(@untouched_floods, old @untouched_floods)
+  claim identical(self, Study { ..old self, yours: @yours })
 
   @yours.set_fix(square, fix)
 }
