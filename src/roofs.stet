@@ -3,7 +3,7 @@ import ./fixes { Fixes }
 import ./grid { Square }
 import ./layout { Layout }
 import ./pools { Place }
-import ./water { Water }
+import ./water { Water, liters_into }
 
 // A roof sheds a tenth of its water in each tick.
 const shedding_ticks = 10
@@ -26,6 +26,10 @@ pub fn downspouts(layout: Layout, fixes: Fixes) -> List<Downspout> {
 
 // A roof's barrel fills before any of its water reaches the downspout.
 pub fn shed(edit water: Water, spouts: [Downspout], fixes: Fixes) {
+  claim every square: Square {
+    liters_into(water.moves, :pipe(square)) == liters_into(old water.moves, :pipe(square))
+  }
+
   for spout in spouts {
     for roof in spout.roofs {
       liters = water.liters.surface[roof].ceil_div(shedding_ticks)

@@ -58,11 +58,7 @@ fn Sewer.trace_upstream(edit self, layout: Layout, ends: [Square]) {
   proved require every end in ends { @distances[end] is none }
 
   var tier = copy ends, distance = 0
-  for end in ends {
-    invariant are_in_order(@tiers, @distances)
-
-    @distances[end] = 0
-  }
+  for end in ends { @distances[end] = 0 }
 
   while not tier.is_empty() {
     invariant every square in tier { @distances[square] is some(own) and own == distance }
@@ -71,6 +67,8 @@ fn Sewer.trace_upstream(edit self, layout: Layout, ends: [Square]) {
     var next_tier = List<Square>()
     for square in tier {
       invariant every each in tier { @distances[each] is some(own) and own == distance }
+
+      // A square's distance never changes once it's set, so the next tier's stay right.
       invariant every each in next_tier { @distances[each] is some(own) and own == distance + 1 }
 
       feeders = grid.neighbors(square).filter(next => {
