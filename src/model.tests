@@ -246,6 +246,24 @@ test "a fork fills both of its pipes before anything spills" {
   expect moved(water, :pipe(manhole), :pipe(west)) + moved(water, :pipe(manhole), :pipe(east)) == 75
 }
 
+test "a fork uses both of its pipes, whichever side has a narrow place further down" {
+  (narrow, wide) = each((4, 6), (6, 4))
+  var plan = street(9)
+  for row in 7..grid.rows { plan.plots[square_at(5, row)].pipe = none }
+  for row in 6..grid.rows {
+    plan.plots[square_at(narrow, row)].pipe = Pipe { size: if row <= 10 { 9 } else { 2 } }
+    plan.plots[square_at(wide, row)].pipe = Pipe { size: 9 }
+  }
+
+  // The narrow place carries 60 liters a tick, which is enough for half of the drain's 75.
+  above_narrow = square_at(narrow, 10)
+  plan.plots[above_narrow].pipe = Pipe { size: 9, opening: :manhole }
+  water = in_a_downpour(plan)
+  expect spilled(water, above_narrow) == 0
+  discharges = [narrow, wide].map(column => moved(water, :pipe(square_at(column, 14)), :creek))
+  expect discharges.sorted() == [37, 38]
+}
+
 // Adds one fix, and then steps through these ticks with the same rain in each.
 fn with_fix(
   plan: Layout,
