@@ -1,0 +1,72 @@
+import arrays
+import ./grid { columns, rows, square_at }
+import ./layout { Opening, Pipe, PipeSize, Plot }
+import ./pools { Place }
+
+// The pipes are drawn on a small patch by the creek, so that they often fork and meet.
+const patch_columns = 5
+const patch_rows = 4
+const patch_squares = patch_columns * patch_rows
+
+type Percent = Int where 0 <= it <= 100
+type Steps = Int where 0 <= it <= 3
+
+data Spot { pipe: Pipe?, filled: Percent, steps_up: Steps, tank_room: u8? }
+type Patch = [Spot; patch_squares]
+
+fn patch_square(index: Size, is_mirrored: Bool) -> Square {
+  column = index % patch_columns
+  row = rows - patch_rows + index / patch_columns
+  square_at(if is_mirrored { columns - 1 - column } else { column }, row)
+}
+
+// Lays the patch out, fills its pipes and tanks, and lets the pipes flow for one tick.
+fn after_flow(patch: Patch, is_mirrored: Bool) -> (Sewer, Water) {
+  var plan = Layout.empty(), tanks = Fixes {}
+  for index, spot in patch {
+    square = patch_square(index, is_mirrored)
+
+    // No two heights are the same, since a dead end has to choose between equally low squares.
+    plan.plots[square] = Plot { height: patch_squares * spot.steps_up + index, pipe: spot.pipe }
+    if spot.tank_room is not none { tanks.on[square] = :tank }
+  }
+
+  var water = Water.new(arrays.map(plan.plots, plot => plot.pipe_volume()))
+  water.rain(16_000)
+  for index, spot in patch {
+    square = patch_square(index, is_mirrored)
+    water.move(:surface(square), :pipe(square), water.pipe_volumes[square] * spot.filled / 100)
+    if spot.tank_room is some(room) { water.move(:surface(square), :store(square), 15_000 - room) }
+    water.move_all(:surface(square), :soil)
+  }
+
+  water.rain(0)
+  sewer = Sewer.new(plan)
+  sewer.flow(edit water, plan, tanks)
+  (sewer, water)
+}
+
+fn places_on(square: Square) -> [Place; 3] { [:pipe(square), :store(square), :surface(square)] }
+
+test "pipes that are laid the other way round do the same with their water" (patch: Patch) {
+  (_, water) = after_flow(patch, false)
+  (_, mirrored) = after_flow(patch, true)
+  for index in 0..patch_squares {
+    opposites = places_on(patch_square(index, true))
+    for at, place in places_on(patch_square(index, false)) {
+      // An odd liter has to go to one side, and that can happen on each square along the way.
+      expect (water.liters.at(place) - mirrored.liters.at(opposites[at])).abs() <= patch_squares
+    }
+  }
+}
+
+test "no water waits or spills while a pipe that it runs into has room" (patch: Patch) {
+  (sewer, water) = after_flow(patch, false)
+  for junction in sewer.tiers.join([]) {
+    if water.room_in_pipe(junction.square) == 0 { continue }
+    for feeder in junction.feeders {
+      passed_on = water.moves.filter(move => move.from == :pipe(feeder) and move.to is :pipe(_))
+      expect passed_on.sum(move => move.liters) == water.start.pipes[feeder]
+    }
+  }
+}
