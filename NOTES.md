@@ -20,6 +20,7 @@
 - A lawn soaks up 15 mm an hour, and holds 3 mm that never runs off. Paving soaks up nothing, and holds 5 liters a square.
 - Pipe sizes 1 to 9 carry 10, 20, 30, 40, 60, 80, 120, 160 and 240 liters a second. A pipe holds three seconds' flow on each square.
 - Pipes that touch are joined, and run the shortest way to the creek, whatever the ground does. So a relief pipe isn't used if it's a longer way. Pipes that don't reach the creek run to their lowest square and back up from there.
+- Where two ways are equally short, the pipe forks, and its water is split in proportion to the room in the next square of each, whatever lies further on. Tanks or manholes on those squares share its overflow in the same way. The layout screen names just one of the ways.
 - Pipes that meet share the room in proportion to what they bring. A drain takes up to 25 liters a second, of the room that's left.
 - Water only comes up through manholes, and no higher than the highest drain upstream. Drains and manholes can't be under a roof.
 - A barrel holds 400 liters for each square of roof, and doesn't empty during a run.

@@ -1,14 +1,23 @@
 // The pipes: which way they run, what they carry, and where they back up.
 import ./fixes { Fixes }
-import ./grid { Square, square_count }
+import ./grid { Direction, Square, square_count }
 import ./ground
 import ./layout { Layout }
+import ./pools { Place }
 import ./water { Water, liters_into, liters_out_of }
 
 const drain_liters_per_second = 25
 
 // One square's pipe, and the pipes beside it that run into it.
 data Junction { square: Square, feeders: List<Square> }
+
+// Where water can go at a junction, in the order that it tries them.
+type Outlet = pipe | tank | manhole
+
+// From a feeder to a junction that it runs into.
+data Link { from: Square, to: Square }
+
+data Share { link: Link, liters: Size }
 
 pub type Sewer {
   outfalls: List<Square>,
@@ -102,13 +111,17 @@ fn Sewer.find_heads(edit self, layout: Layout) {
   }
 }
 
-// The way that this square's pipe runs, or one of them if it forks. It's none at a dead end.
-pub fn Sewer.direction_at(self, square: Square) -> grid.Direction? {
+// The square that this one's pipe runs into on that side, if it does.
+fn Sewer.downstream(self, square: Square, side: Direction) -> Square? {
   distance = try @distances[square]
+  next = try grid.neighbor(square, side)
+  if @distances[next] == distance - 1 { next } else { none }
+}
+
+// The way that this square's pipe runs, or one of them if it forks. It's none at a dead end.
+pub fn Sewer.direction_at(self, square: Square) -> Direction? {
   if @outfalls.has(square) { return :south }
-  grid.Direction.all.first_where(direction => {
-    grid.neighbor(square, direction) is some(next) and @distances[next] == distance - 1
-  })
+  Direction.all.first_where(side => @downstream(square, side) is not none)
 }
 
 // Nothing has come into the pipes that are this far from the end of their line, or further.
@@ -134,70 +147,117 @@ pub fn Sewer.flow(self, edit water: Water, layout: Layout, fixes: Fixes) {
   for distance, tier in @tiers {
     invariant water.pipes_keep_pace() and @is_unfed_from(distance, water)
 
-    for junction in tier {
+    // Nothing spills until every side of a fork has taken what it can.
+    for outlet in Outlet.all {
       invariant water.pipes_keep_pace() and @is_unfed_from(distance + 1, water)
 
-      share_room(edit water, junction)
-    }
-
-    // Nothing spills until both sides of a fork have taken what they can.
-    for junction in tier {
-      invariant water.pipes_keep_pace() and @is_unfed_from(distance + 1, water)
-
-      if fixes.on[junction.square] == :tank { overflow_into_tank(edit water, fixes, junction) }
-    }
-
-    for junction in tier {
-      invariant water.pipes_keep_pace() and @is_unfed_from(distance + 1, water)
-
-      if layout.plots[junction.square].has(:manhole) { @back_up(edit water, layout, junction) }
+      @pass_on(edit water, layout, fixes, tier, outlet)
     }
   }
 }
 
-// Of all the pipes, water came only into this junction's, and went only out of its feeders.
-spec fn flowed_only_at(junction: Junction, before: Water, after: Water) -> Bool {
+// Moves all that it can from a tier's feeders into one kind of outlet. If one side of a fork fills
+// up, the next round offers the rest to the others.
+fn Sewer.pass_on(
+  self,
+  edit water: Water,
+  layout: Layout,
+  fixes: Fixes,
+  tier: [Junction],
+  outlet: Outlet,
+) {
+  claim flowed_only_at(tier, old water, water)
+
+  loop {
+    invariant flowed_only_at(tier, old water, water)
+
+    var shares = @fair_shares(water, tier, link => @room_for(water, layout, fixes, link, outlet))
+    if shares.is_empty() { return }
+
+    // Water with a low head goes up a manhole first, or the rest could raise the street beyond it.
+    if outlet is :manhole { shares.sort_by(share => @heads[share.link.from]) }
+    for share in shares {
+      invariant flowed_only_at(tier, old water, water)
+
+      liters = min(share.liters, @room_for(water, layout, fixes, share.link, outlet))
+      if liters > 0 {
+        water.move(:pipe(share.link.from), outlet.on(share.link.to), liters)
+      }
+    }
+  }
+}
+
+// Of all the pipes, water came only into these junctions', and went only out of their feeders.
+spec fn flowed_only_at(tier: [Junction], before: Water, after: Water) -> Bool {
   every square: Square {
-    (square == junction.square
-        or liters_into(after.moves, :pipe(square)) == liters_into(before.moves, :pipe(square)))
-      and (junction.feeders.has(square)
-        or liters_out_of(after.moves, :pipe(square)) == liters_out_of(before.moves, :pipe(square)))
+    (liters_into(after.moves, :pipe(square)) == liters_into(before.moves, :pipe(square))
+        or any junction in tier { junction.square == square })
+      and (liters_out_of(after.moves, :pipe(square)) == liters_out_of(before.moves, :pipe(square))
+        or any junction in tier { junction.feeders.has(square) })
   }
 }
 
-// Each feeder gets the same fraction of its water in. If one went first, only the other's would
-// ever spill, and the dye would blame the wrong roofs.
-fn share_room(edit water: Water, junction: Junction) {
-  claim flowed_only_at(junction, old water, water)
-
-  var waiting = junction.feeders.sum(feeder => water.liters.pipes[feeder])
-  for feeder in junction.feeders {
-    held = water.liters.pipes[feeder]
-    if held == 0 { continue }
-    share = water.room_in_pipe(junction.square) * held / waiting
-    water.move(:pipe(feeder), :pipe(junction.square), share)
-    waiting -= held
+fn Outlet.on(self, square: Square) -> Place {
+  match self {
+    :pipe => :pipe(square)
+    :tank => :store(square)
+    :manhole => :surface(square)
   }
 }
 
-fn overflow_into_tank(edit water: Water, fixes: Fixes, tank: Junction) {
-  claim flowed_only_at(tank, old water, water)
-
-  for feeder in tank.feeders {
-    water.move(:pipe(feeder), :store(tank.square), fixes.room_at(water, tank.square))
+// How much could go by this outlet at the end of a link, which is nothing if it has no such outlet.
+fn Sewer.room_for(
+  self,
+  water: Water,
+  layout: Layout,
+  fixes: Fixes,
+  link: Link,
+  outlet: Outlet,
+) -> Size {
+  match outlet {
+    :pipe => water.room_in_pipe(link.to)
+    :tank if fixes.on[link.to] == :tank => fixes.room_at(water, link.to)
+    :manhole if layout.plots[link.to].has(:manhole) =>
+      max(@heads[link.from] - ground.level(layout, water, link.to), 0)
+    :tank | :manhole => 0
   }
 }
 
-// What the pipe under a manhole couldn't accept comes up into the street.
-fn Sewer.back_up(self, edit water: Water, layout: Layout, manhole: Junction) {
-  claim flowed_only_at(manhole, old water, water)
-
-  for feeder in manhole.feeders {
-    headroom = @heads[feeder] - ground.level(layout, water, manhole.square)
-    if headroom > 0 {
-      water.move(:pipe(feeder), :surface(manhole.square), headroom)
+// Pipes that meet each get the same fraction of their offer in. If one went first, only the other's
+// would ever spill, and the dye would blame the wrong roofs. So all of the shares are worked out
+// before any water moves. They're rounded up, to leave no odd liter behind.
+fn Sewer.fair_shares(self, water: Water, tier: [Junction], room: fn(Link) -> Size) -> List<Share> {
+  claim every share in result {
+    any junction in tier {
+      junction.square == share.link.to and junction.feeders.has(share.link.from)
     }
   }
+
+  var shares = List<Share>()
+  for junction in tier {
+    to = junction.square
+    offered = junction.feeders.sum(from => @offer(water, Link { from, to }, room))
+    if offered == 0 { continue }
+    for from in junction.feeders {
+      link = Link { from, to }
+      offer = @offer(water, link, room)
+      shares.push(Share { link, liters: min(offer, (room(link) * offer).ceil_div(offered)) })
+    }
+  }
+
+  shares
+}
+
+// A pipe that forks offers its water to each side in proportion to the room there. If one side went
+// first, a street could flood while the other pipe stood empty.
+fn Sewer.offer(self, water: Water, link: Link, room: fn(Link) -> Size) -> Size {
+  held = water.liters.pipes[link.from]
+  if held == 0 or room(link) == 0 { return 0 }
+  room_on_all_sides = Direction.all.sum(side => {
+    if @downstream(link.from, side) is some(to) { room(Link { from: link.from, to }) } else { 0 }
+  })
+
+  (held * room(link)).ceil_div(room_on_all_sides)
 }
 
 // A drain only gets the room that's left by the water from upstream.
