@@ -75,6 +75,15 @@ test "barrels and dye go on a whole building, and a second press takes them off"
   expect screen.state.study.fixes().count(:barrel) == 0 and screen.state.study.dyed.is_empty()
 }
 
+test "on a building that has grown, only the barrels that come or go are counted" {
+  var screen = Screen.new()
+
+  // The house has four barrels, and then a fifth square of roof to the south.
+  _ = screen.press("{to_house}b{down}lrl")
+  (keys, expected) = each(("b", "Added 400 L of barrel"), ("{up}b", "Removed 1,600 L of barrel"))
+  expect screen.press(keys).contains(expected)
+}
+
 test "what doesn't suit a square is refused, with the reason" {
   var screen = Screen.new()
   expect screen.press("b").contains("Barrels go on a roof.")
