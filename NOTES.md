@@ -23,7 +23,7 @@
 - Where two ways are equally short, the pipe forks, and its water is split in proportion to the room in the next square of each, whatever lies further on. Tanks or manholes on those squares share its overflow in the same way. The layout screen names just one of the ways.
 - Pipes that meet share the room in proportion to what they bring. A drain takes up to 25 liters a second, of the room that's left.
 - Water only comes up through manholes, and no higher than the highest drain upstream. Drains and manholes can't be under a roof.
-- A barrel holds 400 liters for each square of roof, and doesn't empty during a run.
+- A barrel holds 400 liters for each square of roof, and doesn't empty during a run. Roof that's added to a building later has no barrel or dye until you press `b` or `v` on the new part.
 - A garden holds 5,000 liters and soaks away 100 mm an hour. A tank holds 15,000 liters. Each takes up to 50 liters a second from its square.
 - A tank on a pipe also takes what that pipe can't accept, and lets out 2 liters a second while the pipe is under half full. Elsewhere it stays full.
 - A fix that's removed or replaced tips its water out on its square.

@@ -105,11 +105,14 @@ pub fn App.toggle_fix(edit self, fix: Fix) {
   @shows_untouched = false
   is_there = @study.fixes().on[@cursor] == fix
   squares = if fix is :barrel { @study.layout().building_at(@cursor) } else { [@cursor] }
-  for square in squares {
+
+  // A building that has grown may have barrels on only some of its squares.
+  changing = squares.filter(square => (@study.fixes().on[square] == fix) == is_there)
+  for square in changing {
     @study.set_fix(square, if is_there { none } else { fix })
   }
 
-  liters = (fix.liters * squares.size).with_commas()
+  liters = (fix.liters * changing.size).with_commas()
   @message =
     "{if is_there { "Removed" } else { "Added" }} {liters} L of {fix.name}.{@replay_hint()}"
 }
