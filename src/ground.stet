@@ -51,7 +51,7 @@ pub spec fn may_leave_street(
   }
 }
 
-spec fn share_a_side(a: Int, b: Int) -> Bool {
+pub spec fn share_a_side(a: Int, b: Int) -> Bool {
   (a / 24 - b / 24).abs() + (a % 24 - b % 24).abs() == 1
 }
 

@@ -74,6 +74,12 @@ pub fn Model.step(self, edit water: Water, rain_liters: Size, tick: Size) {
     }
   }
 
+  // So that a full pipe can't be rid of its water, that only goes to the square beside it, or into
+  // the creek from the south edge.
+  claim before Water.move(_, from, to, _) {
+    if from is :pipe(square) { sewer.may_leave_pipe(square, to) }
+  }
+
   // Nothing is filled past its size.
   claim before Water.move(now, _, to, liters) {
     if to is :store(square) {

@@ -29,6 +29,15 @@ pub type Sewer {
 }
   // So `flow` has finished emptying each pipe before it begins to fill it.
   claim are_in_order(@tiers, @distances)
+  claim every outfall in @outfalls { outfall / 24 == 14 }
+
+pub spec fn may_leave_pipe(from: Square, to: Place) -> Bool {
+  match to {
+    :pipe(next) | :store(next) | :surface(next) => ground.share_a_side(from, next)
+    :creek => from / 24 == 14
+    :soil => false
+  }
+}
 
 spec fn are_in_order(tiers: [List<Junction>], distances: [Size?; square_count]) -> Bool {
   every distance, tier in tiers {
@@ -36,11 +45,13 @@ spec fn are_in_order(tiers: [List<Junction>], distances: [Size?; square_count]) 
   }
 }
 
-// A junction's feeders are all one square further from the end of the line than it is.
+// A junction's feeders are all beside it, and one square further from the end of the line than it
+// is.
 spec fn is_at(junction: Junction, distance: Int, distances: [Size?; square_count]) -> Bool {
   (distances[junction.square] is some(own) and own == distance)
     and every feeder in junction.feeders {
-      distances[feeder] is some(further) and further == distance + 1
+      (distances[feeder] is some(further) and further == distance + 1)
+        and ground.share_a_side(feeder, junction.square)
     }
 }
 
