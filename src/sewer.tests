@@ -1,6 +1,6 @@
-import arrays
 import ./grid { columns, rows, square_at }
 import ./layout { Opening, Pipe, PipeSize, Plot }
+import ./model { Model }
 import ./pools { Place }
 
 // The pipes are drawn on a small patch by the creek, so that they often fork and meet.
@@ -31,7 +31,7 @@ fn after_flow(patch: Patch, is_mirrored: Bool) -> (Sewer, Water) {
     if spot.tank_room is not none { tanks.on[square] = :tank }
   }
 
-  var water = Water.new(arrays.map(plan.plots, plot => plot.pipe_volume()))
+  var water = Model.new(plan).dry_water()
   water.rain(16_000)
   for index, spot in patch {
     square = patch_square(index, is_mirrored)
