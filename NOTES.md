@@ -1,12 +1,7 @@
 # Notes
 
 ## Open questions
-- **What is "untouched"?** It's taken to be the same roofs, paving, drains and pipes, with no barrels, gardens or tanks. So a bigger pipe goes into both neighborhoods, and isn't something that the comparison shows.
-- **Should a layout be saved?** SPEC.md doesn't call for files, so the program touches none, and a layout lasts until you quit. `q` only asks first if the layout has changed, and a preset replaces a storm that you designed with no way back.
-- **Should a full pipe push water backward or sideways?** It's taken that each pipe only runs toward the creek. So a large relief pipe laid right beside the corner's small one carries nothing, though the map shows them joined, and a manhole or a tank on a spur gets nothing from a full main. The alternative is to model pressure, which would change most floods.
-- **Should a building's water be split among the gardens and tanks beside it?** It all goes to the lowest one, even once that's full, so a second may stay nearly empty.
-- **Should a large change in a flood have a sign?** A square has room for two characters, so from 10 cm only its color says lower or higher. Without color, 21 cm lower reads as "21". The alternative is a mark with a sign and no number.
-- **Should a run go on until the streets have drained?** It ends an hour after the rain. The largest storm leaves 45 cm on the corner, and a tank that's tipped out after the end never shows in the peaks.
+None.
 
 ## Rules that must always hold
 1. Every liter of rain is stored, soaked away or discharged. None is lost or made up, whatever I add or remove while it rains.
@@ -19,6 +14,7 @@
 ## Other rules
 - The map is 24 by 15 squares of 5 m, with the creek along its south edge. The creek never backs up. No water crosses the other edges.
 - A storm has 24 bars of 1 to 60 minutes, each of up to 300 mm an hour. The same rain falls on every square, in whole liters. A run ends an hour after the last rain, even if water is still standing.
+- "Untouched" is the same roofs, paving, drains and pipes, with no barrels, gardens or tanks. So a bigger pipe or a relief pipe goes into both neighborhoods.
 - Changing the layout or the storm starts both neighborhoods again. Fixes and dye stay, so a fix that was added during one run is there from the start of the next. A new map has none, and undo brings them back.
 - Roof squares that share a side are one building. It sheds onto the lowest garden or tank beside it, or else onto the lowest ground there. Street water goes around buildings.
 - A lawn soaks up 15 mm an hour, and holds 3 mm that never runs off. Paving soaks up nothing, and holds 5 liters a square. A drain, a garden or a tank on the square takes that water too.
