@@ -74,6 +74,11 @@ pub fn Model.step(self, edit water: Water, rain_liters: Size, tick: Size) {
     }
   }
 
+  // Of the fixes, only a tank takes a pipe's water.
+  claim before Water.move(_, from, to, _) {
+    if from is :pipe(_) and to is :store(square) { @fixes.on[square] == :tank }
+  }
+
   // So that a full pipe can't be rid of its water, that only goes to the square beside it, or into
   // the creek from the south edge.
   claim before Water.move(_, from, to, _) {

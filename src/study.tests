@@ -1,4 +1,5 @@
 import ./grid { square_at }
+import ./layout { Pipe }
 import ./sample { low_corner }
 import ./storm { Preset, Rate }
 
@@ -32,6 +33,17 @@ test "tanks that are added while it rains lower the flood" {
   // The tanks hold 30,000 liters, which is 40 mm of a flood that covers about 750 m².
   expect study.your_floods.deepest_mm() + 35 < study.untouched_floods.deepest_mm()
   expect study.your_floods.area_m2() < study.untouched_floods.area_m2()
+}
+
+test "a garden over a full pipe takes none of its overflow" {
+  bed = square_at(17, 13)
+  var plan = sample.neighborhood()
+  plan.plots[bed].pipe = Pipe { size: 3 }
+  var study = Study.new(plan, Fixes {}, Preset.cloudburst.storm(), [])
+  study.set_fix(bed, :garden)
+  study.finish()
+  expect study.your_floods.peaks[low_corner].depth_mm() == 317
+  expect study.yours.water.liters.soaked == 56_888 and study.yours.water.liters.stores[bed] == 0
 }
 
 test "rewinding keeps the fixes and the dye, and dries everything" {
