@@ -46,6 +46,17 @@ test "a garden over a full pipe takes none of its overflow" {
   expect study.yours.water.liters.soaked == 56_888 and study.yours.water.liters.stores[bed] == 0
 }
 
+test "a second tank beside a building fills once the lower one is full" {
+  (lower, higher) = (square_at(19, 2), square_at(22, 2))
+  var study = Study.new(sample.neighborhood(), Fixes {}, Preset.all_day_rain.storm(), [])
+  for square in [lower, higher] { study.set_fix(square, :tank) }
+  while study.yours.water.liters.stores[lower] < 15_000 and not study.is_over() { study.step() }
+  expect study.yours.water.liters.stores[higher] < 3_152
+  study.finish()
+  stores = study.yours.water.liters.stores
+  expect stores[lower] == 15_000 and (stores[higher] - 11_392).abs() <= 100
+}
+
 test "rewinding keeps the fixes and the dye, and dries everything" {
   var study = cloudburst()
   study.set_dye(square_at(1, 0), true)
