@@ -57,6 +57,24 @@ test "a second tank beside a building fills once the lower one is full" {
   expect stores[lower] == 15_000 and (stores[higher] - 11_392).abs() <= 100
 }
 
+test "a full garden that's soaking its water away doesn't keep the rest from a tank" {
+  (lower, higher) = (square_at(19, 2), square_at(22, 2))
+
+  // This is 5 liters a tick on each of the roof's eight squares.
+  var study = Study.new(sample.neighborhood(), Fixes {}, Storm.of([240], 20), [])
+  study.set_fix(lower, :garden)
+  study.set_fix(higher, :tank)
+  study.advance(10 * grid.ticks_per_minute)
+  onto = [lower, higher].map(square => {
+    study.yours.water.moves.sum(move => {
+      is_from_roof = move.from is :surface(from) and study.layout().is_roof(from)
+      if is_from_roof and move.to == :surface(square) { move.liters } else { 0 }
+    })
+  })
+
+  expect onto[0] <= 3 and onto.sum() == 40
+}
+
 test "rewinding keeps the fixes and the dye, and dries everything" {
   var study = cloudburst()
   study.set_dye(square_at(1, 0), true)
