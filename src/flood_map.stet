@@ -11,6 +11,11 @@ fn label(cm: Size) -> Text {
   if cm > 99 { "++" } else { "{cm}".pad_start(2) }
 }
 
+fn change_label(rise_cm: Int) -> Text {
+  cm = rise_cm.abs()
+  if cm < 10 { "{if rise_cm > 0 { "+" } else { "-" }}{cm}" } else { label(cm) }
+}
+
 fn faded_map(study: Study) -> Frame {
   var frame = Frame.new((live_map.width, live_map.height))
   for square, plot in study.layout().plots {
@@ -54,8 +59,8 @@ pub fn draw_change(study: Study) -> Frame {
       study.your_floods.peaks[square].depth_mm() - study.untouched_floods.peaks[square].depth_mm()
     cm = rise_mm.abs() / 10
     if cm > 0 {
-      (sign, color) = if rise_mm > 0 { ("+", palette.worse) } else { ("-", palette.better) }
-      text = if cm < 10 { "{sign}{cm}" } else { label(cm) }
+      color = if rise_mm > 0 { palette.worse } else { palette.better }
+      text = change_label(rise_mm / 10)
       put_number(edit frame, square, text, palette.paving.toward(color, min(45 + 5 * cm, 100)))
     } else if study.fixes().on[square] is some(fix) {
       live_map.put(edit frame, square, "{live_map.fix_mark(fix)} ", palette.white.on(palette.tank))

@@ -57,3 +57,18 @@ test label {
   99  => "99"
   100 => "++"
 }
+
+test change_label {
+  -120 => "--"
+  -100 => "--"
+  -99  => "99"
+  -21  => "21"
+  -10  => "10"
+  -9   => "-9"
+  -4   => "-4"
+  4    => "+4"
+  9    => "+9"
+  10   => "++"
+  21   => "++"
+  120  => "++"
+}
