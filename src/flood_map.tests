@@ -72,3 +72,11 @@ test change_label {
   21   => "++"
   120  => "++"
 }
+
+test "a change's two characters say whether it's higher, with no color" {
+  for cm in 1..=1000 {
+    (higher, lower) = (change_label(cm), change_label(-cm))
+    expect higher.size == 2 and higher.starts_with("+")
+    expect lower.size == 2 and not lower.contains("+")
+  }
+}
