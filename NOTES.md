@@ -29,5 +29,6 @@ None.
 - A fix that's removed or replaced tips its water out on its square.
 - "Stored" is all the water that's still on roofs and streets, or in pipes and fixes. A flood is 5 cm or more, and "Flooded" is the area that has had one during the run.
 - Peaks are measured every three seconds, so water that's just been tipped out can be deeper than its square's peak. "Deepest" counts the water on roofs too.
+- On the map of changes, up to 9 cm has its sign. Higher by 10 cm or more reads "++", lower by 10 to 99 cm is a bare number, and lower by 100 cm or more reads "--".
 - A square's "violet" is the dyed share of its water when that first reached its peak. "in floods" is the dyed water on the squares that are flooded now. The maps show dye from 0.2%.
 - Dye marks the rain that falls after it's applied, in both neighborhoods. There's one violet, so dye one building at a time to see its share.

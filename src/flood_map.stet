@@ -11,9 +11,14 @@ fn label(cm: Size) -> Text {
   if cm > 99 { "++" } else { "{cm}".pad_start(2) }
 }
 
+// Where a number leaves no room for its sign, it's lower.
 fn change_label(rise_cm: Int) -> Text {
-  cm = rise_cm.abs()
-  if cm < 10 { "{if rise_cm > 0 { "+" } else { "-" }}{cm}" } else { label(cm) }
+  match rise_cm {
+    -99..=-10 => "{-rise_cm}"
+    -9..=-1 => "{rise_cm}"
+    0..=9 => "+{rise_cm}"
+    else => if rise_cm > 0 { "++" } else { "--" }
+  }
 }
 
 fn faded_map(study: Study) -> Frame {

@@ -42,8 +42,13 @@ test "the map of changes is green where yours is lower, and red where it's highe
       continue
     }
 
-    // From 10 cm, there's no room for a sign.
-    expect look.marks.to_int() == if cm.abs() < 10 { cm } else { cm.abs() }
+    // From 10 cm, there's no room for both a sign and a number.
+    if cm >= 10 {
+      expect look.marks == "++"
+    } else {
+      expect look.marks.to_int() == if cm > -10 { cm } else { -cm }
+    }
+
     :rgb(red, green, _) = look.style.background else panic("it has no color")
     expect (red > green) == (cm > 0)
     marks_seen.add(if cm >= 10 { "large" } else { look.marks[..1] })

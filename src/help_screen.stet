@@ -64,7 +64,8 @@ const advice = [
   "2. Press w for the worst flood. The panel says how much of its peak was violet.",
   "3. Add barrels, gardens and tanks, before the storm or while it rains.",
   "4. Press Tab for peak depths, and again for the change from the untouched",
-  "   neighborhood. A window of 130 columns shows both side by side.",
+  "   neighborhood, where ++ is 10 cm or more higher, and -- is 1 m or more lower.",
+  "   A window of 130 columns shows both side by side.",
 ]
 
 pub fn draw() -> Frame {

@@ -214,7 +214,7 @@ fn draw_yours(edit frame: Frame, state: App) {
   (title, map) = match state.lens {
     :live => ("Yours, now", live_map.draw(study, study.yours))
     :peaks => ("Yours, peak depth in cm", flood_map.draw_peaks(study, study.your_floods))
-    :change => ("Change in peak, cm: green is lower, red higher", flood_map.draw_change(study))
+    :change => ("Change in peak, cm: a bare number is lower", flood_map.draw_change(study))
   }
 
   draw_map(edit frame, 0, title, map, state.cursor)

@@ -156,6 +156,7 @@ test "Tab and u compare the peak depths" {
   expect marks_at(screen.press("\t"), corner) == "{yours / 10}"
   expect marks_at(screen.press("u"), corner) == "{untouched / 10}"
   expect marks_at(screen.press("u\t"), corner) == "-{(untouched - yours) / 10}"
+  expect screen.press("").contains("Change in peak, cm: a bare number is lower")
 }
 
 test "a wide window shows both neighborhoods, and a fix only in one" {
