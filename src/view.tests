@@ -402,6 +402,20 @@ test "quitting asks first once the layout has changed" {
   expect screen.session.has_quit()
 }
 
+test "u takes back the storm's changes one at a time, and q asks until they're all gone" {
+  var screen = Screen.new()
+  expect screen.press("s").contains("u undo")
+  expect screen.press("{up}2q").contains("Your storm won't be kept")
+    and not screen.session.has_quit()
+  expect screen.press("u").contains("From 0:00 to 0:05, 10 mm/h")
+  expect screen.state.study.storm == storm.Storm.of([10, 15, 40, 75, 90, 55, 25, 10], 5)
+  shown = screen.press("u")
+  expect shown.contains("From 0:00 to 0:05, 5 mm/h") and shown.contains("236,160 L")
+  expect screen.press("u").contains("There's nothing to undo.")
+  _ = screen.press("q")
+  expect screen.session.has_quit()
+}
+
 test "the keys fit in the smallest window" {
   expect key_help(each(Mode.all)).all(line => line.char_count() <= min_columns)
 }
