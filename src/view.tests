@@ -416,6 +416,45 @@ test "u takes back the storm's changes one at a time, and q asks until they're a
   expect screen.session.has_quit()
 }
 
+const storm_keys = [up, down, right, "+", "[", "]", "0", "1", "2", "3"]
+const layout_keys = [up, "p", "g", "5", "+", "n"]
+
+fn is_new_map(choice: u8) -> Bool { layout_keys[choice % layout_keys.size] == "n" }
+
+type Edit = to_storm(u8) | to_layout(u8) | undo_storm | undo_layout
+
+test "the storm and the layout each go back through all that they've been" (edits: List<Edit>) {
+  set_time_limit(120s)
+  var screen = Screen.new()
+  var storms: List<storm.Storm> = [screen.state.study.storm]
+  var layouts: List<layout.Layout> = [screen.state.study.layout()]
+  for change in edits {
+    _ = screen.press(match change {
+      :to_storm(choice) => "s{storm_keys[choice % storm_keys.size]}s"
+      :to_layout(choice) => "l{layout_keys[choice % layout_keys.size]}l"
+      :undo_storm => "sus"
+      :undo_layout => "lul"
+    })
+
+    study = screen.state.study
+    match change {
+      :to_storm(_) => if storms.last() != study.storm { storms.push(study.storm) }
+
+      // A new map counts as a change, even if the old one was just as bare.
+      :to_layout(choice) => if layouts.last() != study.layout() or is_new_map(choice) {
+        layouts.push(study.layout())
+      }
+      :undo_storm => storms.truncate(max(storms.size - 1, 1))
+      :undo_layout => layouts.truncate(max(layouts.size - 1, 1))
+    }
+
+    expect storms.last() == study.storm and layouts.last() == study.layout()
+  }
+
+  _ = screen.press("q")
+  expect screen.session.has_quit() == (storms.size == 1 and layouts.size == 1)
+}
+
 test "the keys fit in the smallest window" {
   expect key_help(each(Mode.all)).all(line => line.char_count() <= min_columns)
 }
