@@ -16,6 +16,7 @@ None.
 - A storm has 24 bars of 1 to 60 minutes, each of up to 300 mm an hour. The same rain falls on every square, in whole liters. A run ends an hour after the last rain, even if water is still standing.
 - "Untouched" is the same roofs, paving, drains and pipes, with no barrels, gardens or tanks. So a bigger pipe or a relief pipe goes into both neighborhoods.
 - Changing the layout or the storm starts both neighborhoods again. Fixes and dye stay, so a fix that was added during one run is there from the start of the next. A new map has none, and undo brings them back.
+- The storm and the layout each have their own undo, which goes back one change at a time to the start, and never touches the other. A key that leaves the storm as it was isn't a change. `q` asks first while either has something to undo.
 - Roof squares that share a side are one building. It sheds onto the lowest garden or tank beside it that has room, and when all are full, onto the lowest of them. With none, it sheds onto the lowest ground there. Water that's standing on a garden's or a tank's square counts against its room. Street water goes around buildings.
 - A lawn soaks up 15 mm an hour, and holds 3 mm that never runs off. Paving soaks up nothing, and holds 5 liters a square. A drain, a garden or a tank on the square takes that water too.
 - Pipe sizes 1 to 9 carry 10, 20, 30, 40, 60, 80, 120, 160 and 240 liters a second. A pipe holds three seconds' flow on each square.

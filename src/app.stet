@@ -9,6 +9,8 @@ import ./tools { Tool }
 
 pub const frame_time = 100ms
 
+const nothing_to_undo = "There's nothing to undo."
+
 pub table Speed | ticks_per_frame: Size | next: Speed {
   slow          | 1                     | :usual
   usual         | 2                     | :fast
@@ -44,6 +46,7 @@ pub data App {
   is_pen_down: Bool = false,
   // These are frozen because the whole App is copied for every event.
   undo_history: List<Frozen<Undo>> = [],
+  earlier_storms: List<Frozen<Storm>> = [],
   is_confirming_quit: Bool = false,
   // The answer to the last key, if it needs one.
   message: Text = "",
@@ -61,6 +64,16 @@ pub fn App.open(edit self, mode: Mode) {
   @mode = mode
   @is_pen_down = false
   @is_running = false
+}
+
+// What quitting would lose, or none if the layout and the storm are as they began.
+pub fn App.unsaved_work(self) -> Str? {
+  match (@undo_history.is_empty(), @earlier_storms.is_empty()) {
+    (true, true) => none
+    (false, true) => "layout"
+    (true, false) => "storm"
+    (false, false) => "layout and storm"
+  }
 }
 
 pub fn App.move_cursor(edit self, direction: Direction) {
@@ -132,9 +145,22 @@ fn App.replay_hint(self) -> Str {
   if @study.is_over() { " Space runs the storm again." } else { "" }
 }
 
-// Both neighborhoods start again, so that neither has had any of the old storm.
 pub fn App.set_storm(edit self, design: Storm) {
   if design == @study.storm { return }
+  @earlier_storms.push(Frozen.of(@study.storm))
+  @restart_with(design)
+}
+
+pub fn App.undo_storm(edit self) {
+  if @earlier_storms.pop() is some(design) {
+    @restart_with(design)
+  } else {
+    @message = nothing_to_undo
+  }
+}
+
+// Both neighborhoods start again, so that neither has had any of the old storm.
+fn App.restart_with(edit self, design: Storm) {
   @study = Study.new(@study.layout(), @study.fixes(), design, @study.dyed)
 }
 
@@ -192,7 +218,7 @@ fn App.change_layout(edit self, plan: Layout, kept_fixes: Fixes) {
 // The fixes and the dye that have been added since the change stay, where they still suit.
 pub fn App.undo(edit self) {
   last = @undo_history.pop() else {
-    @message = "There's nothing to undo."
+    @message = nothing_to_undo
     return
   }
 

@@ -32,7 +32,7 @@ table key_help(mode: Mode) -> [Str; 2] {
   ]
   :designing_storm => [
     "←→ choose  ↑↓ 5 mm/h  PgUp/PgDn 25  +/- 1  [/] shorter or longer bars",
-    "1 cloudburst  2 two showers  3 all day  0 clear  Space run  Esc back",
+    "1 cloudburst  2 two showers  3 all day  0 clear  u undo  Space run  Esc back",
   ]
   :laying_out      => [
     "r roof  p paving  g grass  1-9 pipe  0 no pipe  d drain  m manhole  c cap",
@@ -59,11 +59,11 @@ pub fn show(edit state: App) {
 fn press(edit state: App, key: Key) {
   was_asked = replace(edit state.is_confirming_quit, false)
   match key {
-    :char('q') if was_asked or state.undo_history.is_empty() => ui.quit()
-    :char('q') => {
+    :char('q') if not was_asked and state.unsaved_work() is some(work) => {
+      state.message = "Your {work} won't be kept. Press q again to quit."
       state.is_confirming_quit = true
-      state.message = "Your layout won't be kept. Press q again to quit."
     }
+    :char('q') => ui.quit()
     :char(' ') => state.run_or_pause()
     :char('?') if state.mode is not :reading_help => state.open(:reading_help)
     :escape => state.mode = :watching
@@ -114,6 +114,7 @@ fn press_while_designing(edit state: App, key: Key) {
     :char('2') => state.set_storm(Preset.two_showers.storm())
     :char('3') => state.set_storm(Preset.all_day_rain.storm())
     :char('0') => state.set_storm(Preset.dry.storm())
+    :char('u') => state.undo_storm()
     :char('s') => state.mode = :watching
     else => {}
   }

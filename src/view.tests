@@ -257,7 +257,7 @@ test "fixes and dye stay when the storm or the layout changes" {
   var screen = Screen.new()
   _ = screen.press("t{to_house}bve")
   before = copy screen.state.study
-  _ = screen.press(each("s2", "s3", "s]", "l+", "l5"))
+  _ = screen.press(each("s2", "s3", "s]", "s2u", "l+", "l5"))
   after = screen.state.study
   expect after.tick == 0 and after.yours.water.rained == 0 and after.your_floods.deepest_mm() == 0
   expect after.fixes() == before.fixes() and after.dyed == before.dyed
@@ -400,6 +400,12 @@ test "quitting asks first once the layout has changed" {
   expect not screen.session.has_quit()
   _ = screen.press("q")
   expect screen.session.has_quit()
+}
+
+test "quitting names what would be lost" {
+  var screen = Screen.new()
+  (keys, work) = each(("lgq", "layout"), ("s0sq", "storm"), ("lgls0q", "layout and storm"))
+  expect screen.press(keys).contains("Your {work} won't be kept. Press q again to quit.")
 }
 
 test "u takes back the storm's changes one at a time, and q asks until they're all gone" {

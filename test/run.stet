@@ -38,6 +38,8 @@ fn main() {
   terminal.add("se".bytes)
   wait_for(terminal, edit screen, "Rained    64,800,000 64,800,000")
   terminal.add("q".bytes)
+  wait_for(terminal, edit screen, "Press q again")
+  terminal.add("q".bytes)
 
   // Read to the end, since it can't end while the terminal's buffer is full.
   while tasks.limit_waits(10s, () => terminal.next()) is not none {}
