@@ -1,14 +1,15 @@
-// The pipes: which way they run, what they carry, and where they back up.
+// The pipes: what they carry, and where they back up.
 import ./fixes { Fixes }
 import ./grid { Direction, Square, square_count }
 import ./ground
 import ./layout { Layout }
 import ./pools { Place }
+import ./routes { Routes }
 import ./water { Water, liters_into, liters_out_of }
 
 const drain_liters_per_second = 25
 
-// One square's pipe, and the pipes beside it that run into it.
+// One square's pipe, and the pipes of one level that run into it.
 data Junction { square: Square, feeders: List<Square> }
 
 // Where water can go at a junction, in the order that it tries them.
@@ -21,14 +22,17 @@ data Share { link: Link, liters: Size }
 
 pub type Sewer {
   outfalls: List<Square>,
-  // The junctions, grouped by how far they are from the end of their line, nearest first.
+  // For each square, the pipes that its own runs into.
+  ways: List<List<Square>>,
+  // How far each pipe is from the end of its line, by the longest of its ways.
+  levels: [Size?; square_count] = [none; square_count],
+  // The junctions, grouped by their feeders' level, lowest first.
   tiers: List<List<Junction>> = [],
-  distances: [Size?; square_count] = [none; square_count],
-  // The level of the highest drain at or upstream of each pipe. Its water can't rise above that.
+  // The height of the highest drain at or upstream of each pipe. Its water can't rise above that.
   heads: [Size; square_count] = [0; square_count],
 }
   // So `flow` has finished emptying each pipe before it begins to fill it.
-  claim are_in_order(@tiers, @distances)
+  claim are_in_order(@tiers, @levels)
   claim every outfall in @outfalls { outfall / 24 == 14 }
 
 pub spec fn may_leave_pipe(from: Square, to: Place) -> Bool {
@@ -39,106 +43,79 @@ pub spec fn may_leave_pipe(from: Square, to: Place) -> Bool {
   }
 }
 
-spec fn are_in_order(tiers: [List<Junction>], distances: [Size?; square_count]) -> Bool {
-  every distance, tier in tiers {
-    every junction in tier { is_at(junction, distance, distances) }
+spec fn are_in_order(tiers: [List<Junction>], levels: [Size?; square_count]) -> Bool {
+  every level, tier in tiers {
+    every junction in tier { is_at(junction, level, levels) }
   }
 }
 
-// A junction's feeders are all beside it, and one square further from the end of the line than it
-// is.
-spec fn is_at(junction: Junction, distance: Int, distances: [Size?; square_count]) -> Bool {
-  (distances[junction.square] is some(own) and own == distance)
-    and every feeder in junction.feeders {
-      (distances[feeder] is some(further) and further == distance + 1)
-        and ground.share_a_side(feeder, junction.square)
-    }
+// A junction is at this level or below, and its feeders are all beside it and on the next level up.
+spec fn is_at(junction: Junction, level: Int, levels: [Size?; square_count]) -> Bool {
+  (levels[junction.square] is some(own) and own <= level) and every feeder in junction.feeders {
+    (levels[feeder] is some(further) and further == level + 1)
+      and ground.share_a_side(feeder, junction.square)
+  }
 }
 
-// Pipes that touch are joined, and run the shortest way to the creek. Any that don't reach it run
-// to their lowest square, and back up from there.
 pub fn Sewer.new(layout: Layout) -> Sewer {
-  var piped = List<Square>()
-  for square, plot in layout.plots {
-    if plot.pipe is not none { piped.push(square) }
-  }
-
-  outfalls = piped.filter(square => grid.is_by_creek(square))
-  var sewer = Sewer { outfalls }
-  sewer.trace_upstream(layout, outfalls)
-  for square in piped.sorted_by(each => layout.plots[each].height) {
-    if sewer.distances[square] is none { sewer.trace_upstream(layout, [square]) }
-  }
-
+  routes = Routes.new(layout)
+  outfalls = routes.pipes.filter(square => grid.is_by_creek(square))
+  var sewer = Sewer { outfalls, ways: routes.ways }
+  sewer.find_tiers(routes.pipes)
   sewer.find_heads(layout)
   sewer
 }
 
-fn Sewer.trace_upstream(edit self, layout: Layout, ends: [Square]) {
-  proved require every end in ends { @distances[end] is none }
+// A pipe gets its level as soon as all of those that it runs into have theirs.
+fn Sewer.find_tiers(edit self, pipes: [Square]) {
+  for square in pipes {
+    if @ways[square].is_empty() { @levels[square] = 0 }
+  }
 
-  var tier = copy ends, distance = 0
-  for end in ends { @distances[end] = 0 }
+  loop {
+    ready = pipes.filter(square => {
+      @levels[square] is none and @ways[square].all(to => @levels[to] is not none)
+    })
 
-  while not tier.is_empty() {
-    invariant every square in tier { @distances[square] is some(own) and own == distance }
-
-    if @tiers.size == distance { @tiers.push([]) }
-    var next_tier = List<Square>()
-    for square in tier {
-      invariant every each in tier { @distances[each] is some(own) and own == distance }
-
-      // A square's distance never changes once it's set, so the next tier's stay right.
-      invariant every each in next_tier { @distances[each] is some(own) and own == distance + 1 }
-
-      feeders = grid.neighbors(square).filter(next => {
-        layout.plots[next].pipe is not none and (@distances[next] else distance + 1) == distance + 1
-      })
-
-      for at, feeder in feeders {
-        invariant every each in feeders { (@distances[each] else distance + 1) == distance + 1 }
-        invariant every each in feeders[..at] { @distances[each] is not none }
-
-        @distances[feeder] = distance + 1
-        next_tier.push_unique(feeder)
-      }
-
-      @tiers[distance].push(Junction { square, feeders })
+    if ready.is_empty() { return }
+    var tier = List<Junction>()
+    for square in pipes {
+      if @levels[square] is none or not ready.any(from => @ways[from].has(square)) { continue }
+      feeders = grid.neighbors(square).filter(from => ready.has(from) and @ways[from].has(square))
+      tier.push(Junction { square, feeders })
     }
 
-    tier = next_tier
-    distance += 1
+    for square in ready { @levels[square] = @tiers.size + 1 }
+    @tiers.push(tier)
   }
 }
 
 fn Sewer.find_heads(edit self, layout: Layout) {
+  for square, plot in layout.plots {
+    if plot.has(:drain) { @heads[square] = plot.ground_level() }
+  }
+
   for _, tier in reverse @tiers {
     for junction in tier {
-      plot = layout.plots[junction.square]
-      var head = if plot.has(:drain) { plot.ground_level() } else { 0 }
-      for feeder in junction.feeders { head = max(head, @heads[feeder]) }
-      @heads[junction.square] = head
+      for feeder in junction.feeders {
+        @heads[junction.square] = max(@heads[junction.square], @heads[feeder])
+      }
     }
   }
-}
-
-// The square that this one's pipe runs into on that side, if it does.
-fn Sewer.downstream(self, square: Square, side: Direction) -> Square? {
-  distance = try @distances[square]
-  next = try grid.neighbor(square, side)
-  if @distances[next] == distance - 1 { next } else { none }
 }
 
 // The way that this square's pipe runs, or one of them if it forks. It's none at a dead end.
 pub fn Sewer.direction_at(self, square: Square) -> Direction? {
   if @outfalls.has(square) { return :south }
-  Direction.all.first_where(side => @downstream(square, side) is not none)
+  Direction.all.first_where(
+    side => grid.neighbor(square, side) is some(to) and @ways[square].has(to)
+  )
 }
 
-// Nothing has come into the pipes that are this far from the end of their line, or further.
-spec fn Sewer.is_unfed_from(self, distance: Int, water: Water) -> Bool {
+// Nothing has come into the pipes at this level or above.
+spec fn Sewer.is_unfed_from(self, level: Int, water: Water) -> Bool {
   every square: Square {
-    if @distances[square] is some(own) and own >= distance {
+    if @levels[square] is some(own) and own >= level {
       liters_into(water.moves, :pipe(square)) == 0
     }
   }
@@ -155,12 +132,12 @@ pub fn Sewer.flow(self, edit water: Water, layout: Layout, fixes: Fixes) {
     water.move_all(:pipe(outfall), :creek)
   }
 
-  for distance, tier in @tiers {
-    invariant water.pipes_keep_pace() and @is_unfed_from(distance, water)
+  for level, tier in @tiers {
+    invariant water.pipes_keep_pace() and @is_unfed_from(level, water)
 
     // Nothing spills until every side of a fork has taken what it can.
     for outlet in Outlet.all {
-      invariant water.pipes_keep_pace() and @is_unfed_from(distance + 1, water)
+      invariant water.pipes_keep_pace() and @is_unfed_from(level + 1, water)
 
       @pass_on(edit water, layout, fixes, tier, outlet)
     }
@@ -264,10 +241,7 @@ fn Sewer.fair_shares(self, water: Water, tier: [Junction], room: fn(Link) -> Siz
 fn Sewer.offer(self, water: Water, link: Link, room: fn(Link) -> Size) -> Size {
   held = water.liters.pipes[link.from]
   if held == 0 or room(link) == 0 { return 0 }
-  room_on_all_sides = Direction.all.sum(side => {
-    if @downstream(link.from, side) is some(to) { room(Link { from: link.from, to }) } else { 0 }
-  })
-
+  room_on_all_sides = @ways[link.from].sum(to => room(Link { from: link.from, to }))
   (held * room(link)).ceil_div(room_on_all_sides)
 }
 
