@@ -1,5 +1,5 @@
 import ./grid { square_at }
-import ./layout { Pipe }
+import ./layout { Pipe, PipeSize }
 import ./sample { low_corner }
 import ./storm { Preset, Rate }
 
@@ -73,6 +73,55 @@ test "a full garden that's soaking its water away doesn't keep the rest from a t
   })
 
   expect onto[0] <= 3 and onto.sum() == 40
+}
+
+// Lays pipe of this size from each column and row to the next, and keeps any drains and manholes.
+fn lay(edit plan: Layout, size: PipeSize, bends: [(Int, Int)]) {
+  for at, (column, row) in bends {
+    (last_column, last_row) = bends[max(at - 1, 0)]
+    for x in min(column, last_column)..=max(column, last_column) {
+      for y in min(row, last_row)..=max(row, last_row) {
+        edit plot = plan.plots[square_at(x, y)]
+        plot.pipe = Pipe { size, opening: plot.pipe?.opening else :sealed }
+      }
+    }
+  }
+}
+
+// The corner's own pipe is as large as can be, and a relief pipe goes round by the east.
+fn with_detour(size: PipeSize) -> Layout {
+  var plan = sample.neighborhood()
+  lay(edit plan, 9, [(17, 10)])
+  lay(edit plan, size, [(18, 10), (21, 10), (21, 14)])
+  plan
+}
+
+fn after_cloudburst(plan: Layout) -> Study {
+  var study = Study.new(plan, Fixes {}, Preset.cloudburst.storm(), [])
+  study.finish()
+  study
+}
+
+fn corner_peak_mm(plan: Layout) -> Int {
+  after_cloudburst(plan).your_floods.peaks[low_corner].depth_mm()
+}
+
+test "the sample's flood, with its one way to the creek" {
+  study = after_cloudburst(sample.neighborhood())
+  expect study.your_floods.peaks[low_corner].depth_mm() == 304
+  expect study.your_floods.area_m2() == 550 and study.yours.water.liters.discharged == 181_235
+}
+
+test "a relief pipe beside the old one does as much as widening that" {
+  var widened = sample.neighborhood(), relieved = sample.neighborhood()
+  lay(edit widened, 5, [(17, 11), (17, 14)])
+  lay(edit relieved, each(2, 9), [(18, 10), (18, 14)])
+  expect corner_peak_mm(widened) == 274 and (corner_peak_mm(relieved) - 274).abs() <= 10
+}
+
+test "a relief pipe that's a longer way to the creek eases the flood" {
+  (size, peak_mm) = each((9, 156), (4, 239))
+  expect (corner_peak_mm(with_detour(size)) - peak_mm).abs() <= 10
 }
 
 test "rewinding keeps the fixes and the dye, and dries everything" {
