@@ -70,3 +70,51 @@ test "no water waits or spills while a pipe that it runs into has room" (patch: 
     }
   }
 }
+
+// Keeps every drain taking all that it can, and returns the last tick's water.
+fn after_downpour(plan: Layout, ticks: Size, tanks: Fixes = Fixes {}) -> Water {
+  sewer = Sewer.new(plan)
+  var water = Model.new(plan).dry_water()
+  for _ in 0..ticks {
+    water.rain(75)
+    sewer.flow(edit water, plan, tanks)
+    take_in_drains(edit water, plan)
+  }
+
+  water
+}
+
+fn piped_to_creek(water: Water) -> Int {
+  water.moves.sum(move => if move.to is :creek { move.liters } else { 0 })
+}
+
+type LegSize = Int where 1 <= it <= 4
+type Column = Int where 0 <= it < 7
+
+// Five drains feed a wide pipe from west to east, and these legs run from that to the creek.
+fn comb(legs: [LegSize?; 7], entry: Column, gap: Int) -> Layout {
+  var plan = Layout.empty()
+  for row in 5..10 {
+    plan.plots[square_at(gap * entry, row)].pipe = Pipe { size: 7, opening: :drain }
+  }
+
+  for column in 0..=gap * 6 { plan.plots[square_at(column, 10)].pipe = Pipe { size: 7 } }
+  for at, leg in legs {
+    for row in 11..rows {
+      plan.plots[square_at(gap * at, row)].pipe = leg.map(size => Pipe { size })
+    }
+  }
+
+  plan
+}
+
+test "any number of pipes to the creek carry as much as one of their summed size" (
+  legs: [LegSize?; 7],
+  entry: Column,
+  are_side_by_side: Bool,
+) {
+  water = after_downpour(comb(legs, entry, if are_side_by_side { 1 } else { 2 }), 200)
+
+  // The wide pipe carries 120 L/s, and sizes 1 to 4 carry 10 to 40.
+  expect piped_to_creek(water) == 3 * min(legs.sum(size => 10 * (size else 0)), 120)
+}
