@@ -5,11 +5,12 @@ None.
 
 ## Rules that must always hold
 1. Every liter of rain is stored, soaked away or discharged. None is lost or made up, whatever I add or remove while it rains.
-2. A pipe never takes more than it can carry. What it can't accept stays upstream or spills to the street.
+2. A pipe never takes more than it can carry, whichever way its water goes. What it can't accept takes another way, stays upstream or spills to the street.
 3. Both neighborhoods get the same storm, and nothing that I add changes the untouched one.
 4. Dye never changes the flow.
 5. Violet water only comes from roofs that I dyed, and none of it goes missing.
 6. Water on the street only runs downhill.
+7. Water never goes round in a circle in the pipes.
 
 ## Other rules
 - The map is 24 by 15 squares of 5 m, with the creek along its south edge. The creek never backs up. No water crosses the other edges.
@@ -20,9 +21,9 @@ None.
 - Roof squares that share a side are one building. It sheds onto the lowest garden or tank beside it that has room, and when all are full, onto the lowest of them. With none, it sheds onto the lowest ground there. Water that's standing on a garden's or a tank's square counts against its room. Street water goes around buildings.
 - A lawn soaks up 15 mm an hour, and holds 3 mm that never runs off. Paving soaks up nothing, and holds 5 liters a square. A drain, a garden or a tank on the square takes that water too.
 - Pipe sizes 1 to 9 carry 10, 20, 30, 40, 60, 80, 120, 160 and 240 liters a second. A pipe holds three seconds' flow on each square.
-- Pipes that touch are joined, and run the shortest way to the creek, whatever the ground does. So a relief pipe isn't used if it's a longer way. Pipes that don't reach the creek run to their lowest square and back up from there. If several are equally low, it's the furthest north, and then west.
+- Pipes that touch are joined, and run the shortest way to the creek, whatever the ground does. What that can't accept takes the pipe's other ways, which share it as a fork does, before a tank or a manhole gets any. Pipes that don't reach the creek run to their lowest square and back up from there. If several are equally low, it's the furthest north, and then west.
 - Where two ways are equally short, the pipe forks, and its water is split in proportion to the room in the next square of each, whatever lies further on. Tanks or manholes on those squares share its overflow in the same way. The layout screen names just one of the ways.
-- Pipes that meet share the room in proportion to what they bring. A drain takes up to 25 liters a second, of the room that's left.
+- Pipes that meet share the room in proportion to what they bring, except that one which has a longer way too takes its turn after the others. A drain takes up to 25 liters a second, of the room that's left.
 - Water only comes up through manholes, and no higher than the highest drain upstream. Drains and manholes can't be under a roof.
 - A barrel holds 400 liters for each square of roof, and doesn't empty during a run. Roof that's added to a building later has no barrel or dye until you press `b` or `v` on the new part.
 - A garden holds 5,000 liters and soaks away 100 mm an hour. A tank holds 15,000 liters. Each takes up to 50 liters a second from its square.

@@ -2,6 +2,7 @@
 import ./grid { Square, liters_per_mm, square_count }
 
 pub const max_height = 9_990
+pub const drain_liters_per_second = 25
 
 pub type Height = Int where 0 <= it <= max_height  // in millimeters above the creek's bank
 pub type PipeSize = Int where 1 <= it <= 9
@@ -41,11 +42,16 @@ pub fn liters_per_second(size: PipeSize) -> Size {
   capacities[size - 1]
 }
 
+// In liters a second.
+pub fn Plot.pipe_capacity(self) -> Size {
+  if @pipe is some(pipe) { liters_per_second(pipe.size) } else { 0 }
+}
+
 // A pipe holds one tick's flow, so a full one is running at its capacity unless it's blocked.
 pub fn Plot.pipe_volume(self) -> Size {
   claim result == 3 * rated_liters_per_second(@pipe)
 
-  if @pipe is some(pipe) { liters_per_second(pipe.size) * grid.seconds_per_tick } else { 0 }
+  @pipe_capacity() * grid.seconds_per_tick
 }
 
 // The height as liters on a square, so that adding the water there gives the water's level.

@@ -190,13 +190,59 @@ test "a manhole fills a pit to the level of the highest drain upstream, and no h
   expect ground.level(plan, water, manhole) == 900 * 25
 }
 
-test "a relief pipe that's a longer way to the creek isn't used" {
-  var plan = street(1)
+test "a relief pipe that's a longer way to the creek takes just what the shortest can't" {
+  (size, by_shortest, by_relief) = each((1, 30, 45), (2, 60, 15), (3, 75, 0))
+  var plan = street(size)
   plan.plots[square_at(6, 5)].pipe = Pipe { size: 9 }
   for row in 5..grid.rows { plan.plots[square_at(7, row)].pipe = Pipe { size: 9 } }
   water = in_a_downpour(plan)
-  expect spilled(water, manhole) == 45 and water.liters.pipes[square_at(7, 14)] == 0
+  expect pipe_discharge(water) == by_shortest and spilled(water, manhole) == 0
+  expect moved(water, :pipe(square_at(7, 14)), :creek) == by_relief
   expect Model.new(plan).sewer.direction_at(square_at(6, 5)) == :east
+}
+
+test "a relief pipe can rejoin its main below the narrow place" {
+  var plan = street(9)
+  plan.plots[square_at(5, 7)].pipe = Pipe { size: 1 }
+  for row in [5, 9] { plan.plots[square_at(6, row)].pipe = Pipe { size: 2 } }
+  for row in 5..=9 { plan.plots[square_at(7, row)].pipe = Pipe { size: 2 } }
+  water = in_a_downpour(plan)
+  expect pipe_discharge(water) == 75 and spilled(water, manhole) == 0
+}
+
+test "a spur gets nothing from a full main, even if it ends in a ring" {
+  var plan = street(1)
+  plan.plots[manhole].pipe = Pipe { size: 9 }
+  spur = [(6, 5), (7, 5), (8, 5), (8, 4), (7, 4)].first_items(each(1, 5))
+  for (column, row) in spur {
+    plan.plots[square_at(column, row)].pipe = Pipe { size: 4, opening: :manhole }
+  }
+
+  water = in_a_downpour(plan)
+  expect water.room_in_pipe(square_at(5, 5)) == 0
+  for (column, row) in spur {
+    expect water.liters.pipes[square_at(column, row)] == 0
+      and spilled(water, square_at(column, row)) == 0
+  }
+}
+
+test "a pipe between two mains runs toward the one with more room, even if that's further" {
+  (own_size, other_size, expected) = each((1, 9, (30, 120)), (9, 1, (120, 30)))
+  var plan = street(own_size)
+  plan.plots[manhole].pipe = Pipe { size: 9 }
+  for row in 2..grid.rows {
+    plan.plots[square_at(9, row)].pipe = Pipe {
+      size: if row <= 6 { 9 } else { other_size },
+      opening: if row == 2 { :drain } else { :sealed },
+    }
+  }
+
+  for (column, row) in [(6, 6), (7, 6), (7, 5), (8, 5)] {
+    plan.plots[square_at(column, row)].pipe = Pipe { size: 9 }
+  }
+
+  water = in_a_downpour(plan)
+  expect (pipe_discharge(water), moved(water, :pipe(square_at(9, 14)), :creek)) == expected
 }
 
 test "pipes run to the creek whatever the ground does, or else to their lowest square" {

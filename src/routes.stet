@@ -1,16 +1,26 @@
 // Which way the pipes run. That follows from the layout alone, so it never changes during a run.
 import ./grid { Square, square_count }
-import ./layout { Layout }
+import ./layout { Layout, drain_liters_per_second }
 
 pub data Routes {
-  // Every pipe, each after the ones on its shortest way.
+  // Every pipe, from the ends of the lines outward.
   pipes: List<Square> = [],
   // For each square, the pipes beside it that its own runs into.
   ways: List<List<Square>> = List.filled(square_count, []),
 }
 
-// Pipes that touch are joined, and run the shortest way to the creek. Any that don't reach it run
-// to their lowest square, and back up from there.
+// How hard a pipe's way to the creek is. `overload` is the liters a second by which its tightest
+// place is too small when every drain is running, and is below 0 if there's room to spare.
+data Rank { overload: Int, length: Size }
+
+Rank is Ordered
+
+const free_outfall = Rank { overload: Int.min_value(), length: 0 }
+
+type Ranks = [Rank?; square_count]
+
+// Pipes that touch are joined, and run the shortest way to the creek, and any other that's free for
+// their overflow. Those that don't reach it run to their lowest square, and back up from there.
 pub fn Routes.new(layout: Layout) -> Routes {
   var piped = List<Square>()
   for square, plot in layout.plots {
@@ -19,6 +29,7 @@ pub fn Routes.new(layout: Layout) -> Routes {
 
   var routes = Routes {}
   routes.trace_upstream(layout, piped.filter(square => grid.is_by_creek(square)))
+  routes.add_relief(layout)
   for square in piped.sorted_by(each => layout.plots[each].height) {
     if not routes.pipes.has(square) { routes.trace_upstream(layout, [square]) }
   }
@@ -41,6 +52,75 @@ fn Routes.trace_upstream(edit self, layout: Layout, ends: [Square]) {
 
     tier = next_tier
   }
+}
+
+// Settles the pipes that water reaches, hardest way first. Each runs into every pipe beside it that
+// can still get to the creek without passing a settled one. So no way leads back, or into a dead
+// end, and a main keeps its shortest way, whose pipes all rank below it. Pipes that tie are settled
+// together, so that neither east nor west is favored.
+fn Routes.add_relief(edit self, layout: Layout) {
+  mains = @rank_mains(layout)
+  var is_settled = [false; square_count]
+  var ranks = @rank_open(layout, mains, is_settled)
+  var reached = @pipes.filter(square => mains[square] is not none)
+  loop {
+    // An outfall empties into the creek, so it needs no way, and stays open to every other pipe.
+    reached.retain(square => not is_settled[square] and not grid.is_by_creek(square))
+    hardest = reached.filter_map(square => ranks[square]).max() else return
+    settling = reached.filter(square => ranks[square] == hardest)
+    for square in settling { is_settled[square] = true }
+    ranks = @rank_open(layout, mains, is_settled)
+    for square in settling {
+      @ways[square] = grid.neighbors(square).filter(next => ranks[next] is not none)
+      for next in @ways[square] { reached.push_unique(next) }
+    }
+  }
+}
+
+// The mains are the pipes on the drains' shortest ways. Other squares get no rank.
+fn Routes.rank_mains(self, layout: Layout) -> Ranks {
+  var brought = [0; square_count]
+  for _, square in reverse @pipes {
+    if layout.plots[square].has(:drain) { brought[square] += drain_liters_per_second }
+    carried = min(brought[square], layout.plots[square].pipe_capacity())
+    for next in @ways[square] { brought[next] += carried.ceil_div(@ways[square].size) }
+  }
+
+  var mains: Ranks = [none; square_count]
+  for square in @pipes {
+    if brought[square] == 0 { continue }
+    var rank = Rank { overload: brought[square] - layout.plots[square].pipe_capacity(), length: 0 }
+    if @ways[square].filter_map(next => mains[next]).max() is some(onward) {
+      rank = Rank { overload: max(rank.overload, onward.overload), length: onward.length + 1 }
+    }
+
+    mains[square] = rank
+  }
+
+  mains
+}
+
+// A main keeps its rank. Any other pipe has no drain's water to overload it, so it's ranked by the
+// easiest main or outfall that it leads to. One that's closed, or cut off by those, gets none.
+fn Routes.rank_open(self, layout: Layout, mains: Ranks, is_closed: [Bool]) -> Ranks {
+  var queue = Heap<(Rank, Square)>()
+  for square in @pipes {
+    seed = mains[square] else if grid.is_by_creek(square) { free_outfall } else { none }
+    if seed is some(rank) { queue.push((rank, square), (a, b) => a < b) }
+  }
+
+  var ranks: Ranks = [none; square_count]
+  while queue.pop((a, b) => a < b) is some((rank, square)) {
+    if is_closed[square] or ranks[square] is not none { continue }
+    ranks[square] = rank
+    for next in joined_to(layout, square) {
+      if mains[next] is none and ranks[next] is none {
+        queue.push((Rank { ..rank, length: rank.length + 1 }, next), (a, b) => a < b)
+      }
+    }
+  }
+
+  ranks
 }
 
 fn joined_to(layout: Layout, square: Square) -> List<Square> {

@@ -2,18 +2,16 @@
 import ./fixes { Fixes }
 import ./grid { Direction, Square, square_count }
 import ./ground
-import ./layout { Layout }
+import ./layout { Layout, drain_liters_per_second }
 import ./pools { Place }
 import ./routes { Routes }
 import ./water { Water, liters_into, liters_out_of }
-
-const drain_liters_per_second = 25
 
 // One square's pipe, and the pipes of one level that run into it.
 data Junction { square: Square, feeders: List<Square> }
 
 // Where water can go at a junction, in the order that it tries them.
-type Outlet = pipe | tank | manhole
+type Outlet = shortest_way | pipe | tank | manhole
 
 // From a feeder to a junction that it runs into.
 data Link { from: Square, to: Square }
@@ -24,7 +22,8 @@ pub type Sewer {
   outfalls: List<Square>,
   // For each square, the pipes that its own runs into.
   ways: List<List<Square>>,
-  // How far each pipe is from the end of its line, by the longest of its ways.
+  // How far each pipe is from the end of its line, by the shortest of its ways and by the longest.
+  distances: [Size; square_count] = [0; square_count],
   levels: [Size?; square_count] = [none; square_count],
   // The junctions, grouped by their feeders' level, lowest first.
   tiers: List<List<Junction>> = [],
@@ -85,7 +84,12 @@ fn Sewer.find_tiers(edit self, pipes: [Square]) {
       tier.push(Junction { square, feeders })
     }
 
-    for square in ready { @levels[square] = @tiers.size + 1 }
+    for square in ready {
+      @levels[square] = @tiers.size + 1
+      @distances[square] =
+        1 + (@ways[square].map(to => @distances[to]).min() else panic("it has a way"))
+    }
+
     @tiers.push(tier)
   }
 }
@@ -104,12 +108,16 @@ fn Sewer.find_heads(edit self, layout: Layout) {
   }
 }
 
-// The way that this square's pipe runs, or one of them if it forks. It's none at a dead end.
+fn Sewer.is_shortest(self, link: Link) -> Bool {
+  @distances[link.to] + 1 == @distances[link.from] and @ways[link.from].has(link.to)
+}
+
+// The way that this square's pipe runs first, or one of them if it forks. It's none at a dead end.
 pub fn Sewer.direction_at(self, square: Square) -> Direction? {
   if @outfalls.has(square) { return :south }
-  Direction.all.first_where(
-    side => grid.neighbor(square, side) is some(to) and @ways[square].has(to)
-  )
+  Direction.all.first_where(side => {
+    grid.neighbor(square, side) is some(to) and @is_shortest(Link { from: square, to })
+  })
 }
 
 // Nothing has come into the pipes at this level or above.
@@ -135,7 +143,7 @@ pub fn Sewer.flow(self, edit water: Water, layout: Layout, fixes: Fixes) {
   for level, tier in @tiers {
     invariant water.pipes_keep_pace() and @is_unfed_from(level, water)
 
-    // Nothing spills until every side of a fork has taken what it can.
+    // Nothing spills until each of a pipe's ways has taken what it can.
     for outlet in Outlet.all {
       invariant water.pipes_keep_pace() and @is_unfed_from(level + 1, water)
 
@@ -187,7 +195,7 @@ spec fn flowed_only_at(tier: [Junction], before: Water, after: Water) -> Bool {
 
 fn Outlet.on(self, square: Square) -> Place {
   match self {
-    :pipe => :pipe(square)
+    :shortest_way | :pipe => :pipe(square)
     :tank => :store(square)
     :manhole => :surface(square)
   }
@@ -203,11 +211,12 @@ fn Sewer.room_for(
   outlet: Outlet,
 ) -> Size {
   match outlet {
+    :shortest_way if @is_shortest(link) => water.room_in_pipe(link.to)
     :pipe => water.room_in_pipe(link.to)
     :tank if fixes.on[link.to] == :tank => fixes.room_at(water, link.to)
     :manhole if layout.plots[link.to].has(:manhole) =>
       max(@heads[link.from] - ground.level(layout, water, link.to), 0)
-    :tank | :manhole => 0
+    :shortest_way | :tank | :manhole => 0
   }
 }
 

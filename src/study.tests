@@ -124,6 +124,18 @@ test "a relief pipe that's a longer way to the creek eases the flood" {
   expect (corner_peak_mm(with_detour(size)) - peak_mm).abs() <= 10
 }
 
+test "dye follows the water down a relief pipe, and doesn't change where that goes" {
+  plan = with_detour(4)
+  var dyed = Study.new(plan, Fixes {}, Preset.cloudburst.storm(), plan.buildings().join([]))
+  var clear = Study.new(plan, Fixes {}, Preset.cloudburst.storm(), [])
+  dyed.advance(25 * grid.ticks_per_minute)
+  clear.advance(25 * grid.ticks_per_minute)
+  expect dyed.yours.water == clear.yours.water
+  for square in [square_at(18, 10), square_at(21, 14)] {
+    expect dyed.yours.dye_per_mille(:pipe(square)) > 200
+  }
+}
+
 test "rewinding keeps the fixes and the dye, and dries everything" {
   var study = cloudburst()
   study.set_dye(square_at(1, 0), true)

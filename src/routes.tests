@@ -1,0 +1,82 @@
+import ./grid { columns, rows, square_at }
+import ./layout { Pipe }
+
+// The pipes are drawn on a patch by the creek. Most squares have one, so that there are many loops.
+const patch_columns = 6
+const patch_rows = 6
+
+type Spot = bare | sealed(layout.PipeSize) | narrow | wide | drain(layout.PipeSize)
+type Patch = [Spot; patch_columns * patch_rows]
+
+fn mirror(square: Square) -> Square {
+  square_at(columns - 1 - grid.column_of(square), grid.row_of(square))
+}
+
+fn laid_out(patch: Patch) -> Layout {
+  var plan = Layout.empty()
+  for index, spot in patch {
+    square = square_at(index % patch_columns, rows - patch_rows + index / patch_columns)
+    plan.plots[square].pipe = match spot {
+      :bare => none
+      :sealed(size) => Pipe { size }
+      :narrow => Pipe { size: 1 }
+      :wide => Pipe { size: 9 }
+      :drain(size) => Pipe { size, opening: :drain }
+    }
+
+    // No two heights are the same, since a dead end has to choose between equally low squares.
+    plan.plots[square].height = index
+  }
+
+  plan
+}
+
+// How many squares each pipe is from an outfall, where `onward` has the pipes that it may go to.
+fn steps_to_creek(plan: Layout, onward: fn(Square) -> List<Square>) -> List<Int?> {
+  piped = Routes.new(plan).pipes
+  var steps = List<Int?>()
+  steps.grow_to(square_count, none)
+  for distance in 0..piped.size {
+    for square in piped {
+      is_next = if distance == 0 {
+        grid.is_by_creek(square)
+      } else {
+        steps[square] is none and onward(square).any(next => steps[next] == distance - 1)
+      }
+
+      if is_next { steps[square] = distance }
+    }
+  }
+
+  steps
+}
+
+test "a layout's mirror image has the mirror image of its routes" (patch: Patch) {
+  plan = laid_out(patch)
+  var mirrored = copy plan
+  for square, plot in plan.plots { mirrored.plots[mirror(square)] = plot }
+  (routes, opposite) = (Routes.new(plan), Routes.new(mirrored))
+  for square in routes.pipes {
+    expect routes.ways[square].map(mirror).sorted() == opposite.ways[mirror(square)].sorted()
+  }
+}
+
+test "no way goes round in a circle, or ends short of the creek if the pipes reach it" (
+  patch: Patch,
+) {
+  plan = laid_out(patch)
+  routes = Routes.new(plan)
+  shortest = steps_to_creek(plan, square => grid.neighbors(square))
+
+  // This follows every way at once. One that's longer than there are pipes has met itself.
+  var reached = copy routes.pipes
+  for _ in routes.pipes {
+    for square in reached {
+      if routes.ways[square].is_empty() { expect (shortest[square] else 0) == 0 }
+    }
+
+    reached = Set.of(reached.flat_map(square => routes.ways[square])).keys()
+  }
+
+  expect reached.is_empty()
+}
