@@ -22,8 +22,9 @@ None.
 - A lawn soaks up 15 mm an hour, and holds 3 mm that never runs off. Paving soaks up nothing, and holds 5 liters a square. A drain, a garden or a tank on the square takes that water too.
 - Pipe sizes 1 to 9 carry 10, 20, 30, 40, 60, 80, 120, 160 and 240 liters a second. A pipe holds three seconds' flow on each square.
 - Pipes that touch are joined, and run the shortest way to the creek, whatever the ground does. What that can't accept takes the pipe's other ways, which share it as a fork does, before a tank or a manhole gets any. Pipes that don't reach the creek run to their lowest square and back up from there. If several are equally low, it's the furthest north, and then west.
-- Where two ways are equally short, the pipe forks, and its water is split in proportion to the room in the next square of each, whatever lies further on. Tanks or manholes on those squares share its overflow in the same way. The layout screen names just one of the ways.
-- Pipes that meet share the room in proportion to what they bring, except that one which has a longer way too takes its turn after the others. A drain takes up to 25 liters a second, of the room that's left.
+- Where two ways are equally short, the pipe forks, and its water is split in proportion to the room in the next square of each. Tanks or manholes on those squares share its overflow in the same way. The layout screen names just one of the ways.
+- A pipe with several ways first sends down each only what would get all the way to the creek, and leaves room for the drains and pipes that join it further on. What's left after that goes wherever the next square has room.
+- Pipes that meet share the room in proportion to what they bring, except that one which has another way gives way to the others. A drain takes up to 25 liters a second, of the room that's left.
 - Water only comes up through manholes, and no higher than the highest drain upstream. Drains and manholes can't be under a roof.
 - A barrel holds 400 liters for each square of roof, and doesn't empty during a run. Roof that's added to a building later has no barrel or dye until you press `b` or `v` on the new part.
 - A garden holds 5,000 liters and soaks away 100 mm an hour. A tank holds 15,000 liters. Each takes up to 50 liters a second from its square.

@@ -201,6 +201,38 @@ test "a relief pipe that's a longer way to the creek takes just what the shortes
   expect Model.new(plan).sewer.direction_at(square_at(6, 5)) == :east
 }
 
+// A relief pipe of this size leaves the street's own three squares above the manhole.
+fn relieved_upstream(size: PipeSize) -> Layout {
+  var plan = street(1)
+  plan.plots[square_at(6, 3)].pipe = Pipe { size }
+  for row in 3..grid.rows { plan.plots[square_at(7, row)].pipe = Pipe { size } }
+  plan
+}
+
+test "a manhole only spills what a relief pipe further up can't take" {
+  (size, by_relief, by_manhole) = each((9, 45, 0), (2, 45, 0), (1, 30, 15))
+  water = in_a_downpour(relieved_upstream(size))
+  expect pipe_discharge(water) == 30 and spilled(water, manhole) == by_manhole
+  expect moved(water, :pipe(square_at(7, 14)), :creek) == by_relief
+}
+
+test "a tank takes nothing from its pipe while a relief pipe further up has room" {
+  (built, dry) = with_fix(relieved_upstream(2), manhole, :tank, 0, 0)
+  var water = dry
+  for tick in 0..200 {
+    built.step(edit water, 60, tick)
+    expect moved(water, :pipe(square_at(5, 5)), :store(manhole)) == 0
+  }
+}
+
+test "water that has a relief pipe leaves room for a drain further down that has none" {
+  var plan = relieved_upstream(9)
+  plan.plots[lower_drain].pipe = Pipe { size: 1, opening: :drain }
+  water = in_a_downpour(plan)
+  expect moved(water, :surface(lower_drain), :pipe(lower_drain)) == 30
+  expect moved(water, :pipe(square_at(7, 14)), :creek) == 75 and spilled(water, manhole) == 0
+}
+
 test "a relief pipe can rejoin its main below the narrow place" {
   var plan = street(9)
   plan.plots[square_at(5, 7)].pipe = Pipe { size: 1 }
@@ -292,14 +324,21 @@ test "a fork fills both of its pipes before anything spills" {
   expect moved(water, :pipe(manhole), :pipe(west)) + moved(water, :pipe(manhole), :pipe(east)) == 75
 }
 
-test "a fork uses both of its pipes, whichever side has a narrow place further down" {
-  (narrow, wide) = each((4, 6), (6, 4))
+// The street's pipe forks into two columns, and one of them has this size from row 11 on.
+fn forked(narrow: Int, wide: Int, narrow_size: PipeSize) -> Layout {
   var plan = street(9)
   for row in 7..grid.rows { plan.plots[square_at(5, row)].pipe = none }
   for row in 6..grid.rows {
-    plan.plots[square_at(narrow, row)].pipe = Pipe { size: if row <= 10 { 9 } else { 2 } }
+    plan.plots[square_at(narrow, row)].pipe = Pipe { size: if row <= 10 { 9 } else { narrow_size } }
     plan.plots[square_at(wide, row)].pipe = Pipe { size: 9 }
   }
+
+  plan
+}
+
+test "a fork uses both of its pipes, whichever side has a narrow place further down" {
+  (narrow, wide) = each((4, 6), (6, 4))
+  var plan = forked(narrow, wide, 2)
 
   // The narrow place carries 60 liters a tick, which is enough for half of the drain's 75.
   above_narrow = square_at(narrow, 10)
@@ -308,6 +347,17 @@ test "a fork uses both of its pipes, whichever side has a narrow place further d
   expect spilled(water, above_narrow) == 0
   discharges = [narrow, wide].map(column => moved(water, :pipe(square_at(column, 14)), :creek))
   expect discharges.sorted() == [37, 38]
+}
+
+test "a fork's narrow side doesn't spill while its wide side has room" {
+  (narrow, wide) = each((4, 6), (6, 4))
+  var plan = forked(narrow, wide, 1)
+  above_narrow = square_at(narrow, 10)
+  plan.plots[above_narrow].pipe = Pipe { size: 9, opening: :manhole }
+  water = in_a_downpour(plan)
+  expect spilled(water, above_narrow) == 0
+  expect [narrow, wide].map(column => moved(water, :pipe(square_at(column, 14)), :creek))
+    == [30, 45]
 }
 
 // Adds one fix, and then steps through these ticks with the same rain in each.

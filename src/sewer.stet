@@ -7,11 +7,17 @@ import ./pools { Place }
 import ./routes { Routes }
 import ./water { Water, liters_into, liters_out_of }
 
+const drain_liters_per_tick = drain_liters_per_second * grid.seconds_per_tick
+
 // One square's pipe, and the pipes of one level that run into it.
 data Junction { square: Square, feeders: List<Square> }
 
-// Where water can go at a junction, in the order that it tries them.
-type Outlet = shortest_way | pipe | tank | manhole
+// Where water can go at a junction, in the order that it tries them. A clear way has room all the
+// way to the creek, and not just on the next square. Only a pipe that has a choice looks that far.
+type Outlet = shortest_clear_way | clear_way | pipe | tank | manhole
+
+// The most that each pipe can take from upstream in this tick, without backing up further on.
+type Intakes = [Size; square_count]
 
 // From a feeder to a junction that it runs into.
 data Link { from: Square, to: Square }
@@ -22,8 +28,9 @@ pub type Sewer {
   outfalls: List<Square>,
   // For each square, the pipes that its own runs into.
   ways: List<List<Square>>,
-  // How far each pipe is from the end of its line, by the shortest of its ways and by the longest.
-  distances: [Size; square_count] = [0; square_count],
+  // For each square, the pipes whose shortest way runs into it.
+  regular_feeders: List<List<Square>> = List.filled(square_count, []),
+  // How far each pipe is from the end of its line, by the longest of its ways.
   levels: [Size?; square_count] = [none; square_count],
   // The junctions, grouped by their feeders' level, lowest first.
   tiers: List<List<Junction>> = [],
@@ -61,6 +68,7 @@ pub fn Sewer.new(layout: Layout) -> Sewer {
   outfalls = routes.pipes.filter(square => grid.is_by_creek(square))
   var sewer = Sewer { outfalls, ways: routes.ways }
   sewer.find_tiers(routes.pipes)
+  sewer.find_shortest_ways()
   sewer.find_heads(layout)
   sewer
 }
@@ -84,13 +92,21 @@ fn Sewer.find_tiers(edit self, pipes: [Square]) {
       tier.push(Junction { square, feeders })
     }
 
-    for square in ready {
-      @levels[square] = @tiers.size + 1
-      @distances[square] =
-        1 + (@ways[square].map(to => @distances[to]).min() else panic("it has a way"))
-    }
-
+    for square in ready { @levels[square] = @tiers.size + 1 }
     @tiers.push(tier)
+  }
+}
+
+fn Sewer.find_shortest_ways(edit self) {
+  var distances = [0; square_count]
+  for tier in @tiers {
+    for junction in tier {
+      for from in junction.feeders {
+        shortest = @ways[from].map(to => distances[to]).min() else panic("a feeder has a way")
+        distances[from] = shortest + 1
+        if distances[junction.square] == shortest { @regular_feeders[junction.square].push(from) }
+      }
+    }
   }
 }
 
@@ -108,9 +124,7 @@ fn Sewer.find_heads(edit self, layout: Layout) {
   }
 }
 
-fn Sewer.is_shortest(self, link: Link) -> Bool {
-  @distances[link.to] + 1 == @distances[link.from] and @ways[link.from].has(link.to)
-}
+fn Sewer.is_shortest(self, link: Link) -> Bool { @regular_feeders[link.to].has(link.from) }
 
 // The way that this square's pipe runs first, or one of them if it forks. It's none at a dead end.
 pub fn Sewer.direction_at(self, square: Square) -> Direction? {
@@ -134,20 +148,24 @@ pub fn Sewer.flow(self, edit water: Water, layout: Layout, fixes: Fixes) {
   proved require every square: Square { liters_into(water.moves, :pipe(square)) == 0 }
   claim water.pipes_keep_pace()
 
+  var intakes: Intakes = [0; square_count]
   for outfall in @outfalls {
     invariant every square: Square { liters_into(water.moves, :pipe(square)) == 0 }
 
     water.move_all(:pipe(outfall), :creek)
+    intakes[outfall] = intake(water, layout, outfall, water.pipe_volumes[outfall])
   }
 
   for level, tier in @tiers {
     invariant water.pipes_keep_pace() and @is_unfed_from(level, water)
 
+    @find_intakes(edit intakes, water, layout, tier)
+
     // Nothing spills until each of a pipe's ways has taken what it can.
     for outlet in Outlet.all {
       invariant water.pipes_keep_pace() and @is_unfed_from(level + 1, water)
 
-      @pass_on(edit water, layout, fixes, tier, outlet)
+      @pass_on(edit water, layout, fixes, intakes, tier, outlet)
     }
   }
 }
@@ -159,6 +177,7 @@ fn Sewer.pass_on(
   edit water: Water,
   layout: Layout,
   fixes: Fixes,
+  intakes: Intakes,
   tier: [Junction],
   outlet: Outlet,
 ) {
@@ -167,7 +186,12 @@ fn Sewer.pass_on(
   loop {
     invariant flowed_only_at(tier, old water, water)
 
-    var shares = @fair_shares(water, tier, link => @room_for(water, layout, fixes, link, outlet))
+    var shares = @fair_shares(
+      water,
+      tier,
+      outlet,
+      link => @room_for(water, layout, fixes, intakes, link, outlet),
+    )
     if shares.is_empty() { return }
 
     // Water with a low head goes up a manhole first, or the rest could raise the street beyond it.
@@ -175,7 +199,7 @@ fn Sewer.pass_on(
     for share in shares {
       invariant flowed_only_at(tier, old water, water)
 
-      liters = min(share.liters, @room_for(water, layout, fixes, share.link, outlet))
+      liters = min(share.liters, @room_for(water, layout, fixes, intakes, share.link, outlet))
       if liters > 0 {
         water.move(:pipe(share.link.from), outlet.on(share.link.to), liters)
       }
@@ -195,7 +219,7 @@ spec fn flowed_only_at(tier: [Junction], before: Water, after: Water) -> Bool {
 
 fn Outlet.on(self, square: Square) -> Place {
   match self {
-    :shortest_way | :pipe => :pipe(square)
+    :shortest_clear_way | :clear_way | :pipe => :pipe(square)
     :tank => :store(square)
     :manhole => :surface(square)
   }
@@ -207,23 +231,66 @@ fn Sewer.room_for(
   water: Water,
   layout: Layout,
   fixes: Fixes,
+  intakes: Intakes,
   link: Link,
   outlet: Outlet,
 ) -> Size {
   match outlet {
-    :shortest_way if @is_shortest(link) => water.room_in_pipe(link.to)
+    :shortest_clear_way | :clear_way if @ways[link.from].size == 1 => 0
+    :shortest_clear_way if not @is_shortest(link) => 0
+    :shortest_clear_way | :clear_way => @clear_room(water, intakes, link)
     :pipe => water.room_in_pipe(link.to)
     :tank if fixes.on[link.to] == :tank => fixes.room_at(water, link.to)
     :manhole if layout.plots[link.to].has(:manhole) =>
       max(@heads[link.from] - ground.level(layout, water, link.to), 0)
-    :shortest_way | :tank | :manhole => 0
+    :tank | :manhole => 0
   }
+}
+
+// How much more a link could carry all the way to the creek. Room is left for the other pipes whose
+// shortest way it joins. Those on lower levels have already had their turn.
+fn Sewer.clear_room(self, water: Water, intakes: Intakes, link: Link) -> Size {
+  var room = intakes[link.to] - water.liters.pipes[link.to]
+  for other in @regular_feeders[link.to] {
+    if other != link.from and (@levels[other] else 0) >= (@levels[link.from] else 0) {
+      room -= water.liters.pipes[other]
+    }
+  }
+
+  max(room, 0)
+}
+
+// This is for a tier's feeders, before they've passed anything on.
+fn Sewer.find_intakes(self, edit intakes: Intakes, water: Water, layout: Layout, tier: [Junction]) {
+  for junction in tier {
+    for from in junction.feeders {
+      onward = @ways[from].sum(to => @clear_room(water, intakes, Link { from, to }))
+      intakes[from] = intake(water, layout, from, onward)
+    }
+  }
+}
+
+// Room is left for the pipe's own drain.
+fn intake(water: Water, layout: Layout, square: Square, onward: Size) -> Size {
+  by_drain = if layout.plots[square].has(:drain) {
+    min(water.liters.surface[square], drain_liters_per_tick)
+  } else {
+    0
+  }
+
+  max(min(onward, water.pipe_volumes[square]) - by_drain, 0)
 }
 
 // Pipes that meet each get the same fraction of their offer in. If one went first, only the other's
 // would ever spill, and the dye would blame the wrong roofs. So all of the shares are worked out
 // before any water moves. They're rounded up, to leave no odd liter behind.
-fn Sewer.fair_shares(self, water: Water, tier: [Junction], room: fn(Link) -> Size) -> List<Share> {
+fn Sewer.fair_shares(
+  self,
+  water: Water,
+  tier: [Junction],
+  outlet: Outlet,
+  room: fn(Link) -> Size,
+) -> List<Share> {
   claim every share in result {
     any junction in tier {
       junction.square == share.link.to and junction.feeders.has(share.link.from)
@@ -233,11 +300,11 @@ fn Sewer.fair_shares(self, water: Water, tier: [Junction], room: fn(Link) -> Siz
   var shares = List<Share>()
   for junction in tier {
     to = junction.square
-    offered = junction.feeders.sum(from => @offer(water, Link { from, to }, room))
+    offered = junction.feeders.sum(from => @offer(water, Link { from, to }, outlet, room))
     if offered == 0 { continue }
     for from in junction.feeders {
       link = Link { from, to }
-      offer = @offer(water, link, room)
+      offer = @offer(water, link, outlet, room)
       shares.push(Share { link, liters: min(offer, (room(link) * offer).ceil_div(offered)) })
     }
   }
@@ -245,13 +312,25 @@ fn Sewer.fair_shares(self, water: Water, tier: [Junction], room: fn(Link) -> Siz
   shares
 }
 
-// A pipe that forks offers its water to each side in proportion to the room there. If one side went
-// first, a street could flood while the other pipe stood empty.
-fn Sewer.offer(self, water: Water, link: Link, room: fn(Link) -> Size) -> Size {
+// A pipe that forks offers its water to each side in proportion to the room on that square. If one
+// side went first, a street could flood while the other pipe stood empty.
+fn Sewer.offer(self, water: Water, link: Link, outlet: Outlet, room: fn(Link) -> Size) -> Size {
   held = water.liters.pipes[link.from]
   if held == 0 or room(link) == 0 { return 0 }
-  room_on_all_sides = @ways[link.from].sum(to => room(Link { from: link.from, to }))
-  (held * room(link)).ceil_div(room_on_all_sides)
+  var on_this_side = 0, on_all_sides = 0
+  for to in @ways[link.from] {
+    allowed = room(Link { from: link.from, to })
+    weight = if allowed > 0 and outlet.on(to) is :pipe(_) {
+      water.room_in_pipe(to)
+    } else {
+      allowed
+    }
+
+    on_all_sides += weight
+    if to == link.to { on_this_side = weight }
+  }
+
+  (held * on_this_side).ceil_div(on_all_sides)
 }
 
 // A drain only gets the room that's left by the water from upstream.
@@ -260,7 +339,7 @@ pub fn take_in_drains(edit water: Water, layout: Layout) {
 
   for square, plot in layout.plots {
     if plot.has(:drain) {
-      water.move(:surface(square), :pipe(square), drain_liters_per_second * grid.seconds_per_tick)
+      water.move(:surface(square), :pipe(square), drain_liters_per_tick)
     }
   }
 }
