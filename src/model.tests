@@ -242,6 +242,32 @@ test "a relief pipe can rejoin its main below the narrow place" {
   expect pipe_discharge(water) == 75 and spilled(water, manhole) == 0
 }
 
+// The lower drain alone is too much for the street's pipe. A relief pipe leaves from the upper one.
+fn relieved_at_top(size: PipeSize, column: Int) -> Layout {
+  var plan = street(9)
+  for row in 11..grid.rows { plan.plots[square_at(5, row)].pipe = Pipe { size: 1 } }
+  plan.plots[lower_drain].pipe = Pipe { size: 9, opening: :drain }
+  plan.plots[square_at(6, 2)].pipe = Pipe { size }
+  for row in 2..grid.rows { plan.plots[square_at(column, row)].pipe = Pipe { size } }
+  plan
+}
+
+test "a line with a drain on it turns round to relieve a main, if its own water fits" {
+  water = in_a_downpour(relieved_at_top(9, 7))
+  expect pipe_discharge(water) == 30 and moved(water, :pipe(square_at(7, 14)), :creek) == 120
+  expect Model.new(relieved_at_top(9, 7)).sewer.direction_at(manhole) == :north
+  expect Model.new(relieved_at_top(2, 7)).sewer.direction_at(manhole) == :south
+}
+
+test "a line keeps its shortest way if the main below has relief of its own, or needs none" {
+  var roomy = relieved_at_top(9, 7)
+  for row in 11..grid.rows { roomy.plots[square_at(5, row)].pipe = Pipe { size: 3 } }
+  for plan in [relieved_at_top(9, 6), roomy] {
+    sewer = Model.new(plan).sewer
+    for row in 2..grid.rows { expect sewer.direction_at(square_at(5, row)) == :south }
+  }
+}
+
 test "a spur gets nothing from a full main, even if it ends in a ring" {
   var plan = street(1)
   plan.plots[manhole].pipe = Pipe { size: 9 }

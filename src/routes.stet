@@ -18,6 +18,7 @@ Rank is Ordered
 const free_outfall = Rank { overload: Int.min_value(), length: 0 }
 
 type Ranks = [Rank?; square_count]
+type Loads = [Size; square_count]
 
 // Pipes that touch are joined, and run the shortest way to the creek, and any other that's free for
 // their overflow. Those that don't reach it run to their lowest square, and back up from there.
@@ -59,10 +60,12 @@ fn Routes.trace_upstream(edit self, layout: Layout, ends: [Square]) {
 // end, and a main keeps its shortest way, whose pipes all rank below it. Pipes that tie are settled
 // together, so that neither east nor west is favored.
 fn Routes.add_relief(edit self, layout: Layout) {
-  mains = @rank_mains(layout)
+  loads = @loads(layout)
+  mains = @without_turned_lines(layout, loads, @rank_mains(layout, loads))
   var is_settled = [false; square_count]
   var ranks = @rank_open(layout, mains, is_settled)
-  var reached = @pipes.filter(square => mains[square] is not none)
+  var reached =
+    @pipes.filter(square => mains[square] is not none or layout.plots[square].has(:drain))
   loop {
     // An outfall empties into the creek, so it needs no way, and stays open to every other pipe.
     reached.retain(square => not is_settled[square] and not grid.is_by_creek(square))
@@ -77,19 +80,24 @@ fn Routes.add_relief(edit self, layout: Layout) {
   }
 }
 
-// The mains are the pipes on the drains' shortest ways. Other squares get no rank.
-fn Routes.rank_mains(self, layout: Layout) -> Ranks {
-  var brought = [0; square_count]
+// The liters a second that each pipe would be given if every drain's water took its shortest way.
+fn Routes.loads(self, layout: Layout) -> Loads {
+  var loads: Loads = [0; square_count]
   for _, square in reverse @pipes {
-    if layout.plots[square].has(:drain) { brought[square] += drain_liters_per_second }
-    carried = min(brought[square], layout.plots[square].pipe_capacity())
-    for next in @ways[square] { brought[next] += carried.ceil_div(@ways[square].size) }
+    if layout.plots[square].has(:drain) { loads[square] += drain_liters_per_second }
+    carried = min(loads[square], layout.plots[square].pipe_capacity())
+    for next in @ways[square] { loads[next] += carried.ceil_div(@ways[square].size) }
   }
 
+  loads
+}
+
+// The mains are the pipes that have a load. Other squares get no rank.
+fn Routes.rank_mains(self, layout: Layout, loads: Loads) -> Ranks {
   var mains: Ranks = [none; square_count]
   for square in @pipes {
-    if brought[square] == 0 { continue }
-    var rank = Rank { overload: brought[square] - layout.plots[square].pipe_capacity(), length: 0 }
+    if loads[square] == 0 { continue }
+    var rank = Rank { overload: loads[square] - layout.plots[square].pipe_capacity(), length: 0 }
     if @ways[square].filter_map(next => mains[next]).max() is some(onward) {
       rank = Rank { overload: max(rank.overload, onward.overload), length: onward.length + 1 }
     }
@@ -100,7 +108,52 @@ fn Routes.rank_mains(self, layout: Layout) -> Ranks {
   mains
 }
 
-// A main keeps its rank. Any other pipe has no drain's water to overload it, so it's ranked by the
+// A drain on a relief pipe would make that a main, running into the very pipe that it should
+// relieve. So from its top down, such a line stops being a main, and is free to run the other way.
+fn Routes.without_turned_lines(self, layout: Layout, loads: Loads, take ranked: Ranks) -> Ranks {
+  var mains = ranked
+  loop {
+    turning = @pipes.filter(square => @should_turn(layout, loads, mains, square))
+    if turning.is_empty() { return mains }
+    for square in turning { mains[square] = none }
+  }
+}
+
+// The top of a line turns if it runs into a pipe that's overloaded even without it, and that has no
+// other relief. Its other way has to be wide enough for its own water, and still the easier with
+// it.
+fn Routes.should_turn(self, layout: Layout, loads: Loads, mains: Ranks, square: Square) -> Bool {
+  if mains[square] is none { return false }
+  if grid.neighbors(square).any(from => mains[from] is not none and @ways[from].has(square)) {
+    return false
+  }
+
+  carried = min(loads[square], layout.plots[square].pipe_capacity())
+  @ways[square].any(next => {
+    rank = mains[next] else return false
+    excess = rank.overload - carried
+    excess > 0
+      and @has_way(layout, mains, square, width: carried, overload: excess - carried)
+      and not @has_way(layout, mains, next, width: excess, overload: -excess)
+  })
+}
+
+// Whether pipes of at least `width` liters a second lead from this one to the creek, or to a main
+// with no more than this overload.
+fn Routes.has_way(
+  self,
+  layout: Layout,
+  mains: Ranks,
+  from: Square,
+  width: Int,
+  overload: Int,
+) -> Bool {
+  too_narrow = layout.plots.map(plot => plot.pipe_capacity() < width)
+  ranks = @rank_open(layout, mains, too_narrow)
+  grid.neighbors(from).any(next => ranks[next] is some(rank) and rank.overload <= overload)
+}
+
+// A main keeps its rank. Any other pipe is ranked by the
 // easiest main or outfall that it leads to. One that's closed, or cut off by those, gets none.
 fn Routes.rank_open(self, layout: Layout, mains: Ranks, is_closed: [Bool]) -> Ranks {
   var queue = Heap<(Rank, Square)>()

@@ -80,3 +80,30 @@ test "no way goes round in a circle, or ends short of the creek if the pipes rea
 
   expect reached.is_empty()
 }
+
+test "a lone drain's water has a way that's as short as any" (patch: Patch, index: u8) {
+  var plan = laid_out(patch)
+  for edit plot in plan.plots { plot.pipe = plot.pipe.map(pipe => Pipe { size: pipe.size }) }
+  drain = square_at(index % patch_columns, rows - patch_rows + index / patch_columns % patch_rows)
+  plan.plots[drain].pipe = Pipe { size: 9, opening: :drain }
+  routes = Routes.new(plan)
+  expect steps_to_creek(plan, square => routes.ways[square])[drain]
+    == steps_to_creek(plan, square => grid.neighbors(square))[drain]
+}
+
+test "every drain keeps a shortest way while nothing can be overloaded" (patch: Patch) {
+  var plan = laid_out(patch), drains = List<Square>()
+  for square, edit plot in plan.plots {
+    if plot.pipe is none { continue }
+
+    // Size 9 carries all that nine drains take.
+    is_drain = plot.has(:drain) and drains.size < 9
+    plot.pipe = Pipe { size: 9, opening: if is_drain { :drain } else { :sealed } }
+    if is_drain { drains.push(square) }
+  }
+
+  routes = Routes.new(plan)
+  taken = steps_to_creek(plan, square => routes.ways[square])
+  shortest = steps_to_creek(plan, square => grid.neighbors(square))
+  for drain in drains { expect taken[drain] == shortest[drain] }
+}

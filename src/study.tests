@@ -124,6 +124,35 @@ test "a relief pipe that's a longer way to the creek eases the flood" {
   expect (corner_peak_mm(with_detour(size)) - peak_mm).abs() <= 10
 }
 
+test "a drain on a relief pipe doesn't stop it from relieving the corner" {
+  size = each(4, 9)
+  var drained = with_detour(size)
+  (first, last) = each((18, 18), (19, 19), (20, 20), (18, 20))
+  for column in first..=last {
+    drained.plots[square_at(column, 10)].pipe = Pipe { size, opening: :drain }
+  }
+
+  expect corner_peak_mm(drained) <= corner_peak_mm(with_detour(size)) + 2
+}
+
+test "a layout with relief pipes and its mirror image flood alike" {
+  var plan = with_detour(2)
+  lay(edit plan, 3, [(18, 5), (22, 5), (22, 14)])
+  lay(edit plan, 1, [(12, 11), (12, 14)])
+  lay(edit plan, 4, [(8, 3), (10, 3)])
+  var mirrored = copy plan
+  for square, plot in plan.plots { mirrored.plots[mirror(square)] = plot }
+  (peaks, opposites) =
+    (after_cloudburst(plan).your_floods.peaks, after_cloudburst(mirrored).your_floods.peaks)
+  for square, peak in peaks {
+    expect (peak.depth_mm() - opposites[mirror(square)].depth_mm()).abs() <= 2
+  }
+}
+
+fn mirror(square: Square) -> Square {
+  square_at(grid.columns - 1 - grid.column_of(square), grid.row_of(square))
+}
+
 test "dye follows the water down a relief pipe, and doesn't change where that goes" {
   plan = with_detour(4)
   var dyed = Study.new(plan, Fixes {}, Preset.cloudburst.storm(), plan.buildings().join([]))
