@@ -32,7 +32,7 @@ fn legend() -> List<Entry> {
       "━━",
       palette.warning,
       paving,
-      "A full pipe. What it can't accept stays upstream, or spills.",
+      "A full pipe. What it can't accept takes another way, waits or spills.",
     ),
     entry("# ", palette.flowing, paving, "A drain, which lets water in while its pipe has room."),
     entry("○◉", white, paving, "A manhole, and one that's spilling into the street."),

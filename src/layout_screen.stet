@@ -92,6 +92,9 @@ pub fn draw_panel(model: Model, cursor: Square) -> Frame {
   frame.put(0, 0, "Here: {panel.describe(plot)}", Style { bold: true })
   frame.put(0, 1, "Ground {panel.centimeters(plot.height)} above creek", Style {})
   frame.put(0, 2, pipe_text(model, cursor, plot), Style {})
+  if plot.pipe is not none and not model.sewer.is_fed_by_drain(cursor) {
+    frame.put(0, 3, "No drain feeds this pipe", Style { color: palette.warning.color() })
+  }
 
   frame.put(0, 4, "Pipe sizes, in L/s", Style { bold: true })
   for index in 0..9 {
@@ -103,8 +106,8 @@ pub fn draw_panel(model: Model, cursor: Square) -> Frame {
     "A square is 5 m across.",
     "Pipes that touch are joined,",
     "and run the shortest way to",
-    "the creek. × is a dead end.",
-    "",
+    "the creek. Overflow takes a",
+    "longer one. × is a dead end.",
     "The layout is the same in both",
     "neighborhoods, so a change to",
     "it starts the storm again.",

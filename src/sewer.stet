@@ -35,7 +35,8 @@ pub type Sewer {
   // The junctions, grouped by their feeders' level, lowest first.
   tiers: List<List<Junction>> = [],
   // The height of the highest drain at or upstream of each pipe. Its water can't rise above that.
-  heads: [Size; square_count] = [0; square_count],
+  // It's none if no drain's water can reach the pipe.
+  heads: [Size?; square_count] = [none; square_count],
 }
   // So `flow` has finished emptying each pipe before it begins to fill it.
   claim are_in_order(@tiers, @levels)
@@ -118,11 +119,15 @@ fn Sewer.find_heads(edit self, layout: Layout) {
   for _, tier in reverse @tiers {
     for junction in tier {
       for feeder in junction.feeders {
-        @heads[junction.square] = max(@heads[junction.square], @heads[feeder])
+        if @heads[feeder] is some(head) {
+          @heads[junction.square] = max(@heads[junction.square] else 0, head)
+        }
       }
     }
   }
 }
+
+pub fn Sewer.is_fed_by_drain(self, square: Square) -> Bool { @heads[square] is not none }
 
 fn Sewer.is_shortest(self, link: Link) -> Bool { @regular_feeders[link.to].has(link.from) }
 
@@ -195,7 +200,7 @@ fn Sewer.pass_on(
     if shares.is_empty() { return }
 
     // Water with a low head goes up a manhole first, or the rest could raise the street beyond it.
-    if outlet is :manhole { shares.sort_by(share => @heads[share.link.from]) }
+    if outlet is :manhole { shares.sort_by(share => @heads[share.link.from] else 0) }
     for share in shares {
       invariant flowed_only_at(tier, old water, water)
 
@@ -242,7 +247,7 @@ fn Sewer.room_for(
     :pipe => water.room_in_pipe(link.to)
     :tank if fixes.on[link.to] == :tank => fixes.room_at(water, link.to)
     :manhole if layout.plots[link.to].has(:manhole) =>
-      max(@heads[link.from] - ground.level(layout, water, link.to), 0)
+      max((@heads[link.from] else 0) - ground.level(layout, water, link.to), 0)
     :tank | :manhole => 0
   }
 }

@@ -393,6 +393,38 @@ test "the layout's maps have each pipe's way and size, and the ground's height" 
   expect marks_at(heights, sample.low_corner) == " 3" and marks_at(heights, 0) == "15"
 }
 
+const left = "\x1b[D"
+const unfed = "No drain feeds this pipe"
+
+test "a relief pipe is shown running the way of its overflow, and as fed" {
+  var screen = Screen.new()
+  expect not screen.press("l9\r").contains(unfed)
+  _ = screen.press("{right.repeat(4)}{down.repeat(4)}\r")
+  for key in [up, up, up, up, left, left, left] { expect not screen.press(key).contains(unfed) }
+  shown = screen.press("")
+  expect screen.state.cursor == square_at(18, 10) and shown.contains("Pipe of 240 L/s, runs east")
+  for column in 18..=20 { expect marks_at(shown, square_at(column, 10)) == "→9" }
+  expect marks_at(shown, square_at(21, 10)) == "↓9"
+  expect screen.press(left).contains("Pipe of 240 L/s, runs south")
+}
+
+test "a spur with no drain says that none feeds it, and leaves the flood as it was" {
+  var screen = Screen.new()
+  expect not screen.press("l{right}").contains(unfed)
+  expect screen.press("4m").contains(unfed)
+  expect not screen.press("d").contains(unfed)
+  expect not screen.press("u{left}").contains(unfed)
+  _ = screen.press("le")
+  expect screen.state.study.your_floods.peaks[sample.low_corner].depth_mm() == 304
+}
+
+test "a drain that's level with the creek's bank still feeds its pipe" {
+  var screen = Screen.new()
+  expect not screen.press("ln{"-".repeat(10)}d").contains(unfed)
+  expect screen.state.study.layout().plots[sample.low_corner].height == 0
+  expect screen.press("c").contains(unfed)
+}
+
 test "quitting asks first once the layout has changed" {
   var screen = Screen.new()
   expect screen.press("lgq").contains("Press q again") and not screen.session.has_quit()
