@@ -25,7 +25,7 @@ pub fn Model.new(layout: Layout, fixes: Fixes = Fixes {}) -> Model {
 pub fn Model.set_fix(edit self, edit water: Water, square: Square, fix: Fix?) {
   claim water.rained == old water.rained
   claim identical(water.start, old water.start) and (old water.moves).is_prefix_of(water.moves)
-  claim @fixes.on[square] == fix
+  claim @fixes.on[square] == fix and identical(@sewer, old @sewer)
   claim if (old @fixes).on[square] != fix {
     water.liters.stores[square] == 0
       and water.liters.surface[square]
@@ -83,6 +83,11 @@ pub fn Model.step(self, edit water: Water, rain_liters: Size, tick: Size) {
   // the creek from the south edge.
   claim before Water.move(_, from, to, _) {
     if from is :pipe(square) { sewer.may_leave_pipe(square, to) }
+  }
+
+  // Water never goes round in a circle in the pipes.
+  claim before Water.move(_, from, to, _) {
+    if from is :pipe(upper) and to is :pipe(lower) { @sewer.runs_down(upper, lower) }
   }
 
   // Nothing is filled past its size.

@@ -76,26 +76,50 @@ pub fn Sewer.new(layout: Layout) -> Sewer {
 
 // A pipe gets its level as soon as all of those that it runs into have theirs.
 fn Sewer.find_tiers(edit self, pipes: [Square]) {
+  proved require @tiers.is_empty() and every level in @levels { level is none }
+
   for square in pipes {
     if @ways[square].is_empty() { @levels[square] = 0 }
   }
 
   loop {
+    invariant are_in_order(@tiers, @levels)
+    invariant every square: Square { (@levels[square] else 0) <= @tiers.size }
+
     ready = pipes.filter(square => {
       @levels[square] is none and @ways[square].all(to => @levels[to] is not none)
     })
 
     if ready.is_empty() { return }
-    var tier = List<Junction>()
-    for square in pipes {
-      if @levels[square] is none or not ready.any(from => @ways[from].has(square)) { continue }
-      feeders = grid.neighbors(square).filter(from => ready.has(from) and @ways[from].has(square))
-      tier.push(Junction { square, feeders })
+    tier = @junctions_fed_by(ready, pipes)
+    spec before = @levels
+    for at, square in ready {
+      invariant every each: Square {
+        @levels[each] == if ready[..at].has(each) { some(@tiers.size + 1) } else { before[each] }
+      }
+
+      @levels[square] = @tiers.size + 1
     }
 
-    for square in ready { @levels[square] = @tiers.size + 1 }
     @tiers.push(tier)
   }
+}
+
+fn Sewer.junctions_fed_by(self, ready: [Square], pipes: [Square]) -> List<Junction> {
+  claim every junction in result {
+    @levels[junction.square] is not none and every feeder in junction.feeders {
+      ready.has(feeder) and ground.share_a_side(feeder, junction.square)
+    }
+  }
+
+  var tier = List<Junction>()
+  for square in pipes {
+    if @levels[square] is none or not ready.any(from => @ways[from].has(square)) { continue }
+    feeders = grid.neighbors(square).filter(from => ready.has(from) and @ways[from].has(square))
+    tier.push(Junction { square, feeders })
+  }
+
+  tier
 }
 
 fn Sewer.find_shortest_ways(edit self) {
@@ -137,6 +161,11 @@ pub fn Sewer.direction_at(self, square: Square) -> Direction? {
   Direction.all.first_where(side => {
     grid.neighbor(square, side) is some(to) and @is_shortest(Link { from: square, to })
   })
+}
+
+// A sewer's levels never change, so water that only goes to lower ones can't go round in a circle.
+pub spec fn Sewer.runs_down(self, from: Square, to: Square) -> Bool {
+  @levels[from] is some(upper) and @levels[to] is some(lower) and lower < upper
 }
 
 // Nothing has come into the pipes at this level or above.
