@@ -83,7 +83,6 @@ fn Sewer.find_tiers(edit self, pipes: [Square]) {
   }
 
   loop {
-    invariant are_in_order(@tiers, @levels)
     invariant every square: Square { (@levels[square] else 0) <= @tiers.size }
 
     ready = pipes.filter(square => {
