@@ -1,6 +1,7 @@
 // Types into the built program, PROGRAM, on a terminal of its own, and checks what it draws.
 //
-// It runs the largest storm that can be designed, which is a day at 300 mm an hour.
+// It runs the largest storm that can be designed, which is a day at 300 mm an hour, on the sample
+// with a relief pipe.
 import exec
 import net
 import settings
@@ -31,6 +32,10 @@ fn main() {
   wait_for(terminal, edit screen, "paused")
   terminal.add(" ".bytes)
   wait_for(terminal, edit screen, "0:01 of 1:40")
+
+  terminal.add("l9\r{"\x1b[C".repeat(4)}{"\x1b[B".repeat(4)}".bytes)
+  wait_for(terminal, edit screen, "→9→9→9↓9")
+  terminal.add("l".bytes)
 
   heaviest_bar = "\x1b[5~".repeat(12) + "\x1b[C"
   terminal.add("s{heaviest_bar.repeat(24)}{"]".repeat(55)}".bytes)
