@@ -25,6 +25,7 @@ None.
 - Where two ways are equally short, the pipe forks, and its water is split in proportion to the room in the next square of each. Tanks or manholes on those squares share its overflow in the same way. The layout screen names just one of the ways.
 - A pipe with several ways first sends down each only what would get all the way to the creek, and leaves room for the drains and pipes that join it further on. What's left after that goes wherever the next square has room.
 - Pipes that meet share the room in proportion to what they bring, except that one which has another way gives way to the others. A drain takes up to 25 liters a second, of the room that's left.
+- The layout screen says "No drain feeds this pipe" where no drain's water can get to, even as overflow. A tank's water doesn't count, and in such a pipe only takes the shortest way.
 - Water only comes up through manholes, and no higher than the highest drain upstream. Drains and manholes can't be under a roof.
 - A barrel holds 400 liters for each square of roof, and doesn't empty during a run. Roof that's added to a building later has no barrel or dye until you press `b` or `v` on the new part.
 - A garden holds 5,000 liters and soaks away 100 mm an hour. A tank holds 15,000 liters. Each takes up to 50 liters a second from its square.

@@ -20,7 +20,7 @@ const free_outfall = Rank { overload: Int.min_value(), length: 0 }
 type Ranks = [Rank?; square_count]
 type Loads = [Size; square_count]
 
-// Pipes that touch are joined, and run the shortest way to the creek, and any other that's free for
+// Pipes that touch are joined. They run the shortest way to the creek, and have any longer ones for
 // their overflow. Those that don't reach it run to their lowest square, and back up from there.
 pub fn Routes.new(layout: Layout) -> Routes {
   var piped = List<Square>()
@@ -120,8 +120,7 @@ fn Routes.without_turned_lines(self, layout: Layout, loads: Loads, take ranked: 
 }
 
 // The top of a line turns if it runs into a pipe that's overloaded even without it, and that has no
-// other relief. Its other way has to be wide enough for its own water, and still the easier with
-// it.
+// other relief. Its other way has to be wide enough for its water, and the easier even with that.
 fn Routes.should_turn(self, layout: Layout, loads: Loads, mains: Ranks, square: Square) -> Bool {
   if mains[square] is none { return false }
   if grid.neighbors(square).any(from => mains[from] is not none and @ways[from].has(square)) {
@@ -153,8 +152,8 @@ fn Routes.has_way(
   grid.neighbors(from).any(next => ranks[next] is some(rank) and rank.overload <= overload)
 }
 
-// A main keeps its rank. Any other pipe is ranked by the
-// easiest main or outfall that it leads to. One that's closed, or cut off by those, gets none.
+// A main keeps its rank, and any other pipe is ranked by the easiest main or outfall that it leads
+// to. A pipe that's closed, or that closed ones cut off, gets none.
 fn Routes.rank_open(self, layout: Layout, mains: Ranks, is_closed: [Bool]) -> Ranks {
   var queue = Heap<(Rank, Square)>()
   for square in @pipes {

@@ -162,7 +162,8 @@ pub fn Sewer.direction_at(self, square: Square) -> Direction? {
   })
 }
 
-// A sewer's levels never change, so water that only goes to lower ones can't go round in a circle.
+// A sewer's `levels` never change, so water that only goes to lower ones can't go round in a
+// circle.
 pub spec fn Sewer.runs_down(self, from: Square, to: Square) -> Bool {
   @levels[from] is some(upper) and @levels[to] is some(lower) and lower < upper
 }
