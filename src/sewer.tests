@@ -71,13 +71,18 @@ test "no water waits or spills while a pipe that it runs into has room" (patch: 
   }
 }
 
-// Keeps every drain taking all that it can, and returns the last tick's water.
-fn after_downpour(plan: Layout, ticks: Size, tanks: Fixes = Fixes {}) -> Water {
+// Keeps every drain taking all that it can, and the street over every manhole empty. Returns the
+// last tick's water.
+fn after_downpour(plan: Layout, ticks: Size) -> Water {
   sewer = Sewer.new(plan)
   var water = Model.new(plan).dry_water()
   for _ in 0..ticks {
     water.rain(75)
-    sewer.flow(edit water, plan, tanks)
+    for square, plot in plan.plots {
+      if plot.has(:manhole) { water.move_all(:surface(square), :soil) }
+    }
+
+    sewer.flow(edit water, plan, Fixes {})
     take_in_drains(edit water, plan)
   }
 
@@ -116,5 +121,22 @@ test "any number of pipes to the creek carry as much as one of their summed size
   water = after_downpour(comb(legs, entry, if are_side_by_side { 1 } else { 2 }), 200)
 
   // The wide pipe carries 120 L/s, and sizes 1 to 4 carry 10 to 40.
+  expect piped_to_creek(water) == 3 * min(legs.sum(size => 10 * (size else 0)), 120)
+}
+
+test "manholes only spill what no pipe to the creek has room for" (
+  legs: [LegSize?; 7],
+  entry: Column,
+) {
+  var plan = comb(legs, entry, 2)
+
+  // Each leg is wide as far as its manhole, so it takes more than it can pass on.
+  for at, leg in legs {
+    if leg is none { continue }
+    plan.plots[square_at(2 * at, 11)].pipe = Pipe { size: 7 }
+    plan.plots[square_at(2 * at, 12)].pipe = Pipe { size: 7, opening: :manhole }
+  }
+
+  water = after_downpour(plan, 200)
   expect piped_to_creek(water) == 3 * min(legs.sum(size => 10 * (size else 0)), 120)
 }
