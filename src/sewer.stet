@@ -16,8 +16,8 @@ data Junction { square: Square, feeders: List<Square> }
 // way to the creek, and not just on the next square. Only a pipe that has a choice looks that far.
 type Outlet = shortest_clear_way | clear_way | pipe | tank | manhole
 
-// The most that each pipe can take from upstream in this tick, without backing up further on.
-type Intakes = [Size; square_count]
+// How far each pipe can be filled from upstream in this tick, without more backing up further on.
+type Limits = [Size; square_count]
 
 // From a feeder to a junction that it runs into.
 data Link { from: Square, to: Square }
@@ -182,25 +182,27 @@ pub fn Sewer.flow(self, edit water: Water, layout: Layout, fixes: Fixes) {
   proved require every square: Square { liters_into(water.moves, :pipe(square)) == 0 }
   claim water.pipes_keep_pace()
 
-  var intakes: Intakes = [0; square_count]
+  var limits: Limits = [0; square_count]
   for outfall in @outfalls {
     invariant every square: Square { liters_into(water.moves, :pipe(square)) == 0 }
 
     water.move_all(:pipe(outfall), :creek)
-    intakes[outfall] = intake(water, layout, outfall, water.pipe_volumes[outfall])
+    limits[outfall] = fill_limit(water, layout, outfall, water.pipe_volumes[outfall])
   }
 
   for level, tier in @tiers {
     invariant water.pipes_keep_pace() and @is_unfed_from(level, water)
 
-    @find_intakes(edit intakes, water, layout, tier)
+    onward = @room_onward(water, limits, tier)
 
     // Nothing spills until each of a pipe's ways has taken what it can.
     for outlet in Outlet.all {
       invariant water.pipes_keep_pace() and @is_unfed_from(level + 1, water)
 
-      @pass_on(edit water, layout, fixes, intakes, tier, outlet)
+      @pass_on(edit water, layout, fixes, limits, tier, outlet)
     }
+
+    for (square, liters) in onward { limits[square] = fill_limit(water, layout, square, liters) }
   }
 }
 
@@ -211,7 +213,7 @@ fn Sewer.pass_on(
   edit water: Water,
   layout: Layout,
   fixes: Fixes,
-  intakes: Intakes,
+  limits: Limits,
   tier: [Junction],
   outlet: Outlet,
 ) {
@@ -224,7 +226,7 @@ fn Sewer.pass_on(
       water,
       tier,
       outlet,
-      link => @room_for(water, layout, fixes, intakes, link, outlet),
+      link => @room_for(water, layout, fixes, limits, link, outlet),
     )
     if shares.is_empty() { return }
 
@@ -233,7 +235,7 @@ fn Sewer.pass_on(
     for share in shares {
       invariant flowed_only_at(tier, old water, water)
 
-      liters = min(share.liters, @room_for(water, layout, fixes, intakes, share.link, outlet))
+      liters = min(share.liters, @room_for(water, layout, fixes, limits, share.link, outlet))
       if liters > 0 {
         water.move(:pipe(share.link.from), outlet.on(share.link.to), liters)
       }
@@ -265,14 +267,14 @@ fn Sewer.room_for(
   water: Water,
   layout: Layout,
   fixes: Fixes,
-  intakes: Intakes,
+  limits: Limits,
   link: Link,
   outlet: Outlet,
 ) -> Size {
   match outlet {
     :shortest_clear_way | :clear_way if @ways[link.from].size == 1 => 0
     :shortest_clear_way if not @is_shortest(link) => 0
-    :shortest_clear_way | :clear_way => @clear_room(water, intakes, link)
+    :shortest_clear_way | :clear_way => @clear_room(water, limits, link)
     :pipe => water.room_in_pipe(link.to)
     :tank if fixes.on[link.to] == :tank => fixes.room_at(water, link.to)
     :manhole if layout.plots[link.to].has(:manhole) =>
@@ -283,8 +285,8 @@ fn Sewer.room_for(
 
 // How much more a link could carry all the way to the creek. Room is left for the other pipes whose
 // shortest way it joins. Those on lower levels have already had their turn.
-fn Sewer.clear_room(self, water: Water, intakes: Intakes, link: Link) -> Size {
-  var room = intakes[link.to] - water.liters.pipes[link.to]
+fn Sewer.clear_room(self, water: Water, limits: Limits, link: Link) -> Size {
+  var room = limits[link.to] - water.liters.pipes[link.to]
   for other in @regular_feeders[link.to] {
     if other != link.from and (@levels[other] else 0) >= (@levels[link.from] else 0) {
       room -= water.liters.pipes[other]
@@ -294,25 +296,29 @@ fn Sewer.clear_room(self, water: Water, intakes: Intakes, link: Link) -> Size {
   max(room, 0)
 }
 
-// This is for a tier's feeders, before they've passed anything on.
-fn Sewer.find_intakes(self, edit intakes: Intakes, water: Water, layout: Layout, tier: [Junction]) {
+// What each of a tier's feeders can get to the creek in this tick, before any of it has gone.
+fn Sewer.room_onward(self, water: Water, limits: Limits, tier: [Junction]) -> List<(Square, Size)> {
+  var onward = List<(Square, Size)>()
   for junction in tier {
     for from in junction.feeders {
-      onward = @ways[from].sum(to => @clear_room(water, intakes, Link { from, to }))
-      intakes[from] = intake(water, layout, from, onward)
+      onward.push((from, @ways[from].sum(to => @clear_room(water, limits, Link { from, to }))))
     }
   }
+
+  onward
 }
 
-// Room is left for the pipe's own drain.
-fn intake(water: Water, layout: Layout, square: Square, onward: Size) -> Size {
+// Once a pipe has had its turn, it can take as much as it can pass on, less what its drain wants.
+// That's on top of any water that's stuck in it. If that had to clear first, the pipe would run dry
+// before more arrived.
+fn fill_limit(water: Water, layout: Layout, square: Square, onward: Size) -> Size {
   by_drain = if layout.plots[square].has(:drain) {
     min(water.liters.surface[square], drain_liters_per_tick)
   } else {
     0
   }
 
-  max(min(onward, water.pipe_volumes[square]) - by_drain, 0)
+  max(min(water.liters.pipes[square] + onward, water.pipe_volumes[square]) - by_drain, 0)
 }
 
 // Pipes that meet each get the same fraction of their offer in. If one went first, only the other's
