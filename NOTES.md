@@ -11,13 +11,16 @@ None.
 5. Violet water only comes from roofs that I dyed, and none of it goes missing.
 6. Water on the street only runs downhill.
 7. Water never goes round in a circle in the pipes.
+8. Opening what I saved gives exactly the same layout, storm, fixes and dye, and so the same floods, to the liter.
+9. A save or an open that fails or is cancelled loses nothing, on the screen or on the disk.
+10. Every rule holds for any file that opens, whoever wrote it.
 
 ## Other rules
 - The map is 24 by 15 squares of 5 m, with the creek along its south edge. The creek never backs up. No water crosses the other edges.
 - A storm has 24 bars of 1 to 60 minutes, each of up to 300 mm an hour. The same rain falls on every square, in whole liters. A run ends an hour after the last rain, even if water is still standing.
 - "Untouched" is the same roofs, paving, drains and pipes, with no barrels, gardens or tanks. So a bigger pipe or a relief pipe goes into both neighborhoods.
 - Changing the layout or the storm starts both neighborhoods again. Fixes and dye stay, so a fix that was added during one run is there from the start of the next. A new map has none, and undo brings them back.
-- The storm and the layout each have their own undo, which goes back one change at a time to the start, and never touches the other. A key that leaves the storm as it was isn't a change. `q` asks first while either has something to undo.
+- The storm and the layout each have their own undo, which goes back one change at a time to the start, and never touches the other. A key that leaves the storm as it was isn't a change. Saving leaves both as they are, and opening a file empties both.
 - Roof squares that share a side are one building. It sheds onto the lowest garden or tank beside it that has room, and when all are full, onto the lowest of them. With none, it sheds onto the lowest ground there. Water that's standing on a garden's or a tank's square counts against its room. Street water goes around buildings.
 - A lawn soaks up 15 mm an hour, and holds 3 mm that never runs off. Paving soaks up nothing, and holds 5 liters a square. A drain, a garden or a tank on the square takes that water too.
 - Pipe sizes 1 to 9 carry 10, 20, 30, 40, 60, 80, 120, 160 and 240 liters a second. A pipe holds three seconds' flow on each square.
@@ -36,3 +39,11 @@ None.
 - On the map of changes, up to 9 cm has its sign. Higher by 10 cm or more reads "++", lower by 10 to 99 cm is a bare number, and lower by 100 cm or more reads "--".
 - A square's "violet" is the dyed share of its water when that first reached its peak. "in floods" is the dyed water on the squares that are flooded now. The maps show dye from 0.2%.
 - Dye marks the rain that falls after it's applied, in both neighborhoods. There's one violet, so dye one building at a time to see its share.
+- Unsaved work is any difference in layout, storm, fixes or dye from what was last saved or opened, or else from the sample. `q` and `O` ask just when there is some, and name it. A `*` follows the title while there is.
+- Once there's a file, its name replaces the title. A name that doesn't fit, there or in a message, loses its beginning.
+- `S` and `O` pause the storm, and it stays paused whatever the answer. They offer the last name saved or opened, which typing or pasting adds to. A name is taken as it's typed, from the folder where the program was started.
+- Only `y` agrees to a question about a file. Any other key cancels, and does nothing else.
+- `S` asks before it replaces a file, unless that's the last one saved or opened, by any name, and still has the same bytes.
+- `O` asks about unsaved work before it reads the file. Both neighborhoods then start dry and paused at 0:00. The screen, the cursor and the speed stay as they were, and the pen is lifted.
+- Only an ordinary file, or a link to one, is opened or replaced, and never a folder, a pipe or a device. 1 MB is 1,000,000 bytes.
+- A refusal counts blank lines too. It names an entry only in a row of a grid that has all 24. A file that ends too soon is faulted on the line after its last.
