@@ -3,9 +3,10 @@ import ./fixes { Fix, Fixes }
 import ./grid { Direction, Square }
 import ./layout { Layout }
 import ./sample
-import ./storm { Bar, BarMinutes, Preset, Rate, Storm }
+import ./storm { Bar, BarMinutes, Rate, Storm }
 import ./study { Study }
 import ./tools { Tool }
+import ./work { Work }
 
 pub const frame_time = 100ms
 
@@ -47,14 +48,18 @@ pub data App {
   // These are frozen because the whole App is copied for every event.
   undo_history: List<Frozen<Undo>> = [],
   earlier_storms: List<Frozen<Storm>> = [],
+  // What was last saved or opened, or else the sample.
+  saved_work: Frozen<Work>,
   is_confirming_quit: Bool = false,
   // The answer to the last key, if it needs one.
   message: Text = "",
 }
 
 pub fn App.new() -> App {
+  start = Work.sample()
   App {
-    study: Study.new(sample.neighborhood(), Fixes {}, Preset.cloudburst.storm(), []),
+    study: start.new_study(),
+    saved_work: Frozen.of(start),
     message: "This corner floods. Press Space for a storm, v to dye a roof, or ? for help.",
   }
 }
@@ -66,15 +71,8 @@ pub fn App.open(edit self, mode: Mode) {
   @is_running = false
 }
 
-// What quitting would lose, or none if the layout and the storm are as they began.
-pub fn App.unsaved_work(self) -> Str? {
-  match (@undo_history.is_empty(), @earlier_storms.is_empty()) {
-    (true, true) => none
-    (false, true) => "layout"
-    (true, false) => "storm"
-    (false, false) => "layout and storm"
-  }
-}
+// What quitting would lose, if anything.
+pub fn App.unsaved_work(self) -> Text? { Work.of(@study).changes_from(@saved_work) }
 
 pub fn App.move_cursor(edit self, direction: Direction) {
   if grid.neighbor(@cursor, direction) is some(next) { @cursor = next }

@@ -151,7 +151,7 @@ fn draw(edit frame: Frame, state: App) {
     return
   }
 
-  frame.put(0, 0, "Where the Drains Back Up", Style { bold: true })
+  frame.put(0, 0, title_text(state), Style { bold: true })
   status = status_text(state)
   frame.put(min_columns - status.char_count(), 0, status, Style {})
   match state.mode {
@@ -167,6 +167,11 @@ fn draw(edit frame: Frame, state: App) {
 
   frame.put(0, message_row, state.message, Style { color: palette.warning.color() })
   for index, line in key_help(state.mode) { draw_keys(edit frame, message_row + 1 + index, line) }
+}
+
+fn title_text(state: App) -> Text {
+  mark = if state.unsaved_work() is none { "" } else { "*" }
+  "Where the Drains Back Up{mark}"
 }
 
 fn clock(tick: Size) -> Text { storm_screen.clock(tick / grid.ticks_per_minute) }

@@ -436,8 +436,26 @@ test "quitting asks first once the layout has changed" {
 
 test "quitting names what would be lost" {
   var screen = Screen.new()
-  (keys, work) = each(("lgq", "layout"), ("s0sq", "storm"), ("lgls0q", "layout and storm"))
-  expect screen.press(keys).contains("Your {work} won't be kept. Press q again to quit.")
+  (keys, work) = each(
+    ("lgq", "layout"),
+    ("s0sq", "storm"),
+    ("lgls0q", "layout and storm"),
+    ("tq", "fixes"),
+    ("{to_house}vq", "dye"),
+    ("lgls0st{to_house}vq", "layout, storm, fixes and dye"),
+  )
+
+  shown = screen.press(keys)
+  expect shown.contains("Your {work} won't be kept. Press q again to quit.")
+  expect shown.starts_with("Where the Drains Back Up* ")
+}
+
+test "a run isn't unsaved work, and nor is a change that's been put back by hand" {
+  var screen = Screen.new()
+  shown = screen.press(each("e", "tt", "{to_house}vbvb", "lgp", "s21"))
+  expect shown.starts_with("Where the Drains Back Up ")
+  _ = screen.press("q")
+  expect screen.session.has_quit()
 }
 
 test "u takes back the storm's changes one at a time, and q asks until they're all gone" {
@@ -490,7 +508,7 @@ test "the storm and the layout each go back through all that they've been" (edit
   }
 
   _ = screen.press("q")
-  expect screen.session.has_quit() == (storms.size == 1 and layouts.size == 1)
+  expect screen.session.has_quit() == (storms.last() == storms[0] and layouts.last() == layouts[0])
 }
 
 test "the keys fit in the smallest window" {
