@@ -38,10 +38,13 @@ fn Storm.bar_ticks(self) -> Int { @bar_minutes * ticks_per_minute }
 
 pub fn Storm.rate_at(self, tick: Size) -> Rate { @rates.get(tick / @bar_ticks()) else 0 }
 
-pub fn Storm.rain_minutes(self) -> Size {
+// How many bars there are up to the last one that isn't dry.
+pub fn Storm.bars_of_rain(self) -> Size {
   last = @rates.find_last_where(rate => rate > 0) else return 0
-  (last + 1) * @bar_minutes
+  last + 1
 }
+
+pub fn Storm.rain_minutes(self) -> Size { @bars_of_rain() * @bar_minutes }
 
 pub fn Storm.run_ticks(self) -> Size { (@rain_minutes() + draining_minutes) * ticks_per_minute }
 
