@@ -1,4 +1,7 @@
-import ./storm { Preset, Storm }
+import ./examples { sample_with, survey }
+import ./layout { Plot }
+import ./sample { low_corner }
+import ./storm { Preset }
 
 test "the sample is written as three lines and six grids" {
   lines = write(Work.sample()).lines().map(line => Text(line))
@@ -24,4 +27,137 @@ test "only the dry bars after the last rain are left out" {
   (design, line) =
     each((Storm.of([0, 7, 0, 9, 0], 5), "rain 0 7 0 9"), (Preset.dry.storm(), "rain"))
   expect write(Work { ..Work.sample(), storm: design }).lines()[2] == line
+}
+
+data Spot { plot: Plot, fix: Fix?, is_dyed: Bool }
+
+// The spots repeat across the map, without whatever doesn't suit their cover.
+fn work_from(first: Spot, others: [Spot], design: Storm) -> Work {
+  spots = [first] + others
+  var work = Work { layout: Layout.empty(), storm: design }
+  for square in 0..grid.square_count {
+    spot = spots[square % spots.size]
+    is_roof = spot.plot.cover is :roof
+    work.layout.plots[square] = spot.plot
+    if is_roof {
+      work.layout.plots[square].pipe = spot.plot.pipe.map(pipe => Pipe { size: pipe.size })
+    }
+
+    if is_roof == (spot.fix == :barrel) { work.fixes.on[square] = spot.fix }
+    work.is_dyed[square] = is_roof and spot.is_dyed
+  }
+
+  work
+}
+
+test "what's written reads back exactly" (first: Spot, others: List<Spot>, design: Storm) {
+  work = work_from(first, others, design)
+  expect parse(write(work)) == work
+}
+
+test "a spreadsheet's separators, blank lines, line ends and byte-order mark are ignored" {
+  (start, separator) = each(("", ","), ("", "\t"), ("\u{feff}", " "), ("\u{feff},\r\n ", " ,\t,"))
+  line_end = each("\n", "\r\n", ",,,\r\n", "\n\n\t", " \r\n,,,\r\n,")
+  text = write(Work.sample()).trim_end().replace(" ", separator).replace("\n", line_end)
+  expect parse("{start}{text}{each("", line_end)}") == Work.sample()
+}
+
+test "a survey with only its cover and heights floods at its low square" {
+  var study = parse(survey()).new_study()
+  study.advance(study.storm.run_ticks())
+  expect study.yours.water.rained == 90_000 and study.yours.water.liters.discharged == 72_547
+  expect study.your_floods.peaks[low_corner].depth_mm() == 203
+}
+
+// The sample's file with only these grids, in this order. They're counted from 0.
+fn with_grids(kept: [Int]) -> Text {
+  text = write(Work.sample())
+  lines = text.lines()
+  (copy lines[..3] + kept.flat_map(at => copy lines[3 + 16 * at..][..16])).join("\n")
+}
+
+test "any of the last four grids can be left out" {
+  expect parse(with_grids(each([0, 1, 2, 3, 4], [0, 1, 2, 3, 5]))) == Work.sample()
+  expect parse(with_grids([0, 1, 2, 5])).layout.plots[low_corner].pipe == Pipe { size: 5 }
+  expect parse(with_grids([0, 1, 4])).layout.plots.all(plot => plot.pipe is none)
+}
+
+test "the numbers at each limit are accepted" {
+  expect parse(sample_with(2, 2, "1")).storm.bar_minutes == 1
+  expect parse(sample_with(2, 2, "60")).storm.bar_minutes == 60
+  expect parse(sample_with(3, 9, "300 ".repeat(17))).storm.rates[23] == 300
+  height = each(0, 9990)
+  expect parse(sample_with(31, 18, "{height}")).layout.plots[low_corner].height == height
+}
+
+fn refusal(bytes: [u8]) -> Text {
+  _ = parse(bytes) catch fault { return fault.text() }
+  "it opened"
+}
+
+test "a bad entry is refused, with its place and the reason" {
+  for (line, entry, replacement, expected) in [
+    (1, 2, "2", `line 1: expected "drains 1"`),
+    (1, 2, "1 1", `line 1: expected "drains 1"`),
+    (2, 1, "minute", `line 2: expected "minutes" and a number`),
+    (2, 2, "5 5", `line 2: expected "minutes" and a number`),
+    (2, 2, "0", "line 2: minutes must be from 1 to 60"),
+    (2, 2, "61", "line 2: minutes must be from 1 to 60"),
+    (3, 1, "", `line 3: expected "rain" and its rates`),
+    (3, 2, "301", "line 3: rate 1 must be from 0 to 300"),
+    (3, 4, "-1", "line 3: rate 3 must be from 0 to 300"),
+    (3, 9, "0 ".repeat(18), "line 3: there are more than 24 rates"),
+    (4, 1, "cover r", `line 4: expected "cover"`),
+    (5, 1, ".", "line 5, entry 1: expected r, p or g"),
+    (19, 24, "G", "line 19, entry 24: expected r, p or g"),
+    (31, 18, "9991", "line 31, entry 18: expected a height from 0 to 9990"),
+    (31, 18, "3.5", "line 31, entry 18: expected a height from 0 to 9990"),
+    (31, 18, ".", "line 31, entry 18: expected a height from 0 to 9990"),
+    (31, 18, "9".repeat(30), "line 31, entry 18: expected a height from 0 to 9990"),
+    (36, 1, "pipe", "line 36: expected a later grid's name, or the end"),
+    (37, 1, "", "line 37: expected 24 entries, not 23"),
+    (37, 1, ". .", "line 37: expected 24 entries, not 25"),
+    (37, 1, "0", "line 37, entry 1: expected a size from 1 to 9, or a dot"),
+    (37, 1, "01", "line 37, entry 1: expected a size from 1 to 9, or a dot"),
+    (53, 1, "c", "line 53, entry 1: expected d, m or a dot"),
+    (53, 1, "m", "line 53, entry 1: a manhole needs a pipe"),
+    (53, 2, "d", "line 53, entry 2: a drain can't go under a roof"),
+    (69, 1, "v", "line 69, entry 1: expected b, g, t or a dot"),
+    (69, 2, "g", "line 69, entry 2: a garden can't go on a roof"),
+    (69, 2, "t", "line 69, entry 2: a tank can't go on a roof"),
+    (79, 18, "b", "line 79, entry 18: a barrel must be on a roof"),
+    (85, 1, "v", "line 85, entry 1: dye must be on a roof"),
+    (85, 2, "b", "line 85, entry 2: expected v or a dot"),
+    (99, 24, ".\n.", "line 100: expected a later grid's name, or the end"),
+  ] {
+    expect refusal(sample_with(line, entry, replacement)) == expected
+  }
+}
+
+test "a roof over a pipe is fine, unless that has a drain or a manhole" {
+  expect parse(sample_with(15, 16, "r")).layout.plots[square_at(15, 10)].pipe == Pipe { size: 5 }
+  expect refusal(sample_with(15, 15, "r")) == "line 63, entry 15: a manhole can't go under a roof"
+}
+
+test "grids that are missing, repeated or out of order are refused" {
+  expect refusal(with_grids([1, 0])) == `line 4: expected "cover"`
+  expect refusal(with_grids(each([0], [0, 2]))) == `line 20: expected "heights"`
+  expect refusal(with_grids([0, 1, 3])) == "line 38, entry 8: a drain needs a pipe"
+  expect refusal(with_grids([0, 1, each(2, 4), 2]))
+    == "line 52: expected a later grid's name, or the end"
+}
+
+test "a file that ends too soon is refused" {
+  expect refusal("") == `line 1: expected "drains 1"`
+  expect refusal(examples.first_lines(60)) == "line 61: the file ends partway through openings"
+}
+
+test "the first fault is the one that's given, and blank lines count" {
+  text = sample_with(53, 2, "d x").replace("d x .", "d x").replace("dye", "die")
+  expect refusal("\r\n,,\n{text}") == "line 55, entry 2: a drain can't go under a roof"
+}
+
+test "a byte that isn't UTF-8 is a fault in its own entry" {
+  bytes = sample_with(6, 3, "?").bytes.map(byte => if byte == '?' { u8(0xff) } else { byte })
+  expect refusal(bytes) == "line 6, entry 3: expected r, p or g"
 }
