@@ -1,4 +1,6 @@
 // The state of the interface, and what the user can do to it. There's no screen here.
+import ./disk { KnownFile }
+import ./file_names
 import ./fixes { Fix, Fixes }
 import ./grid { Direction, Square }
 import ./layout { Layout }
@@ -50,6 +52,7 @@ pub data App {
   earlier_storms: List<Frozen<Storm>> = [],
   // What was last saved or opened, or else the sample.
   saved_work: Frozen<Work>,
+  last_file: Frozen<KnownFile>? = none,
   is_confirming_quit: Bool = false,
   // The answer to the last key, if it needs one.
   message: Text = "",
@@ -73,6 +76,19 @@ pub fn App.open(edit self, mode: Mode) {
 
 // What quitting would lose, if anything.
 pub fn App.unsaved_work(self) -> Text? { Work.of(@study).changes_from(@saved_work) }
+
+// Puts a file's work in place of what's here.
+pub fn App.load(edit self, name: Str) {
+  (work, file) = disk.open(name)
+  @study = work.new_study()
+  @saved_work = Frozen.of(work)
+  @last_file = Frozen.of(file)
+  @undo_history.clear()
+  @earlier_storms.clear()
+  @is_running = false
+  @is_pen_down = false
+  @message = file_names.fit("Opened ", name, ". Press Space for the storm, or ? for help.")
+}
 
 pub fn App.move_cursor(edit self, direction: Direction) {
   if grid.neighbor(@cursor, direction) is some(next) { @cursor = next }

@@ -1,16 +1,22 @@
-// drains
+// drains [FILE]
 //
 // Runs the stormwater model on the terminal until the user quits.
 import cli
 import io
 import screen_io { ScreenIo }
+import system
 import terminal
 import extra/term_ui as ui
 import ./app { App }
+import ./file_names
 import ./view
 
 // Where the Drains Back Up: a model of a neighborhood's stormwater, on the full screen.
-data Options is cli.Cli {}
+data Options {
+  file: cli.File?,  // a saved neighborhood, to open in place of the sample
+}
+
+Options is cli.Cli { file as "FILE" }
 
 // How long the program has to finish after a signal such as SIGTERM.
 const time_to_stop = 5s
@@ -30,8 +36,17 @@ fn run_on_screen(edit app: App) -> ui.Ending {
 }
 
 fn main() -> u8 {
-  _ = cli.read<Options>("drains") catch e { return cli.report(e) }
+  options = cli.read<Options>("drains") catch e { return cli.report(e) }
   var app = App.new()
+  if options.file is some(file) {
+    app.load(file.text()) catch e {
+      return io.report(
+        1,
+        system.unquoted_line(file_names.fit("drains: ", file.text(), ": {e.reason}")),
+      )
+    }
+  }
+
   ending = run_on_screen(edit app) catch e {
     return io.report(1, "drains: can't use the terminal: {e}")
   }

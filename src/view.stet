@@ -3,6 +3,7 @@ import extra/term_ui as ui
 import extra/tui { Frame, Key, Style }
 import ./app { App, Mode }
 import ./chart
+import ./file_names
 import ./flood_map
 import ./grid { Square }
 import ./help_screen
@@ -151,9 +152,10 @@ fn draw(edit frame: Frame, state: App) {
     return
   }
 
-  frame.put(0, 0, title_text(state), Style { bold: true })
   status = status_text(state)
-  frame.put(min_columns - status.char_count(), 0, status, Style {})
+  status_column = min_columns - status.char_count()
+  frame.put(0, 0, title_text(state, status_column - 1), Style { bold: true })
+  frame.put(status_column, 0, status, Style {})
   match state.mode {
     :watching => {
       draw_maps(edit frame, state)
@@ -169,9 +171,10 @@ fn draw(edit frame: Frame, state: App) {
   for index, line in key_help(state.mode) { draw_keys(edit frame, message_row + 1 + index, line) }
 }
 
-fn title_text(state: App) -> Text {
+fn title_text(state: App, columns: Int) -> Text {
   mark = if state.unsaved_work() is none { "" } else { "*" }
-  "Where the Drains Back Up{mark}"
+  file = state.last_file else return "Where the Drains Back Up{mark}"
+  file_names.fit("", file.name, mark, columns)
 }
 
 fn clock(tick: Size) -> Text { storm_screen.clock(tick / grid.ticks_per_minute) }

@@ -1,0 +1,44 @@
+// The files that the user names. No other module touches the disk.
+import io
+import system
+import ./file_format { Fault }
+import ./work { Work }
+
+const max_bytes = 1_000_000
+
+// A file as it was when it was saved or opened.
+pub data KnownFile { name: Text, bytes: List<u8> }
+
+// The reason is for the user, and leaves out the file's name.
+pub data Failure { reason: Text }
+
+// A name only ever comes from the keyboard or the command line, so it may lead anywhere.
+fn path_of(name: Str) -> Path { system.any_path(name) }
+
+// Anything but an ordinary file is refused. A pipe would freeze the screen, and a device wouldn't
+// keep what was saved.
+fn check_kind(path: Path) {
+  found = io.stat(path) else return
+  if found.kind is :folder { fail io.error(path, :is_folder) }
+  if found.kind is not :file { fail io.error(path, :not_file) }
+}
+
+fn read(path: Path) -> List<u8> {
+  check_kind(path)
+  io.read(path, max_bytes)
+}
+
+fn failure(error: io.Error) -> Failure {
+  Failure {
+    reason: if error.reason is :not_file { "it isn't an ordinary file" } else { "{error.reason}" },
+  }
+}
+
+pub fn open(name: Str) -> (Work, KnownFile) {
+  bytes = read(path_of(name)) catch e {
+    fail if e.reason is :too_large { Failure { reason: "it's over 1 MB" } } else { failure(e) }
+  }
+
+  work = file_format.parse(bytes) catch Fault(fault) { fail Failure { reason: fault.text() } }
+  (work, KnownFile { name, bytes })
+}
