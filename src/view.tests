@@ -1,38 +1,12 @@
-// A Session runs the view with no terminal.
 import ./grid { square_at }
 import ./layout { Pipe, Plot }
 import ./sample
 import ./scenes
-
-const up = "\x1b[A"
-const right = "\x1b[C"
+import ./screens { Screen, down, escape, left, right, up }
 
 // From the low corner, where the cursor starts, to the nearest house.
 const to_house = up + right.repeat(5)
 const house = square_at(22, 9)
-
-type Screen { state: App, session: ui.Session }
-
-fn Screen.new(columns: Int = 80, rows: Int = 24) -> Screen {
-  Screen { state: App.new(), session: ui.Session.new((columns, rows)) }
-}
-
-fn Screen.frame_after(edit self, keys: Str) -> Frame {
-  @session.send_keys(keys, uses_alt: false)
-  @session.render((edit provider) => with ui.View = edit provider { show(edit @state) })
-}
-
-// Returns the text on the screen after these keys.
-fn Screen.press(edit self, keys: Str) -> Text { @frame_after(keys).text() }
-
-fn Screen.wait(edit self, frames: Int) -> Text {
-  for _ in 0..frames {
-    @session.advance(app.frame_time)
-    _ = @press("")
-  }
-
-  @press("")
-}
 
 test "Space runs the storm at a minute a second, and pauses it" {
   var screen = Screen.new()
@@ -281,9 +255,6 @@ test "a bar stops at no rain and at the heaviest" {
   expect screen.press("{up.repeat(61)}{"[".repeat(5)}").contains("From 0:00 to 0:01, 300 mm/h")
 }
 
-const down = "\x1b[B"
-const escape = "\x1b"
-
 test "a larger pipe to the creek eases the flood, in both neighborhoods" {
   var screen = Screen.new()
   _ = screen.press("e")
@@ -393,7 +364,6 @@ test "the layout's maps have each pipe's way and size, and the ground's height" 
   expect marks_at(heights, sample.low_corner) == " 3" and marks_at(heights, 0) == "15"
 }
 
-const left = "\x1b[D"
 const unfed = "No drain feeds this pipe"
 
 test "a relief pipe is shown running the way of its overflow, and as fed" {
