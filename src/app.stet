@@ -4,6 +4,7 @@ import ./file_names
 import ./fixes { Fix, Fixes }
 import ./grid { Direction, Square }
 import ./layout { Layout }
+import ./prompt { Prompt }
 import ./sample
 import ./storm { Bar, BarMinutes, Rate, Storm }
 import ./study { Study }
@@ -53,6 +54,7 @@ pub data App {
   // What was last saved or opened, or else the sample.
   saved_work: Frozen<Work>,
   last_file: Frozen<KnownFile>? = none,
+  prompt: Prompt? = none,
   is_confirming_quit: Bool = false,
   // The answer to the last key, if it needs one.
   message: Text = "",
@@ -76,6 +78,13 @@ pub fn App.open(edit self, mode: Mode) {
 
 // What quitting would lose, if anything.
 pub fn App.unsaved_work(self) -> Text? { Work.of(@study).changes_from(@saved_work) }
+
+pub fn App.save(edit self, name: Str, may_replace: Bool) {
+  work = Work.of(@study)
+  @last_file = Frozen.of(disk.save(work, name, @last_file, may_replace))
+  @saved_work = Frozen.of(work)
+  @message = file_names.fit("Saved ", name, ".")
+}
 
 // Puts a file's work in place of what's here.
 pub fn App.load(edit self, name: Str) {

@@ -12,6 +12,9 @@ pub data KnownFile { name: Text, bytes: List<u8> }
 // The reason is for the user, and leaves out the file's name.
 pub data Failure { reason: Text }
 
+// Saving would replace a file, and the user has to agree to that.
+pub data NameTaken {}
+
 // A name only ever comes from the keyboard or the command line, so it may lead anywhere.
 fn path_of(name: Str) -> Path { system.any_path(name) }
 
@@ -41,4 +44,29 @@ pub fn open(name: Str) -> (Work, KnownFile) {
 
   work = file_format.parse(bytes) catch Fault(fault) { fail Failure { reason: fault.text() } }
   (work, KnownFile { name, bytes })
+}
+
+// This goes by the bytes, since an edit can leave a file's size and time as they were.
+fn KnownFile.is_unchanged_at(self, path: Path) -> Bool {
+  // If there's no telling, the user is asked.
+  (io.is_same_file(path, path_of(@name)) and read(path) == @bytes) catch _ { false }
+}
+
+// Any old file stays whole until the new one is complete.
+pub fn save(work: Work, name: Str, last: Frozen<KnownFile>?, may_replace: Bool) -> KnownFile {
+  path = path_of(name)
+  bytes = file_format.write(work).into_bytes()
+  {
+    check_kind(path)
+    if may_replace or (last is some(known) and known.is_unchanged_at(path)) {
+      io.save(path, bytes)
+    } else {
+      io.save_new(path, bytes)
+    }
+  } catch e {
+    if e.reason is :exists { fail NameTaken {} }
+    fail failure(e)
+  }
+
+  KnownFile { name, bytes }
 }

@@ -12,6 +12,7 @@ import ./layout_screen
 import ./live_map
 import ./palette
 import ./panel
+import ./prompt
 import ./storm { Preset }
 import ./storm_screen
 
@@ -44,6 +45,7 @@ table key_help(mode: Mode) -> [Str; 2] {
 
 pub fn show(edit state: App) {
   ui.intercept_keys(event => {
+    if state.prompt is some(asking) { return prompt.handle(edit state, asking, event) }
     :key(key, :plain) = event else return false
     state.message.clear()
     press(edit state, key)
@@ -67,6 +69,7 @@ fn press(edit state: App, key: Key) {
     :char('q') => ui.quit()
     :char(' ') => state.run_or_pause()
     :char('?') if state.mode is not :reading_help => state.open(:reading_help)
+    :char('S') if state.mode is not :reading_help => prompt.begin(edit state)
     :escape => state.mode = :watching
     else => match state.mode {
       :watching => press_while_watching(edit state, key)
@@ -167,8 +170,14 @@ fn draw(edit frame: Frame, state: App) {
     :reading_help => frame.put_frame(0, 1, help_screen.draw())
   }
 
-  frame.put(0, message_row, state.message, Style { color: palette.warning.color() })
-  for index, line in key_help(state.mode) { draw_keys(edit frame, message_row + 1 + index, line) }
+  (message, keys) = if state.prompt is some(asking) {
+    (asking.text(state), asking.key_help())
+  } else {
+    (state.message, key_help(state.mode))
+  }
+
+  frame.put(0, message_row, message, Style { color: palette.warning.color() })
+  for index, line in keys { draw_keys(edit frame, message_row + 1 + index, line) }
 }
 
 fn title_text(state: App, columns: Int) -> Text {

@@ -1,8 +1,11 @@
+import system { FakeDisk }
 import ./grid { square_at }
 import ./layout { Pipe, Plot }
 import ./sample
 import ./scenes
 import ./screens { Screen, down, escape, left, right, up }
+
+with Fs, Disk, FileInfo, FileControl = FakeDisk.new()
 
 // From the low corner, where the cursor starts, to the nearest house.
 const to_house = up + right.repeat(5)

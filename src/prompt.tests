@@ -1,0 +1,178 @@
+// Saving and opening, from the keys to a fake disk.
+import io
+import system { FakeDisk }
+import ./examples { sample_text, sample_with }
+import ./grid { ticks_per_minute }
+import ./screens { Screen, down, escape, right, up }
+
+// The sample is in a.txt.
+fn disk_with_sample() -> FakeDisk {
+  var fake = FakeDisk.new()
+  fake.write_file("a.txt", sample_text())
+  fake
+}
+
+with Fs, Disk, FileInfo, FileControl = disk_with_sample()
+
+const backspace = "\x7f"
+
+// The keys that erase the name on offer and give this one.
+fn named(name: Str) -> Text { "{backspace.repeat(20)}{name}\r" }
+
+fn started_on(name: Str) -> Screen {
+  var screen = Screen.new()
+  screen.state.load(name)
+  screen
+}
+
+fn title(shown: Str) -> Str { shown.cut_text("  ").0 }
+
+// All but the message is as it was.
+fn is_same(now: App, before: App) -> Bool { App { ..now, message: before.message } == before }
+
+test "the sample is saved, gives the same flood, and saves again without a question" {
+  io.remove("a.txt")
+  var first = Screen.new()
+  expect title(first.press("Sa.txt\r")) == "a.txt" and io.read_text("a.txt") == sample_text()
+
+  var screen = started_on("a.txt")
+  shown = screen.press("e")
+  expect shown.contains("Peak         30.4 cm") and shown.contains("Discharged   181,235")
+  expect screen.press("S").contains("Save as: a.txt█")
+  expect screen.press("\r").contains("Saved a.txt.") and io.read_text("a.txt") == sample_text()
+  _ = screen.press("q")
+  expect screen.session.has_quit() and io.list_names(".") == ["a.txt"]
+}
+
+test "a storm, dye and fixes are saved, and give the same floods when they're opened" {
+  var screen = Screen.new()
+  shown = screen.press("s2s{down}t{down}g{up.repeat(11)}{right.repeat(3)}vbq")
+  expect title(shown) == "Where the Drains Back Up*" and shown.contains("Press q again")
+  expect title(screen.press("Splan q.txt\r")) == "plan q.txt" and not screen.session.has_quit()
+  _ = screen.press("e")
+
+  var afresh = started_on("plan q.txt")
+  ended = afresh.press("e")
+  expect ended.contains("Peak         21.2 cm    22.2 cm")
+  expect ended.contains(" violet         1.7%       2.4%")
+  expect ended.contains("Discharged   153,335    168,508")
+  expect afresh.state.study.yours == screen.state.study.yours
+  expect afresh.state.study.untouched == screen.state.study.untouched
+}
+
+test "saving pauses a run, which then ends as it would have" {
+  var screen = Screen.new()
+  screen.state.advance(20 * ticks_per_minute)
+  _ = screen.press("{down}t ")
+  var unsaved = copy screen.state
+  _ = screen.press("S")
+  expect screen.wait(3).contains("0:20 of 1:40   60×   paused")
+  expect title(screen.press("b.txt\r")) == "b.txt" and screen.state.study == unsaved.study
+  unsaved.skip_to_end()
+  _ = screen.press("e")
+  expect screen.state.study == unsaved.study
+  expect title(screen.press("t")) == "b.txt*" and title(screen.press("t")) == "b.txt"
+}
+
+test "both undos still work after a save, and what they undo is then unsaved" {
+  var screen = Screen.new()
+  expect screen.press("lgls2Sb.txt\r").contains("Design a storm")
+  expect title(screen.press("u")) == "b.txt*"
+  expect screen.press("sluq").contains("Your layout and storm won't be kept")
+  expect screen.state.study == App.new().study
+}
+
+test "S works on every screen but the help" {
+  var screen = Screen.new()
+  (keys, asks) = each(("S", true), ("sS", true), ("lS", true), ("?S", false))
+  expect screen.press(keys).contains("Save as: █") == asks
+}
+
+test "any character is typed into a name, and Backspace erases a whole one" {
+  var screen = Screen.new()
+  before = copy screen.state.study
+  shown = screen.press("Sq ?SOyté雨{each(backspace, "\x08")}{up}\t")
+  expect shown.contains("Save as: q ?SOyté█") and shown.contains("Esc cancel")
+  expect screen.state.study == before and not screen.session.has_quit()
+}
+
+test "a name can be pasted, but an answer can't" {
+  var screen = Screen.new()
+  expect screen.press("St\x1b[200~.txt\r\x1b[201~").contains("Save as: t.txt█")
+  expect screen.press("{named("a.txt")}\x1b[200~y\x1b[201~").contains("Replace it?")
+}
+
+test "Esc or an empty name cancels a save" {
+  var screen = started_on("a.txt")
+  _ = screen.press("tlg\r")
+  before = copy screen.state
+  expect screen.press("S{each(escape, "x{escape}", named(""))}").contains("Nothing was saved.")
+  expect is_same(screen.state, before)
+  expect io.list_names(".") == ["a.txt"] and io.read_text("a.txt") == sample_text()
+}
+
+test "only y replaces a file, and another answer does nothing else" {
+  var screen = Screen.new()
+  _ = screen.press("tl")
+  before = copy screen.state
+  expect screen.press("Sa.txt\r").contains("a.txt already exists. Replace it? (y/n)")
+  _ = screen.press(each("n", "Y", "q", " ", "\r", escape, up))
+  expect is_same(screen.state, before) and not screen.session.has_quit()
+  expect io.read_text("a.txt") == sample_text()
+  expect title(screen.press("Sa.txt\ry")) == "a.txt"
+  expect io.read_text("a.txt") == sample_with(79, 18, "t")
+}
+
+test "a file that someone has changed since it was opened or saved isn't replaced unasked" {
+  var screen = started_on("a.txt")
+  _ = screen.press(each("", "S\r"))
+  edited = each(sample_with(2, 2, "6"), "{sample_text()}\n", "x".repeat(1_000_001))
+  Fs.write_file("a.txt", edited)
+  expect screen.press("S\r").contains("a.txt has changed on the disk. Replace it?")
+  expect screen.press("nS\r").contains("Replace it?") and io.read_text("a.txt") == edited
+  _ = screen.press("y")
+  expect io.read_text("a.txt") == sample_text()
+}
+
+test "the last file is known by any name, but a copy of it or an earlier one isn't" {
+  Fs.write_file("copy.txt", sample_text())
+  var screen = started_on("a.txt")
+  expect screen.press("S{named("./a.txt")}").contains("Saved ./a.txt.")
+  expect screen.press("S{named("copy.txt")}").contains("Replace it?")
+  expect screen.press("yS{named("a.txt")}").contains("Replace it?")
+}
+
+test "a file from a spreadsheet, or one that has gone, is saved without a question" {
+  Fs.write_file("survey.csv", examples.survey())
+  var screen = started_on("survey.csv")
+  if each(false, true) { io.remove("survey.csv") }
+  expect screen.press("S\r").contains("Saved survey.csv.")
+  expect io.read_text("survey.csv").lines().size == 99
+}
+
+test "a save that fails says why, and the work is still unsaved" {
+  io.make_folders("plans")
+  var screen = started_on("a.txt")
+  _ = screen.press("t")
+  before = copy screen.state
+  (name, reason) = each(
+    ("nowhere/b.txt", "no such file or folder"),
+    ("plans", "it's a folder"),
+    ("/dev/null", "it isn't an ordinary file"),
+    ("a.txt", "the disk is full"),
+  )
+
+  if name == "a.txt" { Fs.free_bytes = 1000 }
+  shown = screen.press("S{named(name)}")
+  expect shown.contains("Can't save {name}: {reason}.") and title(shown) == "a.txt*"
+  expect is_same(screen.state, before) and io.read_text("a.txt") == sample_text()
+  expect screen.press("q").contains("Press q again")
+}
+
+test "a long name keeps its end in the prompt and the title, and leaves room for the clock" {
+  var screen = Screen.new()
+  screen.state.advance(20 * ticks_per_minute)
+  expect screen.press("S{"雨".repeat(50)}.txt").contains("Save as: …{"雨".repeat(32)}.txt█")
+  top = "…{"雨".repeat(15)}.txt* rain 90 mm/h   0:20 of 1:40   60×   paused"
+  expect screen.press("\rt").starts_with(top)
+}
