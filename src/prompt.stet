@@ -4,11 +4,16 @@ import ./app { App }
 import ./disk
 import ./file_names
 
-pub data Prompt { name: Text, is_confirming: Bool = false }
+pub table Errand | label: Str  | cancelled: Str {
+  save           | "Save as: " | "Nothing was saved."
+  open           | "Open: "    | "Nothing was opened."
+}
 
-pub fn begin(edit state: App) {
+pub data Prompt { errand: Errand, name: Text, is_confirming: Bool = false }
+
+pub fn begin(edit state: App, errand: Errand) {
   state.is_running = false
-  state.prompt = Prompt { name: state.last_file?.name else "" }
+  state.prompt = Prompt { errand, name: state.last_file?.name else "" }
 }
 
 // A prompt takes every plain key until it's over. Returns false for others, such as Ctrl-C.
@@ -27,13 +32,17 @@ pub fn handle(edit state: App, asking: Prompt, event: Event) -> Bool {
 
 fn press(edit state: App, asking: Prompt, key: Key) {
   if asking.is_confirming {
-    return if key is :char('y') { carry_out(edit state, asking) } else { cancel(edit state) }
+    return if key is :char('y') {
+      carry_out(edit state, asking)
+    } else {
+      cancel(edit state, asking)
+    }
   }
 
   var name = copy asking.name
   match key {
-    :escape => return cancel(edit state)
-    :enter if name.is_empty() => return cancel(edit state)
+    :escape => return cancel(edit state, asking)
+    :enter if name.is_empty() => return cancel(edit state, asking)
     :enter => return carry_out(edit state, asking)
     :backspace => _ = name.pop()
     :char(typed) => name.push_char(typed)
@@ -53,32 +62,50 @@ fn Prompt.with_pasted(self, text: Str) -> Prompt {
   Prompt { ..self, name }
 }
 
-fn cancel(edit state: App) {
+fn cancel(edit state: App, asking: Prompt) {
   state.prompt = none
-  state.message = "Nothing was saved."
+  state.message = asking.errand.cancelled
 }
 
+// The user has given a name, or has just agreed to a question about it.
 fn carry_out(edit state: App, asking: Prompt) {
   state.prompt = none
-  state.save(asking.name, may_replace: asking.is_confirming) catch e {
+  question = Prompt { ..asking, is_confirming: true }
+  {
+    match asking.errand {
+      :save => state.save(asking.name, may_replace: asking.is_confirming)
+      :open if not asking.is_confirming and state.unsaved_work() is not none =>
+        state.prompt = question
+      :open => state.load(asking.name)
+    }
+  } catch e {
     match e {
-      disk.NameTaken(_) => state.prompt = Prompt { ..asking, is_confirming: true }
-      disk.Failure(failure) =>
-        state.message = file_names.fit("Can't save ", asking.name, ": {failure.reason}.")
+      disk.NameTaken(_) => state.prompt = question
+      disk.Failure(failure) => state.message =
+        file_names.fit("Can't {asking.errand.name} ", asking.name, ": {failure.reason}")
     }
   }
 }
 
 pub fn Prompt.text(self, state: App) -> Text {
-  if not @is_confirming { return file_names.fit("Save as: ", @name, "█") }
-  news = if state.last_file?.name == @name { "has changed on the disk" } else { "already exists" }
-  file_names.fit("", @name, " {news}. Replace it? (y/n)")
+  if not @is_confirming { return file_names.fit(@errand.label, @name, "█") }
+  match @errand {
+    :save => {
+      news = if state.last_file?.name == @name {
+        "has changed on the disk"
+      } else {
+        "already exists"
+      }
+
+      file_names.fit("", @name, " {news}. Replace it? (y/n)")
+    }
+    :open => {
+      work = state.unsaved_work() else panic("it only asks about unsaved work")
+      file_names.fit("Your {work} won't be kept. Open ", @name, "? (y/n)")
+    }
+  }
 }
 
 pub fn Prompt.key_help(self) -> [Str; 2] {
-  if @is_confirming {
-    ["y replace  n cancel", ""]
-  } else {
-    ["Enter accept  Backspace erase  Esc cancel", ""]
-  }
+  [if @is_confirming { "y yes  n no" } else { "Enter accept  Backspace erase  Esc cancel" }, ""]
 }

@@ -82,10 +82,11 @@ test "both undos still work after a save, and what they undo is then unsaved" {
   expect screen.state.study == App.new().study
 }
 
-test "S works on every screen but the help" {
+test "S and O work on every screen but the help" {
   var screen = Screen.new()
-  (keys, asks) = each(("S", true), ("sS", true), ("lS", true), ("?S", false))
-  expect screen.press(keys).contains("Save as: █") == asks
+  (key, label) = each(("S", "Save as: █"), ("O", "Open: █"))
+  (to_screen, asks) = each((" ", true), ("s", true), ("l", true), ("?", false))
+  expect screen.press("{to_screen}{key}").contains(label) == asks and not screen.state.is_running
 }
 
 test "any character is typed into a name, and Backspace erases a whole one" {
@@ -164,7 +165,7 @@ test "a save that fails says why, and the work is still unsaved" {
 
   if name == "a.txt" { Fs.free_bytes = 1000 }
   shown = screen.press("S{named(name)}")
-  expect shown.contains("Can't save {name}: {reason}.") and title(shown) == "a.txt*"
+  expect shown.contains("Can't save {name}: {reason}") and title(shown) == "a.txt*"
   expect is_same(screen.state, before) and io.read_text("a.txt") == sample_text()
   expect screen.press("q").contains("Press q again")
 }
@@ -175,4 +176,70 @@ test "a long name keeps its end in the prompt and the title, and leaves room for
   expect screen.press("S{"雨".repeat(50)}.txt").contains("Save as: …{"雨".repeat(32)}.txt█")
   top = "…{"雨".repeat(15)}.txt* rain 90 mm/h   0:20 of 1:40   60×   paused"
   expect screen.press("\rt").starts_with(top)
+}
+
+test "opening what was saved during a run starts it again, with the tank in yours alone" {
+  var screen = Screen.new()
+  screen.state.advance(20 * ticks_per_minute)
+  _ = screen.press("{down}tSb.txt\r")
+  expect screen.press("eO").contains("Open: b.txt█")
+  shown = screen.press("\r")
+  expect shown.contains("0:00 of 1:40   60×   paused") and title(shown) == "b.txt"
+  expect shown.contains("Tank holds 0 of 15,000 L")
+  study = screen.state.study
+  expect study.yours.water.rained == 0 and study.untouched.model.fixes.count(:tank) == 0
+}
+
+// The first bar is raised, a square is changed with the pen down, and it has rained for a while.
+fn with_unsaved_work() -> Screen {
+  var screen = Screen.new()
+  _ = screen.press("s{up}slg\r")
+  screen.state.advance(20 * ticks_per_minute)
+  screen
+}
+
+test "a file that's refused changes nothing, and the screen says why" {
+  Fs.write_file("bad.txt", sample_with(53, 2, "d"))
+  var screen = with_unsaved_work()
+  before = copy screen.state
+  (name, reason) = each(
+    ("bad.txt", "line 53, entry 2: a drain can't go under a roof"),
+    ("b.txt", "no such file or folder"),
+  )
+
+  expect screen.press("O{name}\ry").contains("Can't open {name}: {reason}")
+  expect is_same(screen.state, before)
+}
+
+test "only y opens a file in place of unsaved work" {
+  var screen = with_unsaved_work()
+  before = copy screen.state
+  keys = each(escape, "\r", "a.txt{escape}", "a.txt\rn", "a.txt\rY", "a.txt\rq", "a.txt\r\r")
+  expect screen.press("O{keys}").contains("Nothing was opened.")
+  expect is_same(screen.state, before) and not screen.session.has_quit()
+  expect screen.press("Oa.txt\r").contains("Your layout and storm won't be kept. Open a.txt? (y/n)")
+  expect title(screen.press("y")) == "a.txt" and screen.state.study == App.new().study
+}
+
+test "an opened file has nothing to undo, and the pen doesn't draw on it" {
+  var screen = with_unsaved_work()
+  expect screen.press("Oa.txt\ry{up}u").contains("There's nothing to undo.")
+  expect screen.press("lsu").contains("There's nothing to undo.")
+  expect screen.state.study == App.new().study
+}
+
+test "after a file is refused, the last one is still on offer, and still known" {
+  Fs.write_file("bad.txt", "")
+  var screen = started_on("a.txt")
+  expect title(screen.press("O{named("bad.txt")}")) == "a.txt"
+  expect screen.press("S\r").contains("Saved a.txt.")
+  expect screen.press("S{named("bad.txt")}").contains("Replace it?")
+}
+
+test "the longest refusal fits on the screen" {
+  name = "{"long".repeat(40)}.txt"
+  Fs.write_file(name, "\n".repeat(990_000) + sample_with(37, 24, "x"))
+  var screen = Screen.new()
+  reason = "line 990037, entry 24: expected a size from 1 to 9, or a dot"
+  expect screen.press("O{name}\r").contains("Can't open …ng.txt: {reason}\n")
 }

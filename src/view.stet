@@ -69,7 +69,8 @@ fn press(edit state: App, key: Key) {
     :char('q') => ui.quit()
     :char(' ') => state.run_or_pause()
     :char('?') if state.mode is not :reading_help => state.open(:reading_help)
-    :char('S') if state.mode is not :reading_help => prompt.begin(edit state)
+    :char('S') if state.mode is not :reading_help => prompt.begin(edit state, :save)
+    :char('O') if state.mode is not :reading_help => prompt.begin(edit state, :open)
     :escape => state.mode = :watching
     else => match state.mode {
       :watching => press_while_watching(edit state, key)
