@@ -29,18 +29,18 @@ const message_row = 21
 
 table key_help(mode: Mode) -> [Str; 2] {
   :watching        => [
-    "Space run/pause  e end  r rewind  f speed  Tab compare  u untouched  w worst",
-    "←↑↓→ move  v dye  b barrel  g garden  t tank  s storm  l layout  ? help  q quit",
+    "Space run  e end  r rewind  f speed  Tab compare  u untouched  s storm  l layout",
+    "←↑↓→  w worst  v dye  b barrel  g garden  t tank  S save  O open  ? help  q quit",
   ]
   :designing_storm => [
-    "←→ choose  ↑↓ 5 mm/h  PgUp/PgDn 25  +/- 1  [/] shorter or longer bars",
+    "←→ choose  ↑↓ 5 mm/h  PgUp/PgDn 25  +/- 1  [/] bar length  S save  O open",
     "1 cloudburst  2 two showers  3 all day  0 clear  u undo  Space run  Esc back",
   ]
   :laying_out      => [
-    "r roof  p paving  g grass  1-9 pipe  0 no pipe  d drain  m manhole  c cap",
-    "+/- ground  Enter pen  Tab heights  u undo  n new  Space run  Esc back",
+    "r roof  p paving  g grass  1-9 pipe  0 no pipe  d drain  m manhole  c cap  n new",
+    "+/- ground  Enter pen  Tab heights  u undo  S save  O open  Space run  Esc back",
   ]
-  :reading_help    => ["Space run  Esc back  q quit", ""]
+  :reading_help    => ["Space run  Esc back  q quit", "S/O save or open a file, on any other screen"]
 }
 
 pub fn show(edit state: App) {
@@ -261,12 +261,12 @@ fn draw_map(edit frame: Frame, column: Size, title: Str, take map: Frame, cursor
   frame.put_frame(column, map_row, map)
 }
 
-// In a line of help, two spaces come before each key, and one after it.
+// In a line of help, two spaces come before each key, and one before its meaning, if it has one.
 fn draw_keys(edit frame: Frame, row: Int, line: Str) {
   frame.put(0, row, "", Style {})
   for entry in line.split_text("  ") {
     (key, meaning) = entry.cut(' ')
     frame.append(key, Style { bold: true })
-    frame.append(" {meaning else ""}  ", Style { dim: true })
+    frame.append(if meaning is some(words) { " {words}  " } else { "  " }, Style { dim: true })
   }
 }

@@ -488,6 +488,16 @@ test "the keys fit in the smallest window" {
   expect key_help(each(Mode.all)).all(line => line.char_count() <= min_columns)
 }
 
+test "each screen lists all of its keys, with those that save and open" {
+  var screen = Screen.new()
+  screen.state.mode = each(Mode.all)
+  shown = screen.press("")
+  expect key_help(screen.state.mode).all(line => shown.contains(line))
+  expect shown.contains(
+    if screen.state.mode is :reading_help { "S/O save or open" } else { "S save  O open" }
+  )
+}
+
 test "? explains the map, and any key goes back" {
   var screen = Screen.new()
   expect screen.press("?").contains("On a pipe, it takes the overflow and empties later.")
