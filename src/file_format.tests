@@ -161,3 +161,43 @@ test "a byte that isn't UTF-8 is a fault in its own entry" {
   bytes = sample_with(6, 3, "?").bytes.map(byte => if byte == '?' { u8(0xff) } else { byte })
   expect refusal(bytes) == "line 6, entry 3: expected r, p or g"
 }
+
+const any_entries = [".", "r", "p", "g", "d", "m", "b", "t", "v", "0", "1", "9", "9990", "9991"]
+
+type GridLine = Int where 5 <= it <= 99
+type Column = Int where 0 <= it < columns
+
+test "a file with an entry changed either says so, or opens as just what it says" (
+  line: GridLine,
+  column: Column,
+  choice: u8,
+) {
+  is_heading = line % 16 == 4
+  text = sample_with(
+    line,
+    if is_heading { 1 } else { column + 1 },
+    any_entries[choice % any_entries.size],
+  )
+  work = parse(text) catch fault {
+    // A new roof, or a pipe that's gone, is only a fault once an opening turns up on its square.
+    expect fault.line == line or fault.line == 53 + (line - 5) % 16
+    expect fault.entry == if is_heading { none } else { column + 1 }
+    return
+  }
+
+  expect write(work) == text
+}
+
+test "any file that opens can be rained on, whoever wrote it" (first: Spot, others: List<Spot>) {
+  set_time_limit(120s)
+  work = parse(write(work_from(first, others, Storm.of([max_rate], 1))))
+  var study = work.new_study()
+  study.advance(grid.ticks_per_minute)
+  for run in [study.yours, study.untouched] {
+    liters = run.water.liters
+    expect liters.stored() + liters.soaked + liters.discharged == 45_000
+    expect run.dye.released_ml == 125_000 * work.is_dyed.count(is_dyed => is_dyed)
+  }
+
+  expect Work.of(study) == work
+}

@@ -1,4 +1,4 @@
-// Asks for a file's name at the foot of the screen, and then for leave to replace anything.
+// Asks for a file's name at the foot of the screen, and asks again before replacing anything.
 import extra/tui { Event, Key }
 import ./app { App }
 import ./disk

@@ -243,3 +243,35 @@ test "the longest refusal fits on the screen" {
   reason = "line 990037, entry 24: expected a size from 1 to 9, or a dot"
   expect screen.press("O{name}\r").contains("Can't open …ng.txt: {reason}\n")
 }
+
+const editing_keys = [
+  up,
+  down,
+  right,
+  "b",
+  "g",
+  "t",
+  "v",
+  "lrl",
+  "lpl",
+  "l0l",
+  "l7l",
+  "ldl",
+  "lml",
+  "l-l",
+  "lnl",
+  "lul",
+  "s0s",
+  "s{right}+s",
+  "s]s",
+]
+
+test "whatever keys made it, what's saved opens just the same" (choices: List<u8>) {
+  set_time_limit(120s)
+  var screen = Screen.new()
+  for choice in choices { _ = screen.press(editing_keys[choice % editing_keys.size]) }
+  expect title(screen.press("Sb.txt\r")) == "b.txt"
+  (made, opened) = (screen.state.study, started_on("b.txt").state.study)
+  expect opened.yours == made.yours and opened.untouched == made.untouched
+  expect opened.storm == made.storm and opened.dyed.sorted() == made.dyed.sorted()
+}
