@@ -80,6 +80,17 @@ pub fn App.open(edit self, mode: Mode) {
 pub fn App.unsaved_work(self) -> Text? { Work.of(@study).changes_from(@saved_work) }
 
 pub fn App.save(edit self, name: Str, may_replace: Bool) {
+  claim if fails { identical(self, old self) }
+  claim if succeeds { @saved_work.describes(@study) }
+
+  // The run and both undos are as they were.
+  claim identical(self, App {
+    ..old self,
+    last_file: @last_file,
+    saved_work: @saved_work,
+    message: @message,
+  })
+
   work = Work.of(@study)
   @last_file = Frozen.of(disk.save(work, name, @last_file, may_replace))
   @saved_work = Frozen.of(work)
@@ -88,6 +99,12 @@ pub fn App.save(edit self, name: Str, may_replace: Bool) {
 
 // Puts a file's work in place of what's here.
 pub fn App.load(edit self, name: Str) {
+  claim if fails { identical(self, old self) }
+  claim if succeeds { @saved_work.is_sound() and @saved_work.describes(@study) }
+  claim if succeeds {
+    @study.tick == 0 and not @is_running and @undo_history.is_empty() and @earlier_storms.is_empty()
+  }
+
   (work, file) = disk.open(name)
   @study = work.new_study()
   @saved_work = Frozen.of(work)

@@ -38,6 +38,9 @@ fn failure(error: io.Error) -> Failure {
 }
 
 pub fn open(name: Str) -> (Work, KnownFile) {
+  claim if succeeds { result.0.is_sound() }
+  claim never uses files except [files.read]
+
   bytes = read(path_of(name)) catch e {
     fail if e.reason is :too_large { Failure { reason: "it's over 1 MB" } } else { failure(e) }
   }
@@ -54,6 +57,14 @@ fn KnownFile.is_unchanged_at(self, path: Path) -> Bool {
 
 // Any old file stays whole until the new one is complete.
 pub fn save(work: Work, name: Str, last: Frozen<KnownFile>?, may_replace: Bool) -> KnownFile {
+  // `io.save` is the only call here that can replace a file.
+  claim before io.save(replaced, _) {
+    may_replace or KnownFile.is_unchanged_at(_, replaced) returned true
+  }
+
+  claim never uses files except [files.read, io.save, io.save_new]
+  claim if succeeds { io.save returned _ or io.save_new returned _ }
+
   path = path_of(name)
   bytes = file_format.write(work).into_bytes()
   {

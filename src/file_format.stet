@@ -97,6 +97,8 @@ fn Reader.next_line(edit self) -> Line {
 
 // Fails with the file's first fault.
 pub fn parse(bytes: [u8]) -> Work {
+  claim if succeeds { result.is_sound() }
+
   // A byte that isn't UTF-8 spoils just its own entry. `lines` drops a byte-order mark.
   text = bytes.utf8_lossy()
   var reader = Reader { lines: text.lines() }
@@ -107,9 +109,16 @@ pub fn parse(bytes: [u8]) -> Work {
 
   var work = Work { layout: Layout.empty(), storm: Storm.of(rates, bar_minutes) }
   var heading = reader.next_line()
-  for part in Grid.all {
+  for at, part in Grid.all {
+    invariant work.is_sound() and (at > 0 or is_bare(work))
+
     if heading.entries == [part.name] {
-      for row in 0..rows { part.parse_row(edit work, row, reader.next_line()) }
+      for row in 0..rows {
+        invariant part.can_fill(work)
+
+        part.parse_row(edit work, row, reader.next_line())
+      }
+
       heading = reader.next_line()
     } else if part.is_required {
       fail heading.fault("expected \"{part.name}\"")
@@ -144,7 +153,23 @@ fn parse_rates(line: Line) -> List<Rate> {
 
 fn number_in<T>(entry: Str, in_range: fn(Int) -> T?) -> T? { in_range(try entry.parse_digits(10)) }
 
+spec fn is_bare(work: Work) -> Bool {
+  every square: Square {
+    work.layout.plots[square].pipe is none
+      and work.fixes.on[square] is none
+      and not work.is_dyed[square]
+  }
+}
+
+// The cover isn't checked against anything, so it has to come before all that depends on it.
+spec fn Grid.can_fill(self, work: Work) -> Bool {
+  work.is_sound() and (self is not :cover or is_bare(work))
+}
+
 fn Grid.parse_row(self, edit work: Work, row: Int, line: Line) {
+  proved require @can_fill(work)
+  claim if succeeds { @can_fill(work) }
+
   if line.entries.is_empty() { fail line.fault("the file ends partway through {@name}") }
 
   // This comes first, since a missing entry puts the rest on the wrong squares.
@@ -153,6 +178,8 @@ fn Grid.parse_row(self, edit work: Work, row: Int, line: Line) {
   }
 
   for column, entry in line.entries {
+    invariant @can_fill(work)
+
     @set_entry(edit work, square_at(column, row), entry) catch e {
       fail Fault { line: line.number, entry: column + 1, reason: e.reason }
     }
@@ -165,6 +192,9 @@ fn Grid.unexpected(self) -> BadEntry { BadEntry { reason: "expected {@expected}"
 
 // The earlier grids have been read, so the square has its cover and any pipe.
 fn Grid.set_entry(self, edit work: Work, square: Square, entry: Str) {
+  proved require @can_fill(work)
+  claim if succeeds { @can_fill(work) }
+
   if entry == nothing and not @is_required { return }
   edit plot = work.layout.plots[square]
   match self {

@@ -67,6 +67,8 @@ pub spec fn Layout.are_roofs(self, squares: [Square]) -> Bool {
 
 // A lawn that slopes evenly down to the creek.
 pub fn Layout.empty() -> Layout {
+  claim every square: Square { result.plots[square].pipe is none }
+
   var layout = Layout { plots: [Plot {}; square_count] }
   for square in 0..square_count {
     layout.plots[square].height = 300 + 50 * (grid.rows - 1 - grid.row_of(square))
