@@ -113,11 +113,7 @@ pub fn parse(bytes: [u8]) -> Work {
     invariant work.is_sound() and (at > 0 or is_bare(work))
 
     if heading.entries == [part.name] {
-      for row in 0..rows {
-        invariant part.can_fill(work)
-
-        part.parse_row(edit work, row, reader.next_line())
-      }
+      for row in 0..rows { part.parse_row(edit work, row, reader.next_line()) }
 
       heading = reader.next_line()
     } else if part.is_required {
@@ -178,8 +174,6 @@ fn Grid.parse_row(self, edit work: Work, row: Int, line: Line) {
   }
 
   for column, entry in line.entries {
-    invariant @can_fill(work)
-
     @set_entry(edit work, square_at(column, row), entry) catch e {
       fail Fault { line: line.number, entry: column + 1, reason: e.reason }
     }
