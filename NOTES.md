@@ -42,7 +42,7 @@ None.
 - Unsaved work is any difference in layout, storm, fixes or dye from what was last saved or opened, or else from the sample. `q` and `O` ask just when there is some, and name it. A `*` follows the title while there is.
 - Once there's a file, its name replaces the title. A name that doesn't fit, there or in a message, loses its beginning.
 - `S` and `O` pause the storm, and it stays paused whatever the answer. They offer the last name saved or opened, which typing or pasting adds to. A name is taken as it's typed, from the folder where the program was started.
-- Only `y` agrees to a question about a file. Any other key cancels, and does nothing else.
+- Only `y` agrees to a question about a file. Any other key cancels, and does nothing else. Ctrl-C still quits at once.
 - `S` asks before it replaces a file, unless that's the last one saved or opened, by any name, and still has the same bytes.
 - `O` asks about unsaved work before it reads the file. Both neighborhoods then start dry and paused at 0:00. The screen, the cursor and the speed stay as they were, and the pen is lifted.
 - Only an ordinary file, or a link to one, is opened or replaced, and never a folder, a pipe or a device. 1 MB is 1,000,000 bytes.

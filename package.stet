@@ -7,3 +7,9 @@ limits src/main.stet
   may edit anything
   only src/disk may use files
   only src/disk may use system.any_path
+
+// The script pads the file that the program saved.
+limits test/run.stet
+  may edit day.txt
+  may run $PROGRAM *
+  only test/run may use files

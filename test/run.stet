@@ -1,8 +1,9 @@
 // Types into the built program, PROGRAM, on a terminal of its own, and checks what it draws.
 //
 // It runs the largest storm that can be designed, which is a day at 300 mm an hour, on the sample
-// with a relief pipe.
+// with a relief pipe. It saves that, pads the file to the largest that opens, and runs it again.
 import exec
+import io
 import net
 import settings
 import tasks
@@ -16,8 +17,8 @@ fn wait_for(terminal: net.Conn, edit screen: tui.Pane, text: Str) {
   }
 }
 
-fn main() {
-  program = settings.program("PROGRAM") else panic("PROGRAM isn't set")
+// Starts the program, and has `use` work it until it quits.
+fn on_terminal<E>(command: exec.Command, use: fn(net.Conn) fails E) {
   options = exec.Start {
     input: :terminal,
     output: :terminal,
@@ -26,8 +27,17 @@ fn main() {
     input_permit: exec.any_input(),
   }
 
-  :started(child) = exec.start(program, options) else panic("it didn't start")
+  :started(child) = exec.start(command, options) else panic("it didn't start")
   terminal = Exec.stream(child, :input) else panic("it has no terminal")
+  use(terminal)
+
+  // Read to the end, since it can't end while the terminal's buffer is full.
+  while tasks.limit_waits(10s, () => terminal.next()) is not none {}
+  if not exec.wait_for_end(child) is :exited(0) { panic("it didn't end cleanly") }
+}
+
+// Returns the panel's row of the liters discharged.
+fn design_and_save(terminal: net.Conn) -> Text {
   var screen = tui.Pane.new(80, 24, 0)
   wait_for(terminal, edit screen, "paused")
   terminal.add(" ".bytes)
@@ -44,9 +54,27 @@ fn main() {
   wait_for(terminal, edit screen, "Rained    64,800,000 64,800,000")
   terminal.add("q".bytes)
   wait_for(terminal, edit screen, "Press q again")
+  terminal.add("Sday.txt\r".bytes)
+  wait_for(terminal, edit screen, "Saved day.txt.")
   terminal.add("q".bytes)
+  row = screen.frame(0).text().cut_text("Discharged").1 else panic("it has no panel")
+  "Discharged{row.lines()[0]}"
+}
 
-  // Read to the end, since it can't end while the terminal's buffer is full.
-  while tasks.limit_waits(10s, () => terminal.next()) is not none {}
-  if not exec.wait_for_end(child) is :exited(0) { panic("it didn't end cleanly") }
+fn open_and_run(terminal: net.Conn, expected: Str) {
+  var screen = tui.Pane.new(80, 24, 0)
+  wait_for(terminal, edit screen, "0:00 of 25:00")
+  terminal.add("e".bytes)
+  wait_for(terminal, edit screen, expected)
+  terminal.add("tq".bytes)
+  wait_for(terminal, edit screen, "Press q again")
+  terminal.add("q".bytes)
+}
+
+fn main() {
+  program = settings.text("PROGRAM") else panic("PROGRAM isn't set")
+  var discharged = ""
+  on_terminal("{program}", terminal => { discharged = design_and_save(terminal) })
+  io.save("day.txt", io.read_text("day.txt").pad_start(1_000_000, '\n'))
+  on_terminal("{program} day.txt", terminal => open_and_run(terminal, discharged))
 }
