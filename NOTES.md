@@ -1,7 +1,8 @@
 # Notes
 
 ## Open questions
-None.
+- **Where should the water go when a pipe is made too small for what's in it?** The ticket doesn't say. It can't be lost, stay in the pipe, or come up where there's no manhole. So for now it waits under that square, as a backlog of at most 690 liters. Tipping it out on the square would be the other choice.
+- **May a resize turn a pipe round while it rains?** Which way a relief pipe runs depends on the sizes, and the new size "counts at once", so for now it may. Water that's in the pipe can then go back the way it came. I read rule 7 as being about the ways in force, which never make a circle. If it means that no liter ever passes a square twice, the ways would have to wait for the next run, and until then a wider relief pipe might do nothing.
 
 ## Rules that must always hold
 1. Every liter of rain is stored, soaked away or discharged. None is lost or made up, whatever I add or remove while it rains.
@@ -14,12 +15,16 @@ None.
 8. Opening what I saved gives exactly the same layout, storm, fixes and dye, and so the same floods, to the liter.
 9. A save or an open that fails or is cancelled loses nothing, on the screen or on the disk.
 10. Every rule holds for any file that opens, whoever wrote it.
+11. A resize before the run is over never moves the clock, or lowers a peak.
+12. After a rewind, the floods are exactly those of a neighborhood that always had those sizes.
 
 ## Other rules
 - The map is 24 by 15 squares of 5 m, with the creek along its south edge. The creek never backs up. No water crosses the other edges.
 - A storm has 24 bars of 1 to 60 minutes, each of up to 300 mm an hour. The same rain falls on every square, in whole liters. A run ends an hour after the last rain, even if water is still standing.
 - "Untouched" is the same roofs, paving, drains and pipes, with no barrels, gardens or tanks. So a bigger pipe or a relief pipe goes into both neighborhoods.
-- Changing the layout or the storm starts both neighborhoods again. Fixes and dye stay, so a fix that was added during one run is there from the start of the next. A new map has none, and undo brings them back.
+- A resize is `1` to `9`, or the pen repeating that, on a square that has a pipe of another size. It counts at once in both neighborhoods, for the ways that the pipes run too, and the run carries on. So does taking one back with `u`, which shows no message. Once the run is over, either goes to 0:00.
+- Water that no longer fits in a resized pipe is that square's backlog. It goes back into the pipe as soon as there's room, after the water from upstream and before the drain's. Making the pipe larger again lets it back in at once.
+- Any other change to the layout or the storm, or taking one back, starts both neighborhoods again. Fixes and dye stay, so a fix that was added during one run is there from the start of the next. A new map has none, and undo brings them back.
 - The storm and the layout each have their own undo, which goes back one change at a time to the start, and never touches the other. A key that leaves the storm as it was isn't a change. Saving leaves both as they are, and opening a file empties both.
 - Roof squares that share a side are one building. It sheds onto the lowest garden or tank beside it that has room, and when all are full, onto the lowest of them. With none, it sheds onto the lowest ground there. Water that's standing on a garden's or a tank's square counts against its room. Street water goes around buildings.
 - A lawn soaks up 15 mm an hour, and holds 3 mm that never runs off. Paving soaks up nothing, and holds 5 liters a square. A drain, a garden or a tank on the square takes that water too.
@@ -34,7 +39,7 @@ None.
 - A garden holds 5,000 liters and soaks away 100 mm an hour. A tank holds 15,000 liters. Each takes up to 50 liters a second from its square.
 - A tank on a pipe also takes what that pipe can't accept, and lets out 2 liters a second while the pipe is under half full. Elsewhere it stays full.
 - A fix that's removed or replaced tips its water out on its square.
-- "Stored" is all the water that's still on roofs and streets, or in pipes and fixes. A flood is 5 cm or more, and "Flooded" is the area that has had one during the run.
+- "Stored" is all the water that's still on roofs and streets, or in pipes, their backlogs and fixes. A flood is 5 cm or more, and "Flooded" is the area that has had one during the run.
 - Peaks are measured every three seconds, so water that's just been tipped out can be deeper than its square's peak. "Deepest" counts the water on roofs too.
 - On the map of changes, up to 9 cm has its sign. Higher by 10 cm or more reads "++", lower by 10 to 99 cm is a bare number, and lower by 100 cm or more reads "--".
 - A square's "violet" is the dyed share of its water when that first reached its peak. "in floods" is the dyed water on the squares that are flooded now. The maps show dye from 0.2%.
