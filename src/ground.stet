@@ -48,6 +48,7 @@ pub spec fn may_leave_street(
     :pipe(under) => under == from and plot.pipe?.opening == :drain and liters <= 3 * 25
     :store(on) => on == from and liters <= 3 * 50
     :soil => plot.cover is :lawn
+    :backlog(_) => false
   }
 }
 

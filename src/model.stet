@@ -2,7 +2,7 @@
 import ./fixes { Fix, Fixes, rated_liters }
 import ./grid { Square, square_count }
 import ./ground
-import ./layout { Layout, rated_liters_per_second }
+import ./layout { Layout, PipeSize, rated_liters_per_second }
 import ./pools { Place }
 import ./roofs { Downspout }
 import ./sewer { Sewer }
@@ -36,6 +36,14 @@ pub fn Model.set_fix(edit self, edit water: Water, square: Square, fix: Fix?) {
   water.move_all(:store(square), :surface(square))
   @fixes.on[square] = fix
   @downspouts = roofs.downspouts(@layout, @fixes)
+}
+
+// The ways that the pipes run depend on their sizes, so they're worked out again.
+pub fn Model.resize_pipe(edit self, edit water: Water, square: Square, size: PipeSize) {
+  edit pipe = @layout.plots[square].pipe else panic("there's no pipe to resize")
+  pipe.size = size
+  @sewer = Sewer.new(@layout)
+  water.resize_pipe(square, @layout.plots[square].pipe_volume())
 }
 
 pub fn Model.dry_water(self) -> Water {
@@ -100,6 +108,7 @@ pub fn Model.step(self, edit water: Water, rain_liters: Size, tick: Size) {
   water.rain(rain_liters)
   roofs.shed(edit water, @downspouts, @fixes)
   @sewer.flow(edit water, @layout, @fixes)
+  sewer.take_in_backlogs(edit water)
   sewer.take_in_drains(edit water, @layout)
   @fixes.work(edit water, tick)
   ground.soak_lawns(edit water, @layout, tick)

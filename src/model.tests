@@ -472,3 +472,59 @@ test "a downspout goes back to the lowest ground when its garden is removed" {
   model.set_fix(edit water, bed, none)
   expect model.downspouts == [Downspout { roofs: [roof], onto: :surface(hollow) }]
 }
+
+const outfall = square_at(5, 14)
+
+test "a resized pipe carries its new rate from the very next tick" {
+  var model = Model.new(street(3)), water = in_a_downpour(street(3))
+  model.resize_pipe(edit water, outfall, 1)
+  for tick in 0..40 {
+    model.step(edit water, 60, tick)
+    expect pipe_discharge(water) == 30
+  }
+
+  model.resize_pipe(edit water, outfall, 3)
+  model.step(edit water, 60, 0)
+  expect pipe_discharge(water) == 75
+}
+
+test "a backlog never comes up, even under a roof, and all goes down its pipe in the end" {
+  narrowed = square_at(5, 9)
+  var plan = street(3)
+  plan.plots[narrowed].cover = each(:roof, :paving)
+  var model = Model.new(plan), water = in_a_downpour(plan)
+  before = copy water.liters
+  model.resize_pipe(edit water, narrowed, 1)
+  expect water.liters.backlogs[narrowed] == 45 and water.liters.surface == before.surface
+
+  var returned = 0
+  for tick in 0..600 {
+    model.step(edit water, 0, tick)
+    returned += moved(water, :backlog(narrowed), :pipe(narrowed))
+    expect water.liters.backlogs[narrowed] == 0 or water.room_in_pipe(narrowed) == 0
+  }
+
+  expect returned == 45 and water.liters.backlogs[narrowed] == 0
+}
+
+test "a backlog goes into its pipe before the drain's water does" {
+  var model = Model.new(street(3)), water = in_a_downpour(street(3))
+  model.resize_pipe(edit water, upper_drain, 1)
+  for (from_backlog, from_drain) in [(30, 0), (15, 15), (0, 30)] {
+    model.step(edit water, 60, 0)
+    expect moved(water, :backlog(upper_drain), :pipe(upper_drain)) == from_backlog
+    expect moved(water, :surface(upper_drain), :pipe(upper_drain)) == from_drain
+  }
+}
+
+test "widening a relief pipe while it rains turns a line round, as if it had always been wide" {
+  (narrow, wide) = (relieved_at_top(2, 7), relieved_at_top(9, 7))
+  var model = Model.new(narrow), water = in_a_downpour(narrow)
+  for square, plot in wide.plots {
+    if plot.pipe is some(pipe) { model.resize_pipe(edit water, square, pipe.size) }
+  }
+
+  expect model == Model.new(wide) and model.sewer.direction_at(manhole) == :north
+  for tick in 0..200 { model.step(edit water, 60, tick) }
+  expect pipe_discharge(water) == 30 and moved(water, :pipe(square_at(7, 14)), :creek) == 120
+}

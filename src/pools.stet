@@ -5,13 +5,15 @@ import ./grid { Square, square_count }
 pub type Place =
   | surface(Square)  // on the roof or the ground
   | pipe(Square)
-  | store(Square)  // in a barrel, a garden or a tank
+  | backlog(Square)  // waiting to go back into a pipe that was made too small for it
+  | store(Square)    // in a barrel, a garden or a tank
   | soil
   | creek
 
 pub data Pools {
   surface: [Size; square_count] = [0; square_count],
   pipes: [Size; square_count] = [0; square_count],
+  backlogs: [Size; square_count] = [0; square_count],
   stores: [Size; square_count] = [0; square_count],
   soaked: Size = 0,
   discharged: Size = 0,
@@ -21,6 +23,7 @@ pub fn Pools.at(self, place: Place) -> Size {
   match place {
     :surface(square) => @surface[square]
     :pipe(square) => @pipes[square]
+    :backlog(square) => @backlogs[square]
     :store(square) => @stores[square]
     :soil => @soaked
     :creek => @discharged
@@ -31,11 +34,11 @@ pub fn Pools.at(self, place: Place) -> Size {
 pub fn Pools.stored(self) -> Int {
   claim result + @soaked + @discharged == @total()
 
-  @surface.sum() + @pipes.sum() + @stores.sum()
+  @surface.sum() + @pipes.sum() + @backlogs.sum() + @stores.sum()
 }
 
 pub spec fn Pools.total(self) -> Int {
-  @surface.sum() + @pipes.sum() + @stores.sum() + @soaked + @discharged
+  @surface.sum() + @pipes.sum() + @backlogs.sum() + @stores.sum() + @soaked + @discharged
 }
 
 pub fn Pools.set(edit self, place: Place, amount: Size) {
@@ -47,6 +50,7 @@ pub fn Pools.set(edit self, place: Place, amount: Size) {
   match place {
     :surface(square) => @surface[square] = amount
     :pipe(square) => @pipes[square] = amount
+    :backlog(square) => @backlogs[square] = amount
     :store(square) => @stores[square] = amount
     :soil => @soaked = amount
     :creek => @discharged = amount

@@ -1,4 +1,5 @@
-// Which way the pipes run. That follows from the layout alone, so it never changes during a run.
+// Which way the pipes run. That follows from the layout alone, so only a resize changes it in a
+// run.
 import ./grid { Square, square_count }
 import ./layout { Layout, drain_liters_per_second }
 

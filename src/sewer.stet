@@ -46,7 +46,7 @@ pub spec fn may_leave_pipe(from: Square, to: Place) -> Bool {
   match to {
     :pipe(next) | :store(next) | :surface(next) => ground.share_a_side(from, next)
     :creek => from / 24 == 14
-    :soil => false
+    :backlog(_) | :soil => false
   }
 }
 
@@ -163,7 +163,7 @@ pub fn Sewer.direction_at(self, square: Square) -> Direction? {
 }
 
 // A sewer's `levels` never change, so water that only goes to lower ones can't go round in a
-// circle.
+// circle. Resizing a pipe makes a new sewer.
 pub spec fn Sewer.runs_down(self, from: Square, to: Square) -> Bool {
   @levels[from] is some(upper) and @levels[to] is some(lower) and lower < upper
 }
@@ -373,7 +373,16 @@ fn Sewer.offer(self, water: Water, link: Link, outlet: Outlet, room: fn(Link) ->
   (held * on_this_side).ceil_div(on_all_sides)
 }
 
-// A drain only gets the room that's left by the water from upstream.
+// A backlog only gets the room that's left by the water from upstream.
+pub fn take_in_backlogs(edit water: Water) {
+  claim water.left_no_pipe_since(old water)
+
+  for square in 0..square_count {
+    if water.liters.backlogs[square] > 0 { water.move_all(:backlog(square), :pipe(square)) }
+  }
+}
+
+// A drain only gets the room that's left by the water from upstream, and by any backlog.
 pub fn take_in_drains(edit water: Water, layout: Layout) {
   claim water.left_no_pipe_since(old water)
 

@@ -123,3 +123,10 @@ pub fn Water.move(edit self, from: Place, to: Place, wanted: Size) {
 }
 
 pub fn Water.move_all(edit self, from: Place, to: Place) { @move(from, to, @liters.at(from)) }
+
+// The pipe keeps as much of its water and its backlog as now fits, and the rest is its backlog.
+pub fn Water.resize_pipe(edit self, square: Square, volume: Size) {
+  @move(:pipe(square), :backlog(square), max(@liters.pipes[square] - volume, 0))
+  @pipe_volumes[square] = volume
+  @move_all(:backlog(square), :pipe(square))
+}

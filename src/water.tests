@@ -16,3 +16,20 @@ test "no more moves than is there" {
   expect water.liters.soaked == 4 and water.liters.discharged == 6
   expect water.rained == 3600 and water.liters.stored() == 3590
 }
+
+test "what no longer fits in a pipe is still stored, and goes back in as the pipe grows" {
+  var water = Water.new([120; square_count])
+  water.rain(100)
+  water.move_all(:surface(7), :pipe(7))
+  for (volume, piped, waiting) in [
+    (720, 100, 0),
+    (60, 60, 40),
+    (30, 30, 70),
+    (90, 90, 10),
+    (120, 100, 0),
+  ] {
+    water.resize_pipe(7, volume)
+    expect water.liters.pipes[7] == piped and water.liters.backlogs[7] == waiting
+    expect water.liters.stored() == water.rained and water.liters.surface[7] == 0
+  }
+}
