@@ -2,7 +2,7 @@
 import ./dye { Dye }
 import ./fixes { Fix }
 import ./grid { Square, square_count }
-import ./layout { rated_liters_per_second }
+import ./layout { PipeSize, rated_liters_per_second }
 import ./model { Model }
 import ./pools { Place }
 import ./water { Water, liters_into, liters_out_of }
@@ -72,6 +72,12 @@ pub fn Run.set_fix(edit self, square: Square, fix: Fix?) {
 
   already_followed = @water.moves.size
   @model.set_fix(edit @water, square, fix)
+  @dye.follow(@water, already_followed)
+}
+
+pub fn Run.resize_pipe(edit self, square: Square, size: PipeSize) {
+  already_followed = @water.moves.size
+  @model.resize_pipe(edit @water, square, size)
   @dye.follow(@water, already_followed)
 }
 

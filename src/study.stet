@@ -2,7 +2,7 @@
 import ./fixes { Fix, Fixes }
 import ./floods { Floods }
 import ./grid { Square, square_count }
-import ./layout { Layout }
+import ./layout { Layout, PipeSize }
 import ./model { Model }
 import ./run { Run }
 import ./storm { Storm }
@@ -26,8 +26,8 @@ pub type Study {
   claim every roof in @dyed { @yours.model.layout.plots[roof].cover is :roof }
   claim run.has_no_repeats(@dyed)
 
-// A study begins dry, just before the storm. To change the layout or the storm, begin another. Any
-// dye on a square that's no longer a roof is dropped.
+// A study begins dry, just before the storm. To change the storm, or more of the layout than a
+// pipe's size, begin another. Any dye on a square that's no longer a roof is dropped.
 pub fn Study.new(layout: Layout, fixes: Fixes, storm: Storm, dyed: [Square]) -> Study {
   claim every square: Square {
     result.dyed.has(square) == (dyed.has(square) and layout.is_roof(square))
@@ -106,6 +106,12 @@ pub fn Study.set_fix(edit self, square: Square, fix: Fix?) {
   claim identical(self, Study { ..old self, yours: @yours })
 
   @yours.set_fix(square, fix)
+}
+
+// The pipe is the same in both neighborhoods, and the run carries on.
+pub fn Study.resize_pipe(edit self, square: Square, size: PipeSize) {
+  @yours.resize_pipe(square, size)
+  @untouched.resize_pipe(square, size)
 }
 
 // Rain that falls on a dyed roof from now on is violet, in both neighborhoods. Other squares don't

@@ -1,6 +1,8 @@
 import ./grid { square_at }
 import ./layout { Pipe, PipeSize }
+import ./routes
 import ./sample { low_corner }
+import ./scenes
 import ./storm { Preset, Rate }
 
 fn cloudburst() -> Study {
@@ -198,13 +200,16 @@ test "only roofs take dye, and only once" {
 }
 
 type Ticks = Int where 0 <= it <= 12
-type Action = wait(Ticks) | fix(Square, Fix?) | dye(Square, Bool)
+type Action = wait(Ticks) | fix(Square, Fix?) | dye(Square, Bool) | resize(Square, PipeSize)
 
 fn Study.act(edit self, action: Action) {
   match action {
     :wait(ticks) => @advance(ticks)
     :fix(square, fix) => @set_fix(square, fix)
     :dye(square, is_dyed) => @set_dye(square, is_dyed)
+    :resize(square, size) => if @layout().plots[square].pipe is not none {
+      @resize_pipe(square, size)
+    }
   }
 }
 
@@ -212,18 +217,28 @@ fn expect_in_bounds(run: Run) {
   (liters, ml) = (run.water.liters, run.dye.ml)
   expect run.water.rained == liters.stored() + liters.soaked + liters.discharged
 
-  var piped_in = List.filled(square_count, 0)
-  for move in run.water.moves {
-    if move.to is :pipe(square) { piped_in[square] += move.liters }
-  }
-
   for square in 0..square_count {
-    expect piped_in[square] <= run.model.layout.plots[square].pipe_volume()
     expect liters.stores[square] <= run.model.fixes.capacity_at(square)
     expect liters.pipes[square] <= run.model.layout.plots[square].pipe_volume()
     expect ml.surface[square] <= liters.surface[square] * 1000
     expect ml.pipes[square] <= liters.pipes[square] * 1000
+    expect ml.backlogs[square] <= liters.backlogs[square] * 1000
     expect ml.stores[square] <= liters.stores[square] * 1000
+    expect liters.backlogs[square] == 0 or run.water.room_in_pipe(square) == 0
+    expect liters.pipes[square] + liters.backlogs[square] <= 720
+  }
+}
+
+// The last tick's moves keep to the sizes that the pipes had in that tick.
+fn expect_pipes_kept_pace(run: Run) {
+  var piped_in = List.filled(square_count, 0), piped_out = List.filled(square_count, 0)
+  for move in run.water.moves {
+    if move.to is :pipe(square) { piped_in[square] += move.liters }
+    if move.from is :pipe(square) { piped_out[square] += move.liters }
+  }
+
+  for square, plot in run.model.layout.plots {
+    expect max(piped_in[square], piped_out[square]) <= plot.pipe_volume()
   }
 }
 
@@ -234,6 +249,7 @@ test "on any layout, dye changes no water, and fixes don't touch the untouched" 
 ) {
   var study = Study.new(layout, Fixes {}, Storm.of([300, rate], 1), [])
   study.advance(15)
+  expect_pipes_kept_pace(study.yours)
   var undyed = copy study
   for square in 0..square_count by 2 { study.set_dye(square, true) }
   var unfixed = copy study
@@ -242,6 +258,7 @@ test "on any layout, dye changes no water, and fixes don't touch the untouched" 
     if action is not :dye(_, _) { undyed.act(action) }
     if action is not :fix(_, _) { unfixed.act(action) }
     expect_in_bounds(study.yours)
+    if action is :wait(1..=12) { expect_pipes_kept_pace(study.yours) }
   }
 
   expect study.yours.water == undyed.yours.water
@@ -262,5 +279,58 @@ test "nothing overfills in the heaviest rain, with a fix on every square" {
   while not study.is_over() {
     study.advance(50)
     expect_in_bounds(study.yours)
+    expect_pipes_kept_pace(study.yours)
   }
+}
+
+test "narrowing a full pipe and widening it again leaves the water and the dye as they were" {
+  var study = scenes.receding()
+  before = copy study
+  study.resize_pipe(low_corner, 1)
+  for run in [study.yours, study.untouched] {
+    expect run.water.liters.backlogs[low_corner] == 150 and run.dye.ml.backlogs[low_corner] > 0
+  }
+
+  study.resize_pipe(low_corner, 5)
+  study.step()
+  var unchanged = before
+  unchanged.step()
+  expect study == unchanged
+}
+
+// A loop of relief pipes at the height of a short, heavy storm, with every roof dyed.
+fn overloaded() -> Study {
+  var plan = with_detour(4)
+  lay(edit plan, 3, [(18, 5), (22, 5), (22, 14)])
+  var study = Study.new(plan, Fixes {}, Storm.of([300, 300], 2), plan.buildings().join([]))
+  study.set_fix(square_at(17, 11), :tank)
+  study.advance(50)
+  study
+}
+
+test "full pipes can be resized at any time, and a rewind forgets when" (
+  resizes: List<(u8, PipeSize, Ticks)>,
+) {
+  set_time_limit(120s)
+  var study = overloaded(), plan = copy study.layout()
+  piped = routes.Routes.new(plan).pipes
+  for (choice, size, ticks) in resizes {
+    square = piped[choice % piped.size]
+    lay(edit plan, size, [(grid.column_of(square), grid.row_of(square))])
+    before = copy study
+    study.resize_pipe(square, size)
+    expect study.tick == before.tick and study.your_floods == before.your_floods
+    expect study.yours.water.liters.surface == before.yours.water.liters.surface
+    expect study.untouched.model == Model.new(plan)
+    for run in [study.yours, study.untouched] { expect_in_bounds(run) }
+
+    study.advance(ticks)
+    if study.tick == before.tick { continue }
+    for run in [study.yours, study.untouched] {
+      expect_in_bounds(run)
+      expect_pipes_kept_pace(run)
+    }
+  }
+
+  expect study.rewound() == Study.new(plan, study.fixes(), study.storm, study.dyed)
 }
