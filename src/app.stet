@@ -3,7 +3,7 @@ import ./disk { KnownFile }
 import ./file_names
 import ./fixes { Fix, Fixes }
 import ./grid { Direction, Square }
-import ./layout { Layout }
+import ./layout { Layout, PipeSize }
 import ./prompt { Prompt }
 import ./sample
 import ./storm { Bar, BarMinutes, Rate, Storm }
@@ -31,8 +31,11 @@ pub table Lens | next: Lens {
 
 pub type Mode = watching | designing_storm | laying_out | reading_help
 
+// How to take back a change to the layout. A resize only needs the size that the pipe had.
+pub type Undo = resize(Square, PipeSize) | restore(Earlier)
+
 // The layout before a change, and the fixes and the dye that the change took away.
-pub data Undo { layout: Layout, lost_fixes: Fixes, lost_dye: List<Square> }
+pub data Earlier { layout: Layout, lost_fixes: Fixes, lost_dye: List<Square> }
 
 pub data App {
   study: Study,
@@ -230,7 +233,19 @@ pub fn App.use_tool(edit self, tool: Tool) {
   }
 
   if plan == @study.layout() { return }
-  @change_layout(plan, @study.fixes().suited_to(plan))
+  if tool is :pipe(size) and @study.layout().plots[@cursor].pipe is some(pipe) {
+    @undo_history.push(Frozen.of(Undo.resize(@cursor, pipe.size)))
+    @resize_pipe(@cursor, size)
+    @message = "This pipe now carries {layout.liters_per_second(size)} L/s."
+  } else {
+    @change_layout(plan, @study.fixes().suited_to(plan))
+  }
+}
+
+// The run carries on, unless it's over.
+fn App.resize_pipe(edit self, square: Square, size: PipeSize) {
+  if @study.is_over() { @rewind() }
+  @study.resize_pipe(square, size)
 }
 
 pub fn App.move_pen(edit self, direction: Direction) {
@@ -251,21 +266,29 @@ fn App.change_layout(edit self, plan: Layout, kept_fixes: Fixes) {
   }
 
   lost_dye = @study.dyed.filter(roof => not plan.is_roof(roof))
-  @undo_history.push(Frozen.of(Undo { layout: @study.layout(), lost_fixes, lost_dye }))
+  earlier = Earlier { layout: @study.layout(), lost_fixes, lost_dye }
+  @undo_history.push(Frozen.of(Undo.restore(earlier)))
   @study = Study.new(plan, kept_fixes, @study.storm, @study.dyed)
 }
 
-// The fixes and the dye that have been added since the change stay, where they still suit.
 pub fn App.undo(edit self) {
   last = @undo_history.pop() else {
     @message = nothing_to_undo
     return
   }
 
-  var restored = @study.fixes().suited_to(last.layout)
-  for square, fix in last.lost_fixes.on {
+  match last {
+    :resize(square, size) => @resize_pipe(square, size)
+    :restore(earlier) => @restore(earlier)
+  }
+}
+
+// The fixes and the dye that have been added since the change stay, where they still suit.
+fn App.restore(edit self, earlier: Earlier) {
+  var restored = @study.fixes().suited_to(earlier.layout)
+  for square, fix in earlier.lost_fixes.on {
     if restored.on[square] is none { restored.on[square] = fix }
   }
 
-  @study = Study.new(last.layout, restored, @study.storm, @study.dyed + last.lost_dye)
+  @study = Study.new(earlier.layout, restored, @study.storm, @study.dyed + earlier.lost_dye)
 }

@@ -108,9 +108,9 @@ pub fn draw_panel(model: Model, cursor: Square) -> Frame {
     "and run the shortest way to",
     "the creek. Overflow takes a",
     "longer one. × is a dead end.",
-    "The layout is the same in both",
-    "neighborhoods, so a change to",
-    "it starts the storm again.",
+    "Both neighborhoods share this",
+    "layout. Any change but resizing",
+    "a pipe starts the storm again.",
   ]
   for index, note in notes { frame.put(0, 9 + index, note, Style { dim: true }) }
   frame

@@ -82,6 +82,32 @@ test "both undos still work after a save, and what they undo is then unsaved" {
   expect screen.state.study == App.new().study
 }
 
+test "a resize that's saved at 0:30 is there from the start when it's opened" {
+  var screen = Screen.new()
+  screen.state.advance(30 * ticks_per_minute)
+  expect screen.press("l9\r{down.repeat(4)}Sb.txt\r").contains("0:30 of 1:40")
+
+  var afresh = started_on("b.txt")
+  ended = afresh.press("e")
+  expect ended.contains("Peak         15.6 cm") and ended.contains("Flooded       300 m²")
+  expect ended.contains("Discharged   182,319")
+  _ = screen.press("lre")
+  expect screen.state.study == afresh.state.study
+}
+
+test "a resize is unsaved work, which O asks about" {
+  io.remove("a.txt")
+  var screen = Screen.new()
+  _ = screen.press("Sa.txt\r")
+  screen.state.advance(20 * ticks_per_minute)
+  expect title(screen.press("l9")) == "a.txt*"
+  expect screen.press("O\r").contains("Your layout won't be kept. Open a.txt?")
+  kept = screen.press("n")
+  expect kept.contains("0:20 of 1:40") and kept.contains("Pipe of 240 L/s")
+  opened = screen.press("O\ry")
+  expect opened.contains("0:00 of 1:40") and opened.contains("Pipe of 60 L/s")
+}
+
 test "S and O work on every screen but the help" {
   var screen = Screen.new()
   (key, label) = each(("S", "Save as: █"), ("O", "Open: █"))

@@ -269,6 +269,137 @@ test "a larger pipe to the creek eases the flood, in both neighborhoods" {
   expect screen.state.study.yours == screen.state.study.untouched
 }
 
+fn Screen.run_to(edit self, minute: Size) {
+  @state.advance(minute * grid.ticks_per_minute - @state.study.tick)
+}
+
+// From the corner, this makes the five squares to the creek size 9, and leaves the pen down.
+const widen_outfall = "l9\r{down.repeat(4)}"
+const back_to_corner = "l{up.repeat(4)}"
+
+test "widening the outfall at 0:30 carries on from there, and is in the next run from its start" {
+  var screen = Screen.new(), unchanged = Screen.new()
+  screen.run_to(30)
+  expect screen.press(" {widen_outfall}").contains("This pipe now carries 240 L/s.")
+  expect screen.press("").contains("Pipe of 240 L/s, runs south")
+  _ = screen.press(back_to_corner)
+  shown = screen.wait(3)
+  expect shown.contains("0:30 of 1:40   60×   paused") and shown.contains("Here: paving, drain")
+  expect shown.contains("Depth        29.2 cm    29.2 cm")
+  expect shown.contains("240 L/s     25% full   25% full")
+  expect liters_shown(shown, "Stored") == [125_146, 125_146]
+  expect liters_shown(shown, "Discharged") == [54_772, 54_772]
+
+  screen.run_to(40)
+  unchanged.run_to(40)
+  expect screen.press("").contains("Depth        23.2 cm    23.2 cm")
+  expect unchanged.press("").contains("Depth        29.9 cm    29.9 cm")
+
+  ended = screen.press("e")
+  expect ended.contains("Peak         29.2 cm    29.2 cm")
+  expect ended.contains("Flooded       525 m²     525 m²")
+  expect liters_shown(ended, "Discharged") == [182_223, 182_223]
+
+  again = screen.press("re")
+  expect again.contains("Peak         15.6 cm    15.6 cm")
+  expect again.contains("Flooded       300 m²     300 m²")
+  expect liters_shown(again, "Discharged") == [182_319, 182_319]
+}
+
+test "a tank's water and the dye carry on through a resize" {
+  var screen = Screen.new()
+  _ = screen.press("{up.repeat(9)}{right.repeat(3)}v{left.repeat(3)}{down.repeat(10)}t{up}")
+  screen.run_to(25)
+  shown = screen.press("{widen_outfall}{back_to_corner}{down}")
+  expect shown.contains("Tank holds 15,000 of 15,000 L")
+  expect liters_shown(shown, "Dyed") == [3_744, 3_744]
+
+  ended = screen.press("{up}e")
+  expect ended.contains("Peak         22.5 cm    25.5 cm")
+  expect ended.contains(" violet         1.2%       1.6%")
+  expect liters_shown(ended, "Discharged") == [173_391, 182_291]
+}
+
+test "narrowing the outfall at 0:05 deepens the flood" {
+  var screen = Screen.new()
+  screen.run_to(5)
+  shown = screen.press("l{down}{down}2")
+  expect shown.contains("0:05 of 1:40") and shown.contains("This pipe now carries 20 L/s.")
+  ended = screen.press("l{up}{up}e")
+  expect ended.contains("Peak         33.2 cm") and ended.contains("Depth        23.8 cm")
+  expect liters_shown(ended, "Discharged") == [116_743, 116_743]
+}
+
+test "narrowing a full pipe loses no water, and leaves it full" {
+  var screen = Screen.new()
+  screen.run_to(30)
+  shown = screen.press("l1l")
+  expect shown.contains("0:30 of 1:40") and shown.contains("10 L/s     pipe full  pipe full")
+  expect shown.contains("Depth        29.2 cm    29.2 cm")
+  expect liters_shown(shown, "Stored") == [125_146, 125_146]
+}
+
+test "u takes back a resize, and the run carries on as if it had never been" {
+  var screen = Screen.new()
+  screen.run_to(5)
+  expect screen.press("l{down}{down}9").starts_with("Where the Drains Back Up* ")
+  shown = screen.press("u")
+  expect shown.starts_with("Where the Drains Back Up ") and shown.contains("0:05 of 1:40")
+  expect marks_at(shown, square_at(17, 12)) == "↓4"
+  ended = screen.press("l{up}{up}e")
+  expect ended.contains("Peak         30.4 cm")
+  expect liters_shown(ended, "Discharged") == [181_235, 181_235]
+}
+
+test "u takes back the pen's resizes one square at a time, wherever the cursor is" {
+  var screen = Screen.new()
+  screen.run_to(20)
+  _ = screen.press("{widen_outfall}\r{right}")
+  for sizes in ["99994", "99944", "99444", "94444", "54444"] {
+    shown = screen.press("u")
+    expect shown.contains("0:20 of 1:40")
+    for at, size in sizes.char_list() {
+      expect marks_at(shown, square_at(17, 10 + at)).ends_with("{size}")
+    }
+  }
+
+  expect screen.press("u").contains("There's nothing to undo.")
+}
+
+test "any other change to the layout starts again, and so does taking it back" {
+  var screen = Screen.new()
+  screen.run_to(20)
+  keys = each("{right}9", "{down}{down}0", "{down}{down}m", "5\r{right}", "+", "g", "n")
+  expect screen.press("l{keys}").contains("0:00 of 1:40")
+  screen.run_to(20)
+  _ = screen.press("u")
+  expect screen.state.study == App.new().study
+}
+
+test "once the run is over, a resize goes to 0:00, and so does taking it back" {
+  var screen = Screen.new()
+  shown = screen.press("el9")
+  expect shown.contains("0:00 of 1:40") and shown.contains("This pipe now carries 240 L/s.")
+  expect screen.state.study == screen.state.study.rewound()
+  _ = screen.press("lelu")
+  expect screen.state.study == App.new().study
+}
+
+test "giving a pipe the size that it has changes nothing, even once the run is over" {
+  var screen = Screen.new()
+  screen.run_to(each(20, 100))
+  before = copy screen.state.study
+  expect not screen.press("l{down}{down}4").contains("now carries")
+  expect screen.press("u").contains("There's nothing to undo.") and screen.state.study == before
+}
+
+test "the layout screen says which changes start the storm again" {
+  var screen = Screen.new()
+  shown = screen.press("l")
+  expect shown.contains("Any change but resizing")
+    and shown.contains("a pipe starts the storm again.")
+}
+
 test "a neighborhood can be laid out from nothing, and its dye reaches the creek" {
   var screen = Screen.new()
   _ = screen.press("lnr{down}pd3")
