@@ -244,6 +244,12 @@ pub fn App.use_tool(edit self, tool: Tool) {
 
 // The run carries on, unless it's over.
 fn App.resize_pipe(edit self, square: Square, size: PipeSize) {
+  claim if not (old @study).is_over() {
+    @study.tick == old @study.tick
+      and identical(@study.your_floods, old @study.your_floods)
+      and identical(@study.untouched_floods, old @study.untouched_floods)
+  }
+
   if @study.is_over() { @rewind() }
   @study.resize_pipe(square, size)
 }

@@ -65,6 +65,18 @@ pub spec fn Layout.are_roofs(self, squares: [Square]) -> Bool {
   every square in squares { @plots[square].cover is :roof }
 }
 
+// This square's pipe has this size, and the opening that it had. Nothing else differs.
+pub spec fn Layout.is_resized_from(self, before: Layout, square: Square, size: PipeSize) -> Bool {
+  before.plots[square].pipe is some(pipe) and every each: Square {
+    @plots[each]
+      == if each == square {
+        Plot { ..before.plots[each], pipe: Pipe { size, opening: pipe.opening } }
+      } else {
+        before.plots[each]
+      }
+  }
+}
+
 // A lawn that slopes evenly down to the creek.
 pub fn Layout.empty() -> Layout {
   claim every square: Square { result.plots[square].pipe is none }

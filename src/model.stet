@@ -40,6 +40,9 @@ pub fn Model.set_fix(edit self, edit water: Water, square: Square, fix: Fix?) {
 
 // The ways that the pipes run depend on their sizes, so they're worked out again.
 pub fn Model.resize_pipe(edit self, edit water: Water, square: Square, size: PipeSize) {
+  claim @layout.is_resized_from(old @layout, square, size) and identical(@fixes, old @fixes)
+  claim identical(@sewer, Sewer.new(@layout))
+
   edit pipe = @layout.plots[square].pipe else panic("there's no pipe to resize")
   pipe.size = size
   @sewer = Sewer.new(@layout)
@@ -91,6 +94,11 @@ pub fn Model.step(self, edit water: Water, rain_liters: Size, tick: Size) {
   // the creek from the south edge.
   claim before Water.move(_, from, to, _) {
     if from is :pipe(square) { sewer.may_leave_pipe(square, to) }
+  }
+
+  // A backlog never grows in a tick, and only goes into its own pipe.
+  claim before Water.move(_, from, to, _) {
+    to is not :backlog(_) and if from is :backlog(square) { to == :pipe(square) }
   }
 
   // Water never goes round in a circle in the pipes.

@@ -41,6 +41,13 @@ pub spec fn Pools.total(self) -> Int {
   @surface.sum() + @pipes.sum() + @backlogs.sum() + @stores.sum() + @soaked + @discharged
 }
 
+// Every place has what it had, except perhaps this square's pipe and its backlog.
+pub spec fn Pools.differs_only_under(self, square: Square, before: Pools) -> Bool {
+  every place: Place {
+    place == :pipe(square) or place == :backlog(square) or @at(place) == before.at(place)
+  }
+}
+
 pub fn Pools.set(edit self, place: Place, amount: Size) {
   claim @total() == (old self).total() - (old self).at(place) + amount
   claim every other: Place {

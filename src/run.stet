@@ -76,6 +76,11 @@ pub fn Run.set_fix(edit self, square: Square, fix: Fix?) {
 }
 
 pub fn Run.resize_pipe(edit self, square: Square, size: PipeSize) {
+  claim @model.layout.is_resized_from(old @model.layout, square, size)
+  claim identical(@model.fixes, old @model.fixes)
+  claim @water.rained == old @water.rained and @dye.released_ml == old @dye.released_ml
+  claim @water.liters.differs_only_under(square, old @water.liters)
+
   already_followed = @water.moves.size
   @model.resize_pipe(edit @water, square, size)
   @dye.follow(@water, already_followed)
@@ -91,7 +96,7 @@ pub fn Run.is_spilling(self, square: Square) -> Bool {
 }
 
 // Dye never changes the flow: two runs that differ only in their dye, and in which roofs are dyed,
-// still do after a tick, and after a fix is added or removed.
+// still do after a tick, after a fix is added or removed, and after a pipe is resized.
 pub fn dye_is_passive_in_a_tick(
   take a: Run,
   take b: Run,
@@ -121,6 +126,21 @@ pub fn dye_is_passive_in_a_fix(
   var first = a, second = b
   first.set_fix(square, fix)
   second.set_fix(square, fix)
+  proof_only(flows_alike(first, second))
+}
+
+pub fn dye_is_passive_in_a_resize(
+  take a: Run,
+  take b: Run,
+  square: Square,
+  size: PipeSize,
+) -> ProofOnly<Bool> {
+  proved require flows_alike(a, b)
+  claim result
+
+  var first = a, second = b
+  first.resize_pipe(square, size)
+  second.resize_pipe(square, size)
   proof_only(flows_alike(first, second))
 }
 

@@ -217,6 +217,10 @@ fn Sewer.pass_on(
   tier: [Junction],
   outlet: Outlet,
 ) {
+  proved require every junction in tier {
+    every feeder in junction.feeders { ground.share_a_side(feeder, junction.square) }
+  }
+
   claim flowed_only_at(tier, old water, water)
 
   loop {
@@ -237,6 +241,8 @@ fn Sewer.pass_on(
 
       liters = min(share.liters, @room_for(water, layout, fixes, limits, share.link, outlet))
       if liters > 0 {
+        // Without this, the proof that water only goes to the next square takes a long search.
+        prove ground.share_a_side(share.link.from, share.link.to)
         water.move(:pipe(share.link.from), outlet.on(share.link.to), liters)
       }
     }

@@ -110,6 +110,15 @@ pub fn Study.set_fix(edit self, square: Square, fix: Fix?) {
 
 // The pipe is the same in both neighborhoods, and the run carries on.
 pub fn Study.resize_pipe(edit self, square: Square, size: PipeSize) {
+  // The clock, the peaks, the chart, the storm, the dyed roofs and the fixes are as they were.
+  claim identical(self, Study { ..old self, yours: @yours, untouched: @untouched })
+  claim identical(@yours.model.fixes, old @yours.model.fixes)
+  claim @yours.model.layout.is_resized_from(old @yours.model.layout, square, size)
+
+  // No water comes up onto a street or a roof, or leaves a fix.
+  claim @yours.water.liters.differs_only_under(square, old @yours.water.liters)
+  claim @untouched.water.liters.differs_only_under(square, old @untouched.water.liters)
+
   @yours.resize_pipe(square, size)
   @untouched.resize_pipe(square, size)
 }

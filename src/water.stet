@@ -126,6 +126,17 @@ pub fn Water.move_all(edit self, from: Place, to: Place) { @move(from, to, @lite
 
 // The pipe keeps as much of its water and its backlog as now fits, and the rest is its backlog.
 pub fn Water.resize_pipe(edit self, square: Square, volume: Size) {
+  spec present = (old @liters).pipes[square] + (old @liters).backlogs[square]
+  claim @liters.pipes[square] == min(present, volume)
+  claim @liters.backlogs[square] == max(present - volume, 0)
+  claim @liters.differs_only_under(square, old @liters)
+  claim every each: Square {
+    @pipe_volumes[each] == if each == square { volume } else { (old @pipe_volumes)[each] }
+  }
+
+  claim @rained == old @rained
+  claim identical(@start, old @start) and (old @moves).is_prefix_of(@moves)
+
   @move(:pipe(square), :backlog(square), max(@liters.pipes[square] - volume, 0))
   @pipe_volumes[square] = volume
   @move_all(:backlog(square), :pipe(square))
