@@ -4,6 +4,7 @@ import ./layout { Pipe, Plot }
 import ./sample
 import ./scenes
 import ./screens { Screen, down, escape, left, right, up }
+import ./work
 
 with Fs, Disk, FileInfo, FileControl = FakeDisk.new()
 
@@ -391,6 +392,53 @@ test "giving a pipe the size that it has changes nothing, even once the run is o
   before = copy screen.state.study
   expect not screen.press("l{down}{down}4").contains("now carries")
   expect screen.press("u").contains("There's nothing to undo.") and screen.state.study == before
+}
+
+type Ticks = Int where 0 <= it <= 20
+type OutfallRow = Int where 10 <= it <= 14
+type Trial = resize(OutfallRow, PipeSize) | take_back | wait(Ticks)
+
+test "no resizes or undos move the clock or a peak, and a rewind has just their sizes" (
+  trials: List<Trial>,
+) {
+  set_time_limit(120s)
+  var screen = Screen.new()
+  screen.state.set_storm(storm.Storm.of([300], 60))
+  screen.state.advance(40)
+  _ = screen.press("l")
+  var plans: List<layout.Layout> = [sample.neighborhood()]
+  for trial in trials {
+    if trial is :wait(ticks) { screen.state.advance(ticks) }
+    before = copy screen.state.study
+    if before.is_over() { break }
+    match trial {
+      :resize(row, size) => {
+        screen.state.cursor = square_at(17, row)
+        _ = screen.press("{size}")
+        var plan = copy plans[plans.size - 1]
+        plan.plots[square_at(17, row)].pipe = Pipe {
+          size,
+          opening: if row == 10 { :drain } else { :sealed },
+        }
+
+        if plans.last() != plan { plans.push(plan) }
+      }
+      :take_back => {
+        _ = screen.press("u")
+        plans.truncate(max(plans.size - 1, 1))
+      }
+      :wait(_) => {}
+    }
+
+    after = screen.state.study
+    expect after.tick == before.tick and after.layout() == plans.last()
+    expect after.your_floods == before.your_floods
+      and after.untouched_floods == before.untouched_floods
+  }
+
+  _ = screen.press("lr")
+  always_so = work.Work { layout: plans[plans.size - 1], storm: screen.state.study.storm }
+  expect screen.state.study == always_so.new_study()
 }
 
 test "the layout screen says which changes start the storm again" {

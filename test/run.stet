@@ -2,6 +2,7 @@
 //
 // It runs the largest storm that can be designed, which is a day at 300 mm an hour, on the sample
 // with a relief pipe. It saves that, pads the file to the largest that opens, and runs it again.
+// On the way, it narrows a pipe and takes that back, which should change no liter.
 import exec
 import io
 import net
@@ -64,7 +65,13 @@ fn design_and_save(terminal: net.Conn) -> Text {
 fn open_and_run(terminal: net.Conn, expected: Str) {
   var screen = tui.Pane.new(80, 24, 0)
   wait_for(terminal, edit screen, "0:00 of 25:00")
-  terminal.add("e".bytes)
+  terminal.add("ff ".bytes)
+  wait_for(terminal, edit screen, "◉")
+  terminal.add("l1".bytes)
+  wait_for(terminal, edit screen, "This pipe now carries 10 L/s.")
+  terminal.add("l".bytes)
+  wait_for(terminal, edit screen, "10 L/s     pipe full")
+  terminal.add("lule".bytes)
   wait_for(terminal, edit screen, expected)
   terminal.add("tq".bytes)
   wait_for(terminal, edit screen, "Press q again")
