@@ -45,6 +45,7 @@ pub fn Dye.follow(edit self, water: Water, first: Size) {
       @ml.at(place) <= 1000 * held_after(water.start, water.moves[..at], place)
     }
 
+    // The last claim above holds for the moves so far, since each carries at most its own liters.
     invariant every place: Place {
       -1000 * liters_out_of(water.moves[first..at], place)
         <= @ml.at(place) - (old @ml).at(place)
