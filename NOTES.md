@@ -1,17 +1,13 @@
 # Notes
 
-## Open questions
-- **Where should the water go when a pipe is made too small for what's in it?** The ticket doesn't say. It can't be lost, stay in the pipe, or come up where there's no manhole. So for now it waits under that square, as a backlog of at most 690 liters. Tipping it out on the square would be the other choice.
-- **May a resize turn a pipe round while it rains?** Which way a relief pipe runs depends on the sizes, and the new size "counts at once", so for now it may. Water that's in the pipe can then go back the way it came. I read rule 7 as being about the ways in force, which never make a circle. If it means that no liter ever passes a square twice, the ways would have to wait for the next run, and until then a wider relief pipe might do nothing.
-
 ## Rules that must always hold
 1. Every liter of rain is stored, soaked away or discharged. None is lost or made up, whatever I add or remove while it rains.
-2. A pipe never takes more than it can carry, whichever way its water goes. What it can't accept takes another way, stays upstream or spills to the street.
+2. A pipe never takes more than it can carry, whichever way its water goes. What it can't accept takes another way, stays upstream or spills to the street. What no longer fits after a resize waits under its square, as a backlog.
 3. Both neighborhoods get the same storm, and nothing that I add changes the untouched one.
 4. Dye never changes the flow.
 5. Violet water only comes from roofs that I dyed, and none of it goes missing.
 6. Water on the street only runs downhill.
-7. Water never goes round in a circle in the pipes.
+7. The ways in force never take water round in a circle in the pipes. A resize may turn a pipe round, and its water can then go back the way it came.
 8. Opening what I saved gives exactly the same layout, storm, fixes and dye, and so the same floods, to the liter.
 9. A save or an open that fails or is cancelled loses nothing, on the screen or on the disk.
 10. Every rule holds for any file that opens, whoever wrote it.
