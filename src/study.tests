@@ -98,11 +98,7 @@ fn with_detour(size: PipeSize) -> Layout {
   plan
 }
 
-fn after_cloudburst(plan: Layout) -> Study {
-  var study = Study.new(plan, Fixes {}, Preset.cloudburst.storm(), [])
-  study.finish()
-  study
-}
+fn after_cloudburst(plan: Layout) -> Study { after_storm(plan, Preset.cloudburst.storm()) }
 
 fn corner_peak_mm(plan: Layout) -> Int {
   after_cloudburst(plan).your_floods.peaks[low_corner].depth_mm()
@@ -165,6 +161,77 @@ test "dye follows the water down a relief pipe, and doesn't change where that go
   for square in [square_at(18, 10), square_at(21, 14)] {
     expect dyed.yours.dye_per_mille(:pipe(square)) > 200
   }
+}
+
+const light_hour = Storm.of([15; 12], 5)
+
+fn after_storm(plan: Layout, design: Storm, tanks: [Square] = []) -> Study {
+  var study = Study.new(plan, Fixes {}, design, [])
+  for square in tanks { study.set_fix(square, :tank) }
+  study.finish()
+  study
+}
+
+// From one corner to the other, a row at a time.
+fn block(first: (Int, Int), last: (Int, Int)) -> List<Square> {
+  var squares = List<Square>()
+  for row in first.1..=last.1 {
+    for column in first.0..=last.0 { squares.push(square_at(column, row)) }
+  }
+
+  squares
+}
+
+// A building, and a sunken street that runs down from it to a dip on its last square.
+fn build_street(edit plan: Layout, building: [Square], street: [Square]) {
+  for roof in building { plan.plots[roof].cover = :roof }
+  for at, square in street {
+    plan.plots[square].cover = :paving
+    plan.plots[square].height -= if at == street.size - 1 { 400 } else { 100 }
+  }
+}
+
+fn street_running_south(shift: Int) -> Layout {
+  var plan = Layout.empty()
+  build_street(
+    edit plan,
+    block((10, 2 + shift), (17, 4 + shift)),
+    block((10, 5 + shift), (10, 11 + shift)),
+  )
+  plan
+}
+
+fn street_running_east(shift: Int) -> Layout {
+  var plan = Layout.empty()
+  for square, edit plot in plan.plots { plot.height = 1450 - 50 * grid.column_of(square) }
+  build_street(
+    edit plan,
+    block((2 + shift, 3), (4 + shift, 10)),
+    block((5 + shift, 3), (11 + shift, 3)),
+  )
+  plan
+}
+
+test "a drain keeps a street's water out of the dip below it, in any row" {
+  shift = each(-1, 0, 1)
+  var plan = street_running_south(shift)
+  lay(edit plan, 9, [(10, 10 + shift), (10, 14)])
+  plan.plots[square_at(10, 10 + shift)].pipe = Pipe { size: 9, opening: :drain }
+
+  // That's the dip's own rain.
+  expect after_storm(plan, light_hour).your_floods.peaks[square_at(10, 11 + shift)].depth_mm() == 15
+}
+
+test "a tank keeps a street's water out of the dip below it, in any row or column" {
+  shift = each(-1, 0, 1)
+  (plan, tank, dip) = each(
+    (street_running_south(shift), square_at(10, 10 + shift), square_at(10, 11 + shift)),
+    (street_running_east(shift), square_at(10 + shift, 3), square_at(11 + shift, 3)),
+  )
+
+  study = after_storm(plan, light_hour, [tank])
+  expect study.your_floods.peaks[dip].depth_mm() == 15
+  expect study.yours.water.liters.stores[tank] == 11_225
 }
 
 test "rewinding keeps the fixes and the dye, and dries everything" {
