@@ -13,6 +13,7 @@
 10. Every rule holds for any file that opens, whoever wrote it.
 11. A resize before the run is over never moves the clock, or lowers a peak.
 12. After a rewind, the floods are exactly those of a neighborhood that always had those sizes.
+13. Apart from rounding, a street floods alike on odd and even rows and columns, and when mirrored east to west. Pipes that don't reach the creek keep their tie rule.
 
 ## Other rules
 - The map is 24 by 15 squares of 5 m, with the creek along its south edge. The creek never backs up. No water crosses the other edges.
@@ -24,6 +25,7 @@
 - The storm and the layout each have their own undo, which goes back one change at a time to the start, and never touches the other. A key that leaves the storm as it was isn't a change. Saving leaves both as they are, and opening a file empties both.
 - Roof squares that share a side are one building. It sheds onto the lowest garden or tank beside it that has room, and when all are full, onto the lowest of them. With none, it sheds onto the lowest ground there. Water that's standing on a garden's or a tank's square counts against its room. Street water goes around buildings.
 - A lawn soaks up 15 mm an hour, and holds 3 mm that never runs off. Paving soaks up nothing, and holds 5 liters a square. A drain, a garden or a tank on the square takes that water too.
+- Street water moves at most one square in three seconds, so a drain, a garden or a tank gets all that reaches its square, up to its rate and its room. Where it has several ways to go, odd liters wait until they can be shared, so a square can keep a few more than its film, or than the level beside it.
 - Pipe sizes 1 to 9 carry 10, 20, 30, 40, 60, 80, 120, 160 and 240 liters a second. A pipe holds three seconds' flow on each square.
 - Pipes that touch are joined, and run the shortest way to the creek, whatever the ground does. What that can't accept takes the pipe's other ways, which share it as a fork does, before a tank or a manhole gets any. Pipes that don't reach the creek run to their lowest square and back up from there. If several are equally low, it's the furthest north, and then west.
 - Where two ways are equally short, the pipe forks, and its water is split in proportion to the room in the next square of each. Tanks or manholes on those squares share its overflow in the same way. The layout screen names just one of the ways.

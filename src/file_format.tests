@@ -65,8 +65,8 @@ test "a spreadsheet's separators, blank lines, line ends and byte-order mark are
 test "a survey with only its cover and heights floods at its low square" {
   var study = parse(survey()).new_study()
   study.advance(study.storm.run_ticks())
-  expect study.yours.water.rained == 90_000 and study.yours.water.liters.discharged == 72_547
-  expect study.your_floods.peaks[low_corner].depth_mm() == 203
+  expect study.yours.water.rained == 90_000 and study.yours.water.liters.discharged == 69_878
+  expect study.your_floods.peaks[low_corner].depth_mm() == 202
 }
 
 // The sample's file with only these grids, in this order. They're counted from 0.

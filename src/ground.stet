@@ -1,5 +1,5 @@
 // Water on the ground, which soaks into lawns and runs downhill around the buildings.
-import ./grid { Square, columns, liters_per_mm, rows, square_count }
+import ./grid { Direction, Square, liters_per_mm, square_count }
 import ./layout { Cover, Layout }
 import ./pools { Place }
 import ./water { Water }
@@ -58,73 +58,152 @@ pub spec fn share_a_side(a: Int, b: Int) -> Bool {
 
 // The liters that run off a square in one tick, toward a level that's `drop` lower. As in Manning's
 // formula, speed goes with the root of the slope.
-fn runoff(cover: Cover, liters: Size, drop: Int) -> Size {
-  loose = loose_liters(cover, liters)
-  if loose == 0 or drop <= 0 { return 0 }
+fn runoff(cover: Cover, loose: Size, drop: Size) -> Size {
   flow = (loose * drop.isqrt()).ceil_div(roughness(cover))
   min(min(flow, loose), drop / 2)
 }
 
-fn run_toward(edit water: Water, layout: Layout, from: Square, to: Square) {
-  require from != to
+// Water that runs from a square to the one beside it, or else to the creek.
+data Stream { from: Square, to: Square?, drop: Size, liters: Size }
 
-  // Water only runs to a lower level, and never piles up there higher than where it came from.
-  claim water.liters.surface[from] <= (old water).liters.surface[from]
-  claim water.liters.surface[to] == (old water).liters.surface[to]
-    or level(layout, water, to) <= level(layout, water, from)
-  claim water.rained == old water.rained
+// Streams that all run at once, with their totals for each square.
+type Streams {
+  all: List<Stream> = [],
+  out_of: [Size; square_count] = [0; square_count],
+  into: [Size; square_count] = [0; square_count],
+}
+  claim every square: Square {
+    @out_of[square] == leaving(@all, square) and @into[square] == reaching(@all, square)
+  }
 
-  drop = level(layout, water, from) - level(layout, water, to)
-  liters = runoff(layout.plots[from].cover, water.liters.surface[from], drop)
-  water.move(:surface(from), :surface(to), liters)
+spec fn leaving(streams: [Stream], square: Square) -> Int {
+  claim result >= 0
+
+  streams.sum(stream => if stream.from == square { stream.liters } else { 0 })
 }
 
-fn run_between(edit water: Water, layout: Layout, a: Square, b: Square) {
-  claim water.left_no_pipe_since(old water)
+spec fn reaching(streams: [Stream], square: Square) -> Int {
+  claim result >= 0
 
-  if layout.is_roof(a) or layout.is_roof(b) { return }
-  if level(layout, water, a) > level(layout, water, b) {
-    run_toward(edit water, layout, a, b)
-  } else {
-    run_toward(edit water, layout, b, a)
+  streams.sum(stream => if stream.to == square { stream.liters } else { 0 })
+}
+
+// The stream is between open ground and what's beside it, and has the drop that's there.
+spec fn Stream.suits(self, layout: Layout, water: Water) -> Bool {
+  top = 25 * layout.plots[@from].height + water.liters.surface[@from]
+  match @to {
+    some(to) => share_a_side(@from, to)
+      and layout.plots[to].cover is not :roof
+      and @drop == top - 25 * layout.plots[to].height - water.liters.surface[to]
+    none => @from / 24 == 14 and @drop == top
   }
 }
 
+fn Streams.new() -> Streams {
+  var streams = Streams {}
+  streams.all.reserve(2 * square_count)
+  streams
+}
+
+fn Streams.add(edit self, stream: Stream) {
+  if stream.liters == 0 { return }
+  @all.push(stream)
+  @out_of[stream.from] += stream.liters
+  if stream.to is some(to) { @into[to] += stream.liters }
+}
+
+// How much of a stream's drop is used up by all that leaves its top and all that reaches its foot.
+fn Streams.leveling(self, stream: Stream) -> Size {
+  @out_of[stream.from] + if stream.to is some(to) { @into[to] } else { stream.liters }
+}
+
+// Each stream as it would be if there were no others.
+fn lone_streams(layout: Layout, water: Water) -> Streams {
+  claim every stream in result.all { stream.suits(layout, water) }
+
+  var streams = Streams.new()
+  for from, plot in layout.plots {
+    loose = loose_liters(plot.cover, water.liters.surface[from])
+    if plot.cover is :roof or loose == 0 { continue }
+    for side in Direction.all {
+      to = grid.neighbor(from, side)
+      foot = match to {
+        some(next) if not layout.is_roof(next) => level(layout, water, next)
+        none if side is :south => 0
+        else => continue
+      }
+
+      drop = level(layout, water, from) - foot
+      if drop > 0 {
+        streams.add(Stream { from, to, drop, liters: runoff(plot.cover, loose, drop) })
+      }
+    }
+  }
+
+  streams
+}
+
+// Streams that want more water than a square has, or more drop, each get the same fraction of what
+// they want. That's rounded down, so an odd liter waits, and favors no side.
+fn shared_out(layout: Layout, water: Water, lone: Streams) -> Streams {
+  proved require every stream in lone.all { stream.suits(layout, water) }
+  claim every stream in result.all { stream.suits(layout, water) }
+  claim every square: Square {
+    result.out_of[square] <= loose_liters(layout.plots[square].cover, water.liters.surface[square])
+  }
+
+  var streams = Streams.new()
+  for at, stream in lone.all {
+    invariant every square: Square {
+      streams.out_of[square] <= leaving(lone.all[..at], square)
+        and streams.out_of[square] * lone.out_of[square]
+          <= leaving(lone.all[..at], square)
+            * loose_liters(layout.plots[square].cover, water.liters.surface[square])
+    }
+
+    loose = loose_liters(layout.plots[stream.from].cover, water.liters.surface[stream.from])
+    by_water = fraction(stream.liters, loose, lone.out_of[stream.from])
+    by_drop = fraction(stream.liters, stream.drop, lone.leveling(stream))
+    streams.add(Stream { ..stream, liters: min(by_water, by_drop) })
+  }
+
+  streams
+}
+
+fn fraction(liters: Size, available: Size, wanted: Size) -> Size {
+  if wanted <= available { liters } else { liters * available / wanted }
+}
+
+// All of the streams are worked out before any water moves. So none crosses two squares in a tick,
+// past a drain, and it makes no difference how the squares are numbered.
 pub fn run_downhill(edit water: Water, layout: Layout) {
   claim water.left_no_pipe_since(old water)
 
-  // Taking every other pair keeps water from crossing the whole map in one sweep, which would make
-  // it run faster to the south and east.
-  for parity in 0..2 {
-    for row in 0..rows {
-      for column in parity..columns - 1 by 2 {
-        run_between(
-          edit water,
-          layout,
-          grid.square_at(column, row),
-          grid.square_at(column + 1, row),
-        )
-      }
+  streams = shared_out(layout, water, lone_streams(layout, water))
+  for at, stream in streams.all {
+    invariant every square: Square {
+      -leaving(streams.all[..at], square)
+        <= water.liters.surface[square] - (old water).liters.surface[square]
+        <= reaching(streams.all[..at], square)
     }
 
-    for row in parity..rows - 1 by 2 {
-      for column in 0..columns {
-        run_between(
-          edit water,
-          layout,
-          grid.square_at(column, row),
-          grid.square_at(column, row + 1),
-        )
-      }
+    // A gentle stream only gets the drop that's left by the steeper ones at its ends.
+    by_others = streams.leveling(stream) - 2 * stream.liters
+    liters = min(stream.liters, max(stream.drop - by_others, 0) / 2)
+    foot: Place = if stream.to is some(to) { :surface(to) } else { :creek }
+    prove leaving(streams.all[..at], stream.from) + stream.liters <= streams.out_of[stream.from]
+    prove if stream.to is some(to) {
+      reaching(streams.all[..at], to) + stream.liters <= streams.into[to]
     }
-  }
 
-  for column in 0..columns {
-    square = grid.square_at(column, rows - 1)
-    if layout.is_roof(square) { continue }
-    drop = level(layout, water, square)
-    liters = runoff(layout.plots[square].cover, water.liters.surface[square], drop)
-    water.move(:surface(square), :creek, liters)
+    prove liters == 0 or may_leave_street(layout, water, stream.from, foot, liters)
+    spec before = water.liters
+    water.move(:surface(stream.from), foot, liters)
+    prove every square: Square {
+      (if stream.from == square { -stream.liters } else { 0 })
+        <= water.liters.at(:surface(square)) - before.at(:surface(square))
+        <= if stream.to == square { stream.liters } else { 0 }
+    }
   }
 }
 

@@ -1,5 +1,5 @@
 import ./fixes { Fix, Fixes }
-import ./grid { square_at }
+import ./grid { columns, rows, square_at }
 import ./layout { Pipe, Plot }
 import ./model { Model }
 
@@ -109,6 +109,27 @@ test "no water runs past a drain, a garden or a tank that could take more" (
       leaving = water.moves.filter(move => move.from == :surface(square))
       taken = leaving.sum(move => if move.to is :pipe(_) | :store(_) { move.liters } else { 0 })
       expect taken == rates[square] or not leaving.any(move => move.to is :surface(_))
+    }
+  }
+}
+
+test "water only comes to rest once it's level, apart from odd liters" (patch: Patch) {
+  squares = block_by_creek(Placing { left: 0, top: 0, is_mirrored: false, is_turned: false })
+  plan = laid_out(patch, squares)
+  var water = wetted(plan, patch, squares)
+  for _ in 0..300 {
+    water.rain(0)
+    run_downhill(edit water, plan)
+    if water.moves.is_empty() { break }
+  }
+
+  if not water.moves.is_empty() { return }
+
+  // A square can have four streams, and the one beside it four more.
+  for from in squares {
+    if loose_liters(plan.plots[from].cover, water.liters.surface[from]) < 4 { continue }
+    for to in grid.neighbors(from) {
+      expect plan.is_roof(to) or level(plan, water, from) - level(plan, water, to) < 8
     }
   }
 }

@@ -68,7 +68,9 @@ test "water gathers in a hollow, and settles level" {
   yard.plots[deep].height = 800
   yard.plots[shallow].height = 900
   water = after_rain(yard, 500, 1, 1500)
-  expect (water.liters.surface[deep] - water.liters.surface[shallow] - 2500).abs() <= 1
+
+  // The last liter has three equally good ways to go, so it waits.
+  expect (water.liters.surface[deep] - water.liters.surface[shallow] - 2500).abs() <= 2
   expect water.liters.surface[shallow] > 2500
 }
 

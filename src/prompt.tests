@@ -37,7 +37,7 @@ test "the sample is saved, gives the same flood, and saves again without a quest
 
   var screen = started_on("a.txt")
   shown = screen.press("e")
-  expect shown.contains("Peak         30.4 cm") and shown.contains("Discharged   181,235")
+  expect shown.contains("Peak         30.4 cm") and shown.contains("Discharged   181,103")
   expect screen.press("S").contains("Save as: a.txt█")
   expect screen.press("\r").contains("Saved a.txt.") and io.read_text("a.txt") == sample_text()
   _ = screen.press("q")
@@ -53,9 +53,9 @@ test "a storm, dye and fixes are saved, and give the same floods when they're op
 
   var afresh = started_on("plan q.txt")
   ended = afresh.press("e")
-  expect ended.contains("Peak         21.2 cm    22.2 cm")
-  expect ended.contains(" violet         1.7%       2.4%")
-  expect ended.contains("Discharged   153,335    168,508")
+  expect ended.contains("Peak         21.2 cm    22.1 cm")
+  expect ended.contains(" violet         1.3%       2.0%")
+  expect ended.contains("Discharged   153,237    168,218")
   expect afresh.state.study.yours == screen.state.study.yours
   expect afresh.state.study.untouched == screen.state.study.untouched
 }
@@ -89,8 +89,8 @@ test "a resize that's saved at 0:30 is there from the start when it's opened" {
 
   var afresh = started_on("b.txt")
   ended = afresh.press("e")
-  expect ended.contains("Peak         15.6 cm") and ended.contains("Flooded       300 m²")
-  expect ended.contains("Discharged   182,319")
+  expect ended.contains("Peak         15.1 cm") and ended.contains("Flooded       250 m²")
+  expect ended.contains("Discharged   182,193")
   _ = screen.press("lre")
   expect screen.state.study == afresh.state.study
 }

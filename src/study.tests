@@ -45,7 +45,7 @@ test "a garden over a full pipe takes none of its overflow" {
   study.set_fix(bed, :garden)
   study.finish()
   expect study.your_floods.peaks[low_corner].depth_mm() == 317
-  expect study.yours.water.liters.soaked == 56_888 and study.yours.water.liters.stores[bed] == 0
+  expect study.yours.water.liters.soaked == 56_958 and study.yours.water.liters.stores[bed] == 0
 }
 
 test "a second tank beside a building fills once the lower one is full" {
@@ -56,7 +56,7 @@ test "a second tank beside a building fills once the lower one is full" {
   expect study.yours.water.liters.stores[higher] < 3_152
   study.finish()
   stores = study.yours.water.liters.stores
-  expect stores[lower] == 15_000 and (stores[higher] - 11_392).abs() <= 100
+  expect stores[lower] == 15_000 and (stores[higher] - 10_777).abs() <= 100
 }
 
 test "a full garden that's soaking its water away doesn't keep the rest from a tank" {
@@ -107,7 +107,7 @@ fn corner_peak_mm(plan: Layout) -> Int {
 test "the sample's flood, with its one way to the creek" {
   study = after_cloudburst(sample.neighborhood())
   expect study.your_floods.peaks[low_corner].depth_mm() == 304
-  expect study.your_floods.area_m2() == 550 and study.yours.water.liters.discharged == 181_235
+  expect study.your_floods.area_m2() == 550 and study.yours.water.liters.discharged == 181_103
 }
 
 test "a relief pipe beside the old one does as much as widening that" {
@@ -118,7 +118,7 @@ test "a relief pipe beside the old one does as much as widening that" {
 }
 
 test "a relief pipe that's a longer way to the creek eases the flood" {
-  (size, peak_mm) = each((9, 156), (4, 239))
+  (size, peak_mm) = each((9, 151), (4, 238))
   expect (corner_peak_mm(with_detour(size)) - peak_mm).abs() <= 10
 }
 

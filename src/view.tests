@@ -286,25 +286,25 @@ test "widening the outfall at 0:30 carries on from there, and is in the next run
   _ = screen.press(back_to_corner)
   shown = screen.wait(3)
   expect shown.contains("0:30 of 1:40   60×   paused") and shown.contains("Here: paving, drain")
-  expect shown.contains("Depth        29.2 cm    29.2 cm")
+  expect shown.contains("Depth        29.0 cm    29.0 cm")
   expect shown.contains("240 L/s     25% full   25% full")
-  expect liters_shown(shown, "Stored") == [125_146, 125_146]
-  expect liters_shown(shown, "Discharged") == [54_772, 54_772]
+  expect liters_shown(shown, "Stored") == [124_534, 124_534]
+  expect liters_shown(shown, "Discharged") == [55_428, 55_428]
 
   screen.run_to(40)
   unchanged.run_to(40)
-  expect screen.press("").contains("Depth        23.2 cm    23.2 cm")
-  expect unchanged.press("").contains("Depth        29.9 cm    29.9 cm")
+  expect screen.press("").contains("Depth        23.0 cm    23.0 cm")
+  expect unchanged.press("").contains("Depth        30.0 cm    30.0 cm")
 
   ended = screen.press("e")
-  expect ended.contains("Peak         29.2 cm    29.2 cm")
-  expect ended.contains("Flooded       525 m²     525 m²")
-  expect liters_shown(ended, "Discharged") == [182_223, 182_223]
+  expect ended.contains("Peak         29.0 cm    29.0 cm")
+  expect ended.contains("Flooded       550 m²     550 m²")
+  expect liters_shown(ended, "Discharged") == [182_095, 182_095]
 
   again = screen.press("re")
-  expect again.contains("Peak         15.6 cm    15.6 cm")
-  expect again.contains("Flooded       300 m²     300 m²")
-  expect liters_shown(again, "Discharged") == [182_319, 182_319]
+  expect again.contains("Peak         15.1 cm    15.1 cm")
+  expect again.contains("Flooded       250 m²     250 m²")
+  expect liters_shown(again, "Discharged") == [182_193, 182_193]
 }
 
 test "a tank's water and the dye carry on through a resize" {
@@ -316,9 +316,9 @@ test "a tank's water and the dye carry on through a resize" {
   expect liters_shown(shown, "Dyed") == [3_744, 3_744]
 
   ended = screen.press("{up}e")
-  expect ended.contains("Peak         22.5 cm    25.5 cm")
-  expect ended.contains(" violet         1.2%       1.6%")
-  expect liters_shown(ended, "Discharged") == [173_391, 182_291]
+  expect ended.contains("Peak         22.0 cm    25.0 cm")
+  expect ended.contains(" violet         1.1%       1.5%")
+  expect liters_shown(ended, "Discharged") == [173_235, 182_165]
 }
 
 test "narrowing the outfall at 0:05 deepens the flood" {
@@ -327,8 +327,8 @@ test "narrowing the outfall at 0:05 deepens the flood" {
   shown = screen.press("l{down}{down}2")
   expect shown.contains("0:05 of 1:40") and shown.contains("This pipe now carries 20 L/s.")
   ended = screen.press("l{up}{up}e")
-  expect ended.contains("Peak         33.2 cm") and ended.contains("Depth        23.8 cm")
-  expect liters_shown(ended, "Discharged") == [116_743, 116_743]
+  expect ended.contains("Peak         33.3 cm") and ended.contains("Depth        23.7 cm")
+  expect liters_shown(ended, "Discharged") == [117_561, 117_561]
 }
 
 test "narrowing a full pipe loses no water, and leaves it full" {
@@ -336,8 +336,8 @@ test "narrowing a full pipe loses no water, and leaves it full" {
   screen.run_to(30)
   shown = screen.press("l1l")
   expect shown.contains("0:30 of 1:40") and shown.contains("10 L/s     pipe full  pipe full")
-  expect shown.contains("Depth        29.2 cm    29.2 cm")
-  expect liters_shown(shown, "Stored") == [125_146, 125_146]
+  expect shown.contains("Depth        29.0 cm    29.0 cm")
+  expect liters_shown(shown, "Stored") == [124_534, 124_534]
 }
 
 test "u takes back a resize, and the run carries on as if it had never been" {
@@ -349,7 +349,7 @@ test "u takes back a resize, and the run carries on as if it had never been" {
   expect marks_at(shown, square_at(17, 12)) == "↓4"
   ended = screen.press("l{up}{up}e")
   expect ended.contains("Peak         30.4 cm")
-  expect liters_shown(ended, "Discharged") == [181_235, 181_235]
+  expect liters_shown(ended, "Discharged") == [181_103, 181_103]
 }
 
 test "u takes back the pen's resizes one square at a time, wherever the cursor is" {
