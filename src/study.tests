@@ -133,6 +133,30 @@ test "a drain on a relief pipe doesn't stop it from relieving the corner" {
   expect corner_peak_mm(drained) <= corner_peak_mm(with_detour(size)) + 2
 }
 
+test "drains anywhere on a relief pipe beside the old one don't stop it" {
+  var plan = sample.neighborhood()
+  lay(edit plan, 2, [(18, 10), (18, 14)])
+  for row in 10..=14 {
+    if each(false, true) {
+      plan.plots[square_at(18, row)].pipe = Pipe { size: 2, opening: :drain }
+    }
+  }
+
+  expect corner_peak_mm(plan) <= 274 + 10
+}
+
+test "nor do two drains at the foot of a larger one" {
+  var plan = sample.neighborhood()
+  lay(edit plan, 9, [(17, 10)])
+  lay(edit plan, 4, [(18, 10), (18, 14)])
+  without_drains = corner_peak_mm(plan)
+  for row in [13, 14] {
+    plan.plots[square_at(18, row)].pipe = Pipe { size: 4, opening: :drain }
+  }
+
+  expect without_drains == 238 and corner_peak_mm(plan) <= without_drains + 10
+}
+
 test "a layout with relief pipes and its mirror image flood alike" {
   var plan = with_detour(2)
   lay(edit plan, 3, [(18, 5), (22, 5), (22, 14)])
