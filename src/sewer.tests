@@ -71,15 +71,15 @@ test "no water waits or spills while a pipe that it runs into has room" (patch: 
   }
 }
 
-// Keeps every drain taking all that it can, and the street over every manhole empty. Returns the
-// last tick's water.
-fn after_downpour(plan: Layout, ticks: Size) -> Water {
+// Keeps every drain taking all that it can, and the street empty over every manhole and on the
+// `dry` squares. Returns the last tick's water.
+fn after_downpour(plan: Layout, ticks: Size, dry: [Square] = []) -> Water {
   sewer = Sewer.new(plan)
   var water = Model.new(plan).dry_water()
   for _ in 0..ticks {
     water.rain(75)
     for square, plot in plan.plots {
-      if plot.has(:manhole) { water.move_all(:surface(square), :soil) }
+      if plot.has(:manhole) or dry.has(square) { water.move_all(:surface(square), :soil) }
     }
 
     sewer.flow(edit water, plan, Fixes {})
@@ -139,4 +139,59 @@ test "manholes only spill what no pipe to the creek has room for" (
 
   water = after_downpour(plan, 200)
   expect piped_to_creek(water) == 3 * min(legs.sum(size => 10 * (size else 0)), 120)
+}
+
+type Offset = Int where 0 <= it <= 3
+type Row = Int where 9 <= it <= 14
+
+// A main runs down column 10 from its drains, and has a narrow stretch.
+data Main { more_drains: Offset, narrow_from: Row, more_narrow: Offset, narrow_size: LegSize }
+
+// A relief pipe leaves it from row 8, and winds down the four columns beside it. It ends at the
+// creek, or else goes back into the main on the row above that.
+data Relief { size: PipeSize, bends: [Offset; 5], rejoins: Bool, is_to_west: Bool }
+
+fn Main.laid_out(self) -> Layout {
+  var plan = Layout.empty()
+  for row in 4..rows {
+    plan.plots[square_at(10, row)].pipe = Pipe {
+      size: if @narrow_from <= row <= @narrow_from + @more_narrow { @narrow_size } else { 7 },
+      opening: if row <= 4 + @more_drains { :drain } else { :sealed },
+    }
+  }
+
+  plan
+}
+
+fn Relief.squares(self) -> List<Square> {
+  var squares = List<Square>(), from = 0
+  for at, to in @bends[..] + [if @rejoins { 0 } else { @bends[4] }] {
+    for offset in min(from, to)..=max(from, to) {
+      squares.push(square_at(if @is_to_west { 9 - offset } else { 11 + offset }, 8 + at))
+    }
+
+    from = to
+  }
+
+  if not @rejoins {
+    squares.push(square_at(if @is_to_west { 9 - from } else { 11 + from }, 14))
+  }
+
+  squares
+}
+
+test "dry drains take nothing from what a relief pipe carries, wherever on it they are" (
+  main: Main,
+  relief: Relief,
+  drains: [u8; 3],
+) {
+  var plan = main.laid_out()
+  squares = relief.squares()
+  for square in squares { plan.plots[square].pipe = Pipe { size: relief.size } }
+  without_drains = piped_to_creek(after_downpour(plan, 100))
+  for choice in drains {
+    plan.plots[squares[choice % squares.size]].pipe = Pipe { size: relief.size, opening: :drain }
+  }
+
+  expect piped_to_creek(after_downpour(plan, 100, dry: squares)) >= without_drains
 }
