@@ -261,6 +261,13 @@ test "a line with a drain on it turns round to relieve a main, if its own water 
   expect Model.new(relieved_at_top(2, 7)).sewer.direction_at(manhole) == :south
 }
 
+test "a line also turns round into a relief pipe that has two ways to the creek" {
+  var plan = relieved_at_top(9, 7)
+  plan.plots[square_at(8, 8)].pipe = Pipe { size: 9 }
+  for row in 8..grid.rows { plan.plots[square_at(9, row)].pipe = Pipe { size: 9 } }
+  expect Model.new(plan).sewer.direction_at(manhole) == :north
+}
+
 test "a line keeps its shortest way if the main below has relief of its own, or needs none" {
   var roomy = relieved_at_top(9, 7)
   for row in 11..grid.rows { roomy.plots[square_at(5, row)].pipe = Pipe { size: 3 } }

@@ -31,7 +31,7 @@ pub fn Routes.new(layout: Layout) -> Routes {
 
   var routes = Routes {}
   routes.trace_upstream(layout, piped.filter(square => grid.is_by_creek(square)))
-  routes.add_relief(layout)
+  routes.add_relief(routes.without_relief_drains(layout))
   for square in piped.sorted_by(each => layout.plots[each].height) {
     if not routes.pipes.has(square) { routes.trace_upstream(layout, [square]) }
   }
@@ -54,6 +54,89 @@ fn Routes.trace_upstream(edit self, layout: Layout, ends: [Square]) {
 
     tier = next_tier
   }
+}
+
+// A relief pipe runs just as it would with no drains on it. If they counted, even a dry one could
+// make it seem overloaded, and turn it against the main's overflow.
+fn Routes.without_relief_drains(self, layout: Layout) -> Layout {
+  loads = @loads(layout)
+  mains = @rank_mains(layout, loads)
+  var relief = Set<Square>()
+  for fork in @pipes {
+    if (mains[fork]?.overload else 0) <= 0 or grid.is_by_creek(fork) { continue }
+    trunk = spread(fork, square => copy @ways[square])
+    for start in joined_to(layout, fork) {
+      if trunk.has(start) { continue }
+      side = spread(start, square => joined_to(layout, square).filter(next => not trunk.has(next)))
+      if is_one_drained_pipe(layout, side) and @relieves(layout, loads, mains, side, fork) {
+        relief.add_all(side)
+      }
+    }
+  }
+
+  sealed(layout, relief)
+}
+
+// Whether these pipes have a drain, but none on a branch that ends, and don't reach the creek in
+// two places.
+fn is_one_drained_pipe(layout: Layout, side: Set<Square>) -> Bool {
+  outfalls = side.keys().filter(square => grid.is_by_creek(square)).sorted()
+  if outfalls.size > 1 and outfalls[outfalls.size - 1] - outfalls[0] >= outfalls.size {
+    return false
+  }
+
+  var branches = Set<Square>()
+  loop {
+    ends = side.filter(square => {
+      not branches.has(square)
+        and not grid.is_by_creek(square)
+        and joined_to(layout, square).count(next => not branches.has(next)) < 2
+    })
+
+    if ends.is_empty() { return side.any(square => layout.plots[square].has(:drain)) }
+    if ends.any(square => layout.plots[square].has(:drain)) { return false }
+    branches.add_all(ends)
+  }
+}
+
+// The pipes at the side of a main relieve it if it's overloaded even without their drains, and has
+// no other relief. Any of their own water that it took needs another way, which is wide enough.
+fn Routes.relieves(
+  self,
+  layout: Layout,
+  loads: Loads,
+  mains: Ranks,
+  side: Set<Square>,
+  fork: Square,
+) -> Bool {
+  plain = sealed(layout, side)
+  others = @rank_mains(plain, @loads(plain))
+  rank = others[fork] else return false
+  excess = rank.overload
+  if excess <= 0 or @has_way(layout, mains, fork, width: excess, overload: -excess) { return false }
+
+  // Two lines that are joined at their tops could each be the other's relief, so the harder has it.
+  if @is_top(others, fork) and side.any(square => mains[square] is some(own) and own >= rank) {
+    return false
+  }
+
+  has_outfall = side.any(square => grid.is_by_creek(square))
+  easier = if has_outfall { free_outfall.overload } else { excess - 1 }
+  side.all(square => {
+    carried = min(loads[square], layout.plots[square].pipe_capacity())
+    carried == 0
+      or @ways[square].all(next => side.has(next))
+      or @has_way(layout, others, square, width: carried, overload: easier)
+  })
+}
+
+fn sealed(take layout: Layout, squares: Set<Square>) -> Layout {
+  var plain = layout
+  for square in squares {
+    if edit plain.plots[square].pipe is some(pipe) { pipe.opening = :sealed }
+  }
+
+  plain
 }
 
 // Settles the pipes that water reaches, hardest way first. Each runs into every pipe beside it that
@@ -109,8 +192,9 @@ fn Routes.rank_mains(self, layout: Layout, loads: Loads) -> Ranks {
   mains
 }
 
-// A drain on a relief pipe would make that a main, running into the very pipe that it should
-// relieve. So from its top down, such a line stops being a main, and is free to run the other way.
+// A relief pipe that's part of a larger network can still be a main, running into the very pipe
+// that it should relieve. So from its top down, such a line stops being one, and may run the other
+// way.
 fn Routes.without_turned_lines(self, layout: Layout, loads: Loads, take ranked: Ranks) -> Ranks {
   var mains = ranked
   loop {
@@ -123,11 +207,7 @@ fn Routes.without_turned_lines(self, layout: Layout, loads: Loads, take ranked: 
 // The top of a line turns if it runs into a pipe that's overloaded even without it, and that has no
 // other relief. Its other way has to be wide enough for its water, and the easier even with that.
 fn Routes.should_turn(self, layout: Layout, loads: Loads, mains: Ranks, square: Square) -> Bool {
-  if mains[square] is none { return false }
-  if grid.neighbors(square).any(from => mains[from] is not none and @ways[from].has(square)) {
-    return false
-  }
-
+  if mains[square] is none or not @is_top(mains, square) { return false }
   carried = min(loads[square], layout.plots[square].pipe_capacity())
   @ways[square].any(next => {
     rank = mains[next] else return false
@@ -136,6 +216,11 @@ fn Routes.should_turn(self, layout: Layout, loads: Loads, mains: Ranks, square: 
       and @has_way(layout, mains, square, width: carried, overload: excess - carried)
       and not @has_way(layout, mains, next, width: excess, overload: -excess)
   })
+}
+
+// Whether no main runs into this pipe.
+fn Routes.is_top(self, mains: Ranks, square: Square) -> Bool {
+  not grid.neighbors(square).any(from => mains[from] is not none and @ways[from].has(square))
 }
 
 // Whether pipes of at least `width` liters a second lead from this one to the creek, or to a main
@@ -178,4 +263,18 @@ fn Routes.rank_open(self, layout: Layout, mains: Ranks, is_closed: [Bool]) -> Ra
 
 fn joined_to(layout: Layout, square: Square) -> List<Square> {
   grid.neighbors(square).filter(next => layout.plots[next].pipe is not none)
+}
+
+// The start, and all that can be got to from there by such steps.
+fn spread(start: Square, steps: fn(Square) -> List<Square>) -> Set<Square> {
+  var found = Set.of([start]), waiting: List<Square> = [start]
+  while waiting.pop() is some(square) {
+    for next in steps(square) {
+      if found.has(next) { continue }
+      found.add(next)
+      waiting.push(next)
+    }
+  }
+
+  found
 }
