@@ -258,6 +258,39 @@ test "a tank keeps a street's water out of the dip below it, in any row or colum
   expect study.yours.water.liters.stores[tank] == 11_225
 }
 
+fn with_buildings(buildings: [List<Square>]) -> Layout {
+  var plan = Layout.empty()
+  for roof in buildings.join([]) { plan.plots[roof].cover = :roof }
+  plan
+}
+
+test "a dip floods alike below either end of a building whose whole side ties for lowest" {
+  peaks_mm = [square_at(8, 7), square_at(15, 7)].map(dip => {
+    var plan = with_buildings([block((8, 2), (15, 5))])
+    plan.plots[dip].height -= 400
+    after_cloudburst(plan).your_floods.peaks[dip].depth_mm()
+  })
+
+  expect (peaks_mm[0] - 359).abs() <= 10 and peaks_mm[0] == peaks_mm[1]
+}
+
+test "two tanks that tie beside a building each get half of its water" {
+  tanks = [square_at(8, 6), square_at(15, 6)]
+  study = after_storm(with_buildings([block((8, 2), (15, 5))]), light_hour, tanks)
+  for tank in tanks { expect study.yours.water.liters.stores[tank] == 6_375 }
+}
+
+test "a full garden between two buildings takes as much from each" {
+  plan = with_buildings([block((7, 2), (10, 5)), block((12, 2), (15, 5))])
+  (west, east) = (square_at(6, 2), square_at(16, 2))
+  var study = Study.new(plan, Fixes {}, Storm.of([15; 24], 5), [])
+  study.set_fix(square_at(11, 5), :garden)
+  for tank in [west, east] { study.set_fix(tank, :tank) }
+  study.finish()
+  stores = study.yours.water.liters.stores
+  expect stores[west] > 5_000 and stores[west] == stores[east]
+}
+
 test "rewinding keeps the fixes and the dye, and dries everything" {
   var study = cloudburst()
   study.set_dye(square_at(1, 0), true)
