@@ -49,3 +49,81 @@ test "a building's water fills the gardens and tanks beside it from the lowest u
 
   expect beside.map(square => Int(water.liters.surface[square])) == expected
 }
+
+// Buildings and the ground between them are drawn on a patch, which has higher ground all round.
+const patch_columns = 5
+const patch_squares = 3 * patch_columns
+
+type Use = roof | ground | tank | nearly_full_tank
+data Lot { use: Use, is_raised: Bool }
+type Drizzle = Int where 0 <= it <= 7
+
+fn patch_square(index: Size, is_mirrored: Bool) -> Square {
+  column = index % patch_columns
+  square_at(
+    5 + if is_mirrored { patch_columns - 1 - column } else { column },
+    5 + index / patch_columns,
+  )
+}
+
+// The liters that come down on each lot while this rain repeats. A nearly full tank has room for 2
+// more in each tick, like a full garden.
+fn received(lots: [Lot; patch_squares], rain: [Drizzle; 4], is_mirrored: Bool) -> List<Int> {
+  squares = List.filled_by(patch_squares, index => patch_square(index, is_mirrored))
+  var plan = Layout { plots: [layout.Plot { height: 2 }; square_count] }, built = Fixes {}
+  var water = Water.new([0; square_count])
+  water.rain(15_000)
+  for index, lot in lots {
+    square = squares[index]
+    plan.plots[square].height = if lot.is_raised { 1 } else { 0 }
+    if lot.use is :roof { plan.plots[square].cover = :roof }
+    if lot.use is :tank | :nearly_full_tank { built.on[square] = :tank }
+    if lot.use is :nearly_full_tank { water.move(:surface(square), :store(square), 14_998) }
+    water.move_all(:surface(square), :soil)
+  }
+
+  spouts = downspouts(plan, built)
+  var totals = List.filled(patch_squares, 0)
+  for tick in 0..200 {
+    water.rain(rain[tick % rain.size])
+    for square in squares {
+      if not plan.is_roof(square) { water.move_all(:surface(square), :soil) }
+    }
+
+    shed(edit water, spouts, built)
+    for index, square in squares {
+      if not plan.is_roof(square) { totals[index] += water.liters.surface[square] }
+    }
+  }
+
+  totals
+}
+
+// Each square of roof can be an odd liter ahead, however long it rains.
+test "buildings shed alike in a mirror image" (lots: [Lot; patch_squares], rain: [Drizzle; 4]) {
+  opposites = received(lots, rain, true)
+  for index, liters in received(lots, rain, false) {
+    expect (liters - opposites[index]).abs() <= 2 * lots.count(lot => lot.use is :roof)
+  }
+}
+
+test "squares that are alike get equal shares of a building's water, in any rain" (
+  around: [Lot; patch_squares],
+  rain: [Drizzle; 4],
+) {
+  // The building is a T, so the squares in its corners are each beside two of its roofs.
+  (roofs, next_to_it) = ([2, 6, 7, 8], [1, 3, 5, 9, 11, 12, 13])
+  var lots = around
+  for index, edit lot in lots {
+    if roofs.has(index) { lot.use = :roof } else if lot.use is :roof { lot.use = :ground }
+  }
+
+  totals = received(lots, rain, false)
+  for first in next_to_it {
+    for second in next_to_it {
+      if lots[first] == lots[second] {
+        expect (totals[first] - totals[second]).abs() <= 2 * roofs.size
+      }
+    }
+  }
+}
