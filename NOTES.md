@@ -23,7 +23,7 @@
 - Water that no longer fits in a resized pipe is that square's backlog. It goes back into the pipe as soon as there's room, after the water from upstream and before the drain's. Making the pipe larger again lets it back in at once.
 - Any other change to the layout or the storm, or taking one back, starts both neighborhoods again. Fixes and dye stay, so a fix that was added during one run is there from the start of the next. A new map has none, and undo brings them back.
 - The storm and the layout each have their own undo, which goes back one change at a time to the start, and never touches the other. A key that leaves the storm as it was isn't a change. Saving leaves both as they are, and opening a file empties both.
-- Roof squares that share a side are one building. It sheds onto the lowest garden or tank beside it that has room, and when all are full, onto the lowest of them. With none, it sheds onto the lowest ground there. Water that's standing on a garden's or a tank's square counts against its room. Street water goes around buildings.
+- Roof squares that share a side are one building. It sheds onto the lowest garden or tank beside it that has room, and when all are full, onto the lowest of them. With none, it sheds onto the lowest ground there. Squares that tie share its water equally, and take turns at the odd liters. Water that's standing on a garden's or a tank's square counts against its room, and the buildings beside it each have an equal part of what's left. Street water goes around buildings.
 - A lawn soaks up 15 mm an hour, and holds 3 mm that never runs off. Paving soaks up nothing, and holds 5 liters a square. A drain, a garden or a tank on the square takes that water too.
 - Street water moves at most one square in three seconds, so a drain, a garden or a tank gets all that reaches its square, up to its rate and its room. Where it has several ways to go, odd liters wait until they can be shared, so a square can keep a few more than its film, or than the level beside it.
 - Pipe sizes 1 to 9 carry 10, 20, 30, 40, 60, 80, 120, 160 and 240 liters a second. A pipe holds three seconds' flow on each square.

@@ -79,7 +79,7 @@ test "a roof sheds onto the lowest ground beside it, and no water runs onto it" 
   (roof, hollow) = (square_at(5, 5), square_at(4, 5))
   yard.plots[roof] = Plot { cover: :roof, height: 0 }
   yard.plots[hollow].height = 990
-  expect Model.new(yard).downspouts == [Downspout { roofs: [roof], onto: :surface(hollow) }]
+  expect Model.new(yard).downspouts == [Downspout { roofs: [roof], onto: [hollow] }]
   expect after_rain(yard, 500, 1, 100).liters.surface[roof] == 0
 }
 
@@ -421,7 +421,7 @@ test "a barrel catches its roof's water until it's full" {
   expect early.liters.stores[roof] + early.liters.surface[roof] == 200
   (model, late) = with_fix(yard_with_roof(roof), roof, :barrel, 2, 300)
   expect late.liters.stores[roof] == 400
-  expect moved(late, :surface(roof), model.downspouts[0].onto) == 2
+  expect model.downspouts[0].onto.sum(square => moved(late, :surface(roof), :surface(square))) == 2
 }
 
 test "a garden beside a house takes its downspout, even uphill" {
@@ -479,7 +479,7 @@ test "a downspout goes back to the lowest ground when its garden is removed" {
   (built, wet) = with_fix(yard, bed, :garden, 2, 1)
   var model = built, water = wet
   model.set_fix(edit water, bed, none)
-  expect model.downspouts == [Downspout { roofs: [roof], onto: :surface(hollow) }]
+  expect model.downspouts == [Downspout { roofs: [roof], onto: [hollow] }]
 }
 
 const outfall = square_at(5, 14)

@@ -1,9 +1,10 @@
 import ./fixes { Fix }
 import ./grid { square_at, square_count }
 
-// A building of two squares, and the ground beside it in the order that ties go by.
+// A building of two squares, and the ground beside it.
 const house = [square_at(5, 5), square_at(6, 5)]
 const beside = [(5, 4), (5, 6), (4, 5), (6, 4), (7, 5), (6, 6)].map(((x, y)) => square_at(x, y))
+const sides = [0, 1, 2, 3, 4, 5]
 
 type Steps = Int where 0 <= it <= 2
 type Few = Int where 0 <= it <= 40
@@ -35,19 +36,35 @@ test "a building's water fills the gardens and tanks beside it from the lowest u
 
   shed(edit water, downspouts(plan, built), built)
 
-  // Each liter in turn goes to the lowest that has room, or else to the lowest of them.
-  var expected = spots.map(spot => Int(spot.standing))
+  // Each liter in turn goes to the lowest that has room, or else to the lowest of them. Of those
+  // that tie, it goes to the one that has had least in the same way.
+  var filled = [0; 6], overflowed = [0; 6]
   for _ in 0..house.size * tenth {
-    best = [0, 1, 2, 3, 4, 5].find_min_by(at => {
+    order = sides.map(at => {
       has_fix = built.on[beside[at]] is not none
-      has_room = has_fix and expected[at] < spots[at].room
-      (not has_room, not has_fix, spots[at].steps_up)
+      has_room = has_fix and spots[at].standing + filled[at] < spots[at].room
+      (
+        not has_room,
+        not has_fix,
+        spots[at].steps_up,
+        if has_room { filled[at] } else { overflowed[at] },
+      )
     })
 
-    expected[best else panic("there are six")] += 1
+    best = order.find_min_by(key => key) else panic("there are six")
+    if order[best].0 { overflowed[best] += 1 } else { filled[best] += 1 }
   }
 
-  expect beside.map(square => Int(water.liters.surface[square])) == expected
+  // Squares that tie may have each other's odd liters, but have just the right amount between them.
+  errors = sides.map(at => {
+    water.liters.surface[beside[at]] - spots[at].standing - filled[at] - overflowed[at]
+  })
+
+  kinds = sides.map(at => (spots[at].steps_up, built.on[beside[at]] is none))
+  for at, error in errors {
+    expect error.abs() <= 1
+    expect sides.sum(other => if kinds[other] == kinds[at] { errors[other] } else { 0 }) == 0
+  }
 }
 
 // Buildings and the ground between them are drawn on a patch, which has higher ground all round.
@@ -99,12 +116,10 @@ fn received(lots: [Lot; patch_squares], rain: [Drizzle; 4], is_mirrored: Bool) -
   totals
 }
 
-// Each square of roof can be an odd liter ahead, however long it rains.
+// A square can be an odd liter or two ahead for each building beside it, however long it rains.
 test "buildings shed alike in a mirror image" (lots: [Lot; patch_squares], rain: [Drizzle; 4]) {
   opposites = received(lots, rain, true)
-  for index, liters in received(lots, rain, false) {
-    expect (liters - opposites[index]).abs() <= 2 * lots.count(lot => lot.use is :roof)
-  }
+  for index, liters in received(lots, rain, false) { expect (liters - opposites[index]).abs() <= 8 }
 }
 
 test "squares that are alike get equal shares of a building's water, in any rain" (
@@ -121,9 +136,7 @@ test "squares that are alike get equal shares of a building's water, in any rain
   totals = received(lots, rain, false)
   for first in next_to_it {
     for second in next_to_it {
-      if lots[first] == lots[second] {
-        expect (totals[first] - totals[second]).abs() <= 2 * roofs.size
-      }
+      if lots[first] == lots[second] { expect (totals[first] - totals[second]).abs() <= 2 }
     }
   }
 }

@@ -280,6 +280,15 @@ test "two tanks that tie beside a building each get half of its water" {
   for tank in tanks { expect study.yours.water.liters.stores[tank] == 6_375 }
 }
 
+test "they also each get half of the dye, if only part of the building has any" {
+  tanks = [square_at(8, 6), square_at(15, 6)]
+  plan = with_buildings([block((8, 2), (15, 5))])
+  var study = Study.new(plan, Fixes {}, light_hour, [square_at(each(8, 9), 2)])
+  for tank in tanks { study.set_fix(tank, :tank) }
+  study.finish()
+  for tank in tanks { expect (study.yours.dye.ml.stores[tank] - 187_500).abs() <= 1000 }
+}
+
 test "a full garden between two buildings takes as much from each" {
   plan = with_buildings([block((7, 2), (10, 5)), block((12, 2), (15, 5))])
   (west, east) = (square_at(6, 2), square_at(16, 2))
