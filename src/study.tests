@@ -1,5 +1,5 @@
 import ./grid { square_at }
-import ./layout { Pipe, PipeSize }
+import ./layout { Opening, Pipe, PipeSize }
 import ./routes
 import ./sample { low_corner }
 import ./scenes
@@ -187,6 +187,34 @@ test "dye follows the water down a relief pipe, and doesn't change where that go
   }
 }
 
+// Returns the corner's depth at the end, and those of these manholes that ever spilled.
+fn end_mm_and_spills(plan: Layout, manholes: [Square]) -> (Int, Set<Square>) {
+  var study = Study.new(plan, Fixes {}, Preset.cloudburst.storm(), []), spilled = Set<Square>()
+  while not study.is_over() {
+    study.step()
+    spilled.extend(manholes.filter(manhole => study.yours.is_spilling(manhole)))
+  }
+
+  (floods.puddle_at(study.yours, low_corner).depth_mm(), spilled)
+}
+
+test "a manhole only draws off a flood that's above it" {
+  outfall = square_at(17, 14)
+  (opening, raised_mm, end_mm, spills) =
+    each((Opening.sealed, 0, 309, 0), (Opening.manhole, 450, 309, 0), (Opening.manhole, -450, 0, 1))
+
+  var plan = sample.neighborhood()
+  plan.plots[outfall].pipe = Pipe { size: 1, opening }
+  plan.plots[outfall].height += raised_mm
+  (depth_mm, spilled) = end_mm_and_spills(plan, [outfall])
+  expect depth_mm == end_mm and spilled.size == spills
+}
+
+test "the sample's two manholes near the corner spill" {
+  manholes = [square_at(14, 10), square_at(17, 8)]
+  expect end_mm_and_spills(sample.neighborhood(), manholes).1 == Set.of(manholes)
+}
+
 const light_hour = Storm.of([15; 12], 5)
 
 fn after_storm(plan: Layout, design: Storm, tanks: [Square] = []) -> Study {
@@ -286,7 +314,9 @@ test "they also each get half of the dye, if only part of the building has any" 
   var study = Study.new(plan, Fixes {}, light_hour, [square_at(each(8, 9), 2)])
   for tank in tanks { study.set_fix(tank, :tank) }
   study.finish()
-  for tank in tanks { expect (study.yours.dye.ml.stores[tank] - 187_500).abs() <= 1000 }
+  for tank in tanks {
+    expect (study.yours.dye.ml.stores[tank] - 187_500).abs() <= 1000
+  }
 }
 
 test "a full garden between two buildings takes as much from each" {
