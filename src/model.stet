@@ -85,6 +85,13 @@ pub fn Model.step(self, edit water: Water, rain_liters: Size, tick: Size) {
     }
   }
 
+  // No manhole lifts water above the level of a drain upstream.
+  claim before Water.move(now, from, to, liters) {
+    if from is :pipe(_) and to is :surface(square) {
+      @sewer.may_spill(@layout, now, square, liters)
+    }
+  }
+
   // Of the fixes, only a tank takes a pipe's water.
   claim before Water.move(_, from, to, _) {
     if from is :pipe(_) and to is :store(square) { @fixes.on[square] == :tank }

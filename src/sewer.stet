@@ -168,6 +168,35 @@ pub spec fn Sewer.runs_down(self, from: Square, to: Square) -> Bool {
   @levels[from] is some(upper) and @levels[to] is some(lower) and lower < upper
 }
 
+spec fn Sewer.feeds(self, from: Square, to: Square) -> Bool {
+  any tier in @tiers {
+    any junction in tier { junction.square == to and junction.feeders.has(from) }
+  }
+}
+
+// Water can get from one pipe to the other by any of their ways, in at most so many steps.
+spec fn Sewer.leads(self, from: Square, to: Square, steps: Int) -> Bool {
+  if steps <= 0 { return from == to }
+  from == to or any last: Square { @feeds(last, to) and @leads(from, last, steps - 1) }
+}
+
+// This much more on the manhole's square leaves it no higher than the water on any drain upstream.
+// It shares no helper with the code, so that it can check them.
+pub spec fn Sewer.may_spill(
+  self,
+  layout: Layout,
+  water: Water,
+  manhole: Square,
+  liters: Int,
+) -> Bool {
+  every drain: Square {
+    if layout.plots[drain].pipe?.opening == :drain and @leads(drain, manhole, square_count) {
+      25 * layout.plots[manhole].height + water.liters.surface[manhole] + liters
+        <= 25 * layout.plots[drain].height + water.liters.surface[drain]
+    }
+  }
+}
+
 // Nothing has come into the pipes at this level or above.
 spec fn Sewer.is_unfed_from(self, level: Int, water: Water) -> Bool {
   every square: Square {
