@@ -14,6 +14,7 @@
 11. A resize before the run is over never moves the clock, or lowers a peak.
 12. After a rewind, the floods are exactly those of a neighborhood that always had those sizes.
 13. Apart from rounding, a street floods alike on odd and even rows and columns, and when mirrored east to west. Pipes that don't reach the creek keep their tie rule.
+14. No manhole lifts water above the level of a drain upstream.
 
 ## Other rules
 - The map is 24 by 15 squares of 5 m, with the creek along its south edge. The creek never backs up. No water crosses the other edges.
@@ -32,7 +33,7 @@
 - A pipe with several ways first sends down each only what would get all the way to the creek, and leaves room for the drains and pipes that join it further on. What's left after that goes wherever the next square has room.
 - Pipes that meet share the room in proportion to what they bring, except that one which has another way gives way to the others. A drain takes up to 25 liters a second, of the room that's left.
 - The layout screen says "No drain feeds this pipe" where no drain's water can get to, even as overflow. A tank's water doesn't count, and in such a pipe only takes the shortest way.
-- Water only comes up through manholes, and no higher than the highest drain upstream. Drains and manholes can't be under a roof.
+- Water only comes up through manholes, and only from a pipe that a drain feeds. A drain is upstream of a manhole if its water can get there by any way, even as overflow. Drains and manholes can't be under a roof.
 - A barrel holds 400 liters for each square of roof, and doesn't empty during a run. Roof that's added to a building later has no barrel or dye until you press `b` or `v` on the new part.
 - A garden holds 5,000 liters and soaks away 100 mm an hour. A tank holds 15,000 liters. Each takes up to 50 liters a second from its square.
 - A tank on a pipe also takes what that pipe can't accept, and lets out 2 liters a second while the pipe is under half full. Elsewhere it stays full.

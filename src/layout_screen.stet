@@ -92,7 +92,7 @@ pub fn draw_panel(model: Model, cursor: Square) -> Frame {
   frame.put(0, 0, "Here: {panel.describe(plot)}", Style { bold: true })
   frame.put(0, 1, "Ground {panel.centimeters(plot.height)} above creek", Style {})
   frame.put(0, 2, pipe_text(model, cursor, plot), Style {})
-  if plot.pipe is not none and not model.sewer.is_fed_by_drain(cursor) {
+  if plot.pipe is not none and not model.sewer.is_fed_by_drain(model.layout, cursor) {
     frame.put(0, 3, "No drain feeds this pipe", Style { color: palette.warning.color() })
   }
 

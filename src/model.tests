@@ -176,7 +176,7 @@ test "water doesn't come up through a manhole that's higher than every drain" {
   expect spilled(in_a_downpour(plan), manhole) == 0
 }
 
-test "a manhole fills a pit to the level of the highest drain upstream, and no higher" {
+test "a manhole fills a pit to the level of the lowest drain upstream, and no higher" {
   var plan = street(1)
   for edit plot in plan.plots { plot.cover = :roof }
   for row in [2, 4, 6] { plan.plots[square_at(5, row)].cover = :paving }
@@ -189,7 +189,39 @@ test "a manhole fills a pit to the level of the highest drain upstream, and no h
   (model, wet) = with_fix(plan, upper_drain, :garden, 100, 1)
   var water = wet
   for tick in 0..400 { model.step(edit water, 0, tick) }
-  expect ground.level(plan, water, manhole) == 900 * 25
+
+  // The upper drain is deep under water, and the other is dry.
+  expect ground.level(plan, water, manhole) == lower_height * 25
+}
+
+test "a drain's level counts the water on it, so a manhole can spill on level ground" {
+  var plan = street(1)
+  for edit plot in plan.plots { plot.height = 1000 }
+  model = Model.new(plan)
+  var water = model.dry_water()
+  water.rain(10_000)
+  water.move_all(:surface(manhole), :soil)
+
+  // Only the pipes run, until the manhole stops.
+  while water.liters.surface[manhole] == 0 or spilled(water, manhole) > 0 {
+    water.rain(0)
+    model.sewer.flow(edit water, plan, Fixes {})
+    sewer.take_in_drains(edit water, plan)
+    expect water.liters.surface[upper_drain] > 0
+  }
+
+  // The two were level at the last spill, and the drain has taken two ticks' water since.
+  expect 0 <= water.liters.surface[manhole] - water.liters.surface[upper_drain] <= 2 * 75
+}
+
+test "a low drain on one branch stops a manhole from spilling the other's water too" {
+  var plan = street(1)
+  for column in 1..5 { plan.plots[square_at(column, 6)].pipe = Pipe { size: 9 } }
+  low_drain = square_at(1, 6)
+  plan.plots[low_drain].pipe = Pipe { size: 9, opening: :drain }
+  expect spilled(in_a_downpour(plan), manhole) > 0
+  plan.plots[manhole].height += 150
+  expect spilled(in_a_downpour(plan), manhole) == 0
 }
 
 test "a relief pipe that's a longer way to the creek takes just what the shortest can't" {

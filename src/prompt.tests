@@ -37,7 +37,7 @@ test "the sample is saved, gives the same flood, and saves again without a quest
 
   var screen = started_on("a.txt")
   shown = screen.press("e")
-  expect shown.contains("Peak         30.4 cm") and shown.contains("Discharged   181,103")
+  expect shown.contains("Peak         30.2 cm") and shown.contains("Discharged   181,135")
   expect screen.press("S").contains("Save as: a.txt█")
   expect screen.press("\r").contains("Saved a.txt.") and io.read_text("a.txt") == sample_text()
   _ = screen.press("q")
@@ -53,9 +53,9 @@ test "a storm, dye and fixes are saved, and give the same floods when they're op
 
   var afresh = started_on("plan q.txt")
   ended = afresh.press("e")
-  expect ended.contains("Peak         21.2 cm    22.1 cm")
+  expect ended.contains("Peak         21.1 cm    22.0 cm")
   expect ended.contains(" violet         1.3%       2.0%")
-  expect ended.contains("Discharged   153,237    168,218")
+  expect ended.contains("Discharged   153,236    168,216")
   expect afresh.state.study.yours == screen.state.study.yours
   expect afresh.state.study.untouched == screen.state.study.untouched
 }

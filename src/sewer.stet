@@ -19,6 +19,13 @@ type Outlet = shortest_clear_way | clear_way | pipe | tank | manhole
 // How far each pipe can be filled from upstream in this tick, without more backing up further on.
 type Limits = [Size; square_count]
 
+// For each pipe, the lowest level of any drain at or upstream of it, which is that drain's ground
+// and the water standing on it. A manhole spills no higher.
+type Heads = [Int; square_count]
+
+// For a pipe that no drain's water can reach.
+const no_head = Int.max_value()
+
 // From a feeder to a junction that it runs into.
 data Link { from: Square, to: Square }
 
@@ -34,9 +41,6 @@ pub type Sewer {
   levels: [Size?; square_count] = [none; square_count],
   // The junctions, grouped by their feeders' level, lowest first.
   tiers: List<List<Junction>> = [],
-  // The height of the highest drain at or upstream of each pipe. Its water can't rise above that.
-  // It's none if no drain's water can reach the pipe.
-  heads: [Size?; square_count] = [none; square_count],
 }
   // So `flow` has finished emptying each pipe before it begins to fill it.
   claim are_in_order(@tiers, @levels)
@@ -70,7 +74,6 @@ pub fn Sewer.new(layout: Layout) -> Sewer {
   var sewer = Sewer { outfalls, ways: routes.ways }
   sewer.find_tiers(routes.pipes)
   sewer.find_shortest_ways()
-  sewer.find_heads(layout)
   sewer
 }
 
@@ -134,23 +137,70 @@ fn Sewer.find_shortest_ways(edit self) {
   }
 }
 
-fn Sewer.find_heads(edit self, layout: Layout) {
+fn Sewer.heads(self, layout: Layout, standing: [Size; square_count]) -> Heads {
+  claim @are_low_enough(result, layout, standing)
+
+  var heads: Heads = [no_head; square_count]
   for square, plot in layout.plots {
-    if plot.has(:drain) { @heads[square] = plot.ground_level() }
+    if plot.has(:drain) { heads[square] = plot.ground_level() + standing[square] }
   }
 
-  for _, tier in reverse @tiers {
-    for junction in tier {
-      for feeder in junction.feeders {
-        if @heads[feeder] is some(head) {
-          @heads[junction.square] = max(@heads[junction.square] else 0, head)
-        }
+  spec at_drains = heads
+  for level, tier in reverse @tiers {
+    invariant every square: Square { heads[square] <= at_drains[square] }
+    invariant every done in @tiers[level..] { never_rise(heads, done) }
+
+    spec before = heads
+    for at, junction in tier {
+      invariant never_rise(heads, tier[..at])
+      invariant every square: Square {
+        heads[square] <= before[square]
+          and ((@levels[square] else 0) <= level or heads[square] == before[square])
       }
+
+      for feeder in junction.feeders {
+        heads[junction.square] = min(heads[junction.square], heads[feeder])
+      }
+    }
+  }
+
+  proof heads_fall(self, heads, square_count)
+  heads
+}
+
+// Since heads never rise from one pipe to the next, they don't over any number of steps.
+proof fn heads_fall(sewer: Sewer, heads: Heads, steps: Int) {
+  require every tier in sewer.tiers { never_rise(heads, tier) }
+  claim every from: Square, to: Square {
+    if sewer.leads(from, to, steps) { heads[to] <= heads[from] }
+  }
+
+  if steps > 0 { heads_fall(sewer, heads, steps - 1) }
+}
+
+// No pipe's head is above the water on a drain upstream of it.
+spec fn Sewer.are_low_enough(
+  self,
+  heads: Heads,
+  layout: Layout,
+  standing: [Size; square_count],
+) -> Bool {
+  every drain: Square, square: Square {
+    if layout.plots[drain].pipe?.opening == :drain and @leads(drain, square, square_count) {
+      heads[square] <= 25 * layout.plots[drain].height + standing[drain]
     }
   }
 }
 
-pub fn Sewer.is_fed_by_drain(self, square: Square) -> Bool { @heads[square] is not none }
+spec fn never_rise(heads: Heads, tier: [Junction]) -> Bool {
+  every junction in tier {
+    every feeder in junction.feeders { heads[junction.square] <= heads[feeder] }
+  }
+}
+
+pub fn Sewer.is_fed_by_drain(self, layout: Layout, square: Square) -> Bool {
+  @heads(layout, [0; square_count])[square] != no_head
+}
 
 fn Sewer.is_shortest(self, link: Link) -> Bool { @regular_feeders[link.to].has(link.from) }
 
@@ -219,16 +269,19 @@ pub fn Sewer.flow(self, edit water: Water, layout: Layout, fixes: Fixes) {
     limits[outfall] = fill_limit(water, layout, outfall, water.pipe_volumes[outfall])
   }
 
+  heads = @heads(layout, water.liters.surface)
   for level, tier in @tiers {
     invariant water.pipes_keep_pace() and @is_unfed_from(level, water)
+    invariant @are_low_enough(heads, layout, water.liters.surface)
 
     onward = @room_onward(water, limits, tier)
 
     // Nothing spills until each of a pipe's ways has taken what it can.
     for outlet in Outlet.all {
       invariant water.pipes_keep_pace() and @is_unfed_from(level + 1, water)
+      invariant @are_low_enough(heads, layout, water.liters.surface)
 
-      @pass_on(edit water, layout, fixes, limits, tier, outlet)
+      @pass_on(edit water, layout, fixes, limits, heads, tier, outlet)
     }
 
     for (square, liters) in onward { limits[square] = fill_limit(water, layout, square, liters) }
@@ -243,6 +296,7 @@ fn Sewer.pass_on(
   layout: Layout,
   fixes: Fixes,
   limits: Limits,
+  heads: Heads,
   tier: [Junction],
   outlet: Outlet,
 ) {
@@ -250,25 +304,24 @@ fn Sewer.pass_on(
     every feeder in junction.feeders { ground.share_a_side(feeder, junction.square) }
   }
 
+  proved require @are_low_enough(heads, layout, water.liters.surface)
   claim flowed_only_at(tier, old water, water)
+  claim streets_only_rose(old water, water)
 
   loop {
-    invariant flowed_only_at(tier, old water, water)
+    invariant flowed_only_at(tier, old water, water) and streets_only_rose(old water, water)
 
-    var shares = @fair_shares(
+    shares = @fair_shares(
       water,
       tier,
       outlet,
-      link => @room_for(water, layout, fixes, limits, link, outlet),
+      link => @room_for(water, layout, fixes, limits, heads, link, outlet),
     )
     if shares.is_empty() { return }
-
-    // Water with a low head goes up a manhole first, or the rest could raise the street beyond it.
-    if outlet is :manhole { shares.sort_by(share => @heads[share.link.from] else 0) }
     for share in shares {
-      invariant flowed_only_at(tier, old water, water)
+      invariant flowed_only_at(tier, old water, water) and streets_only_rose(old water, water)
 
-      liters = min(share.liters, @room_for(water, layout, fixes, limits, share.link, outlet))
+      liters = min(share.liters, @room_for(water, layout, fixes, limits, heads, share.link, outlet))
       if liters > 0 {
         // Without this, the proof that water only goes to the next square takes a long search.
         prove ground.share_a_side(share.link.from, share.link.to)
@@ -288,6 +341,12 @@ spec fn flowed_only_at(tier: [Junction], before: Water, after: Water) -> Bool {
   }
 }
 
+spec fn streets_only_rose(before: Water, after: Water) -> Bool {
+  every square: Square {
+    after.liters.at(:surface(square)) >= before.liters.at(:surface(square))
+  }
+}
+
 fn Outlet.on(self, square: Square) -> Place {
   match self {
     :shortest_clear_way | :clear_way | :pipe => :pipe(square)
@@ -303,6 +362,7 @@ fn Sewer.room_for(
   layout: Layout,
   fixes: Fixes,
   limits: Limits,
+  heads: Heads,
   link: Link,
   outlet: Outlet,
 ) -> Size {
@@ -312,8 +372,8 @@ fn Sewer.room_for(
     :shortest_clear_way | :clear_way => @clear_room(water, limits, link)
     :pipe => water.room_in_pipe(link.to)
     :tank if fixes.on[link.to] == :tank => fixes.room_at(water, link.to)
-    :manhole if layout.plots[link.to].has(:manhole) =>
-      max((@heads[link.from] else 0) - ground.level(layout, water, link.to), 0)
+    :manhole if layout.plots[link.to].has(:manhole) and heads[link.from] != no_head =>
+      max(heads[link.to] - ground.level(layout, water, link.to), 0)
     :tank | :manhole => 0
   }
 }

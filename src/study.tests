@@ -44,8 +44,8 @@ test "a garden over a full pipe takes none of its overflow" {
   var study = Study.new(plan, Fixes {}, Preset.cloudburst.storm(), [])
   study.set_fix(bed, :garden)
   study.finish()
-  expect study.your_floods.peaks[low_corner].depth_mm() == 317
-  expect study.yours.water.liters.soaked == 56_958 and study.yours.water.liters.stores[bed] == 0
+  expect study.your_floods.peaks[low_corner].depth_mm() == 315
+  expect study.yours.water.liters.soaked == 56_895 and study.yours.water.liters.stores[bed] == 0
 }
 
 test "a second tank beside a building fills once the lower one is full" {
@@ -106,19 +106,19 @@ fn corner_peak_mm(plan: Layout) -> Int {
 
 test "the sample's flood, with its one way to the creek" {
   study = after_cloudburst(sample.neighborhood())
-  expect study.your_floods.peaks[low_corner].depth_mm() == 304
-  expect study.your_floods.area_m2() == 550 and study.yours.water.liters.discharged == 181_103
+  expect study.your_floods.peaks[low_corner].depth_mm() == 302
+  expect study.your_floods.area_m2() == 550 and study.yours.water.liters.discharged == 181_135
 }
 
 test "a relief pipe beside the old one does as much as widening that" {
   var widened = sample.neighborhood(), relieved = sample.neighborhood()
   lay(edit widened, 5, [(17, 11), (17, 14)])
   lay(edit relieved, each(2, 9), [(18, 10), (18, 14)])
-  expect corner_peak_mm(widened) == 274 and (corner_peak_mm(relieved) - 274).abs() <= 10
+  expect corner_peak_mm(widened) == 273 and (corner_peak_mm(relieved) - 273).abs() <= 10
 }
 
 test "a relief pipe that's a longer way to the creek eases the flood" {
-  (size, peak_mm) = each((9, 151), (4, 238))
+  (size, peak_mm) = each((9, 151), (4, 237))
   expect (corner_peak_mm(with_detour(size)) - peak_mm).abs() <= 10
 }
 
@@ -142,7 +142,7 @@ test "drains anywhere on a relief pipe beside the old one don't stop it" {
     }
   }
 
-  expect corner_peak_mm(plan) <= 274 + 10
+  expect corner_peak_mm(plan) <= 273 + 10
 }
 
 test "nor do two drains at the foot of a larger one" {
@@ -154,7 +154,7 @@ test "nor do two drains at the foot of a larger one" {
     plan.plots[square_at(18, row)].pipe = Pipe { size: 4, opening: :drain }
   }
 
-  expect without_drains == 238 and corner_peak_mm(plan) <= without_drains + 10
+  expect without_drains == 237 and corner_peak_mm(plan) <= without_drains + 10
 }
 
 test "a layout with relief pipes and its mirror image flood alike" {
@@ -201,7 +201,7 @@ fn end_mm_and_spills(plan: Layout, manholes: [Square]) -> (Int, Set<Square>) {
 test "a manhole only draws off a flood that's above it" {
   outfall = square_at(17, 14)
   (opening, raised_mm, end_mm, spills) =
-    each((Opening.sealed, 0, 309, 0), (Opening.manhole, 450, 309, 0), (Opening.manhole, -450, 0, 1))
+    each((Opening.sealed, 0, 306, 0), (Opening.manhole, 450, 306, 0), (Opening.manhole, -450, 0, 1))
 
   var plan = sample.neighborhood()
   plan.plots[outfall].pipe = Pipe { size: 1, opening }

@@ -286,7 +286,7 @@ test "widening the outfall at 0:30 carries on from there, and is in the next run
   _ = screen.press(back_to_corner)
   shown = screen.wait(3)
   expect shown.contains("0:30 of 1:40   60×   paused") and shown.contains("Here: paving, drain")
-  expect shown.contains("Depth        29.0 cm    29.0 cm")
+  expect shown.contains("Depth        28.9 cm    28.9 cm")
   expect shown.contains("240 L/s     25% full   25% full")
   expect liters_shown(shown, "Stored") == [124_534, 124_534]
   expect liters_shown(shown, "Discharged") == [55_428, 55_428]
@@ -294,10 +294,10 @@ test "widening the outfall at 0:30 carries on from there, and is in the next run
   screen.run_to(40)
   unchanged.run_to(40)
   expect screen.press("").contains("Depth        23.0 cm    23.0 cm")
-  expect unchanged.press("").contains("Depth        30.0 cm    30.0 cm")
+  expect unchanged.press("").contains("Depth        29.9 cm    29.9 cm")
 
   ended = screen.press("e")
-  expect ended.contains("Peak         29.0 cm    29.0 cm")
+  expect ended.contains("Peak         28.9 cm    28.9 cm")
   expect ended.contains("Flooded       550 m²     550 m²")
   expect liters_shown(ended, "Discharged") == [182_095, 182_095]
 
@@ -327,7 +327,7 @@ test "narrowing the outfall at 0:05 deepens the flood" {
   shown = screen.press("l{down}{down}2")
   expect shown.contains("0:05 of 1:40") and shown.contains("This pipe now carries 20 L/s.")
   ended = screen.press("l{up}{up}e")
-  expect ended.contains("Peak         33.3 cm") and ended.contains("Depth        23.7 cm")
+  expect ended.contains("Peak         32.9 cm") and ended.contains("Depth        23.6 cm")
   expect liters_shown(ended, "Discharged") == [117_561, 117_561]
 }
 
@@ -336,7 +336,7 @@ test "narrowing a full pipe loses no water, and leaves it full" {
   screen.run_to(30)
   shown = screen.press("l1l")
   expect shown.contains("0:30 of 1:40") and shown.contains("10 L/s     pipe full  pipe full")
-  expect shown.contains("Depth        29.0 cm    29.0 cm")
+  expect shown.contains("Depth        28.9 cm    28.9 cm")
   expect liters_shown(shown, "Stored") == [124_534, 124_534]
 }
 
@@ -348,8 +348,8 @@ test "u takes back a resize, and the run carries on as if it had never been" {
   expect shown.starts_with("Where the Drains Back Up ") and shown.contains("0:05 of 1:40")
   expect marks_at(shown, square_at(17, 12)) == "↓4"
   ended = screen.press("l{up}{up}e")
-  expect ended.contains("Peak         30.4 cm")
-  expect liters_shown(ended, "Discharged") == [181_103, 181_103]
+  expect ended.contains("Peak         30.2 cm")
+  expect liters_shown(ended, "Discharged") == [181_135, 181_135]
 }
 
 test "u takes back the pen's resizes one square at a time, wherever the cursor is" {
@@ -567,7 +567,7 @@ test "a spur with no drain says that none feeds it, and leaves the flood as it w
   expect not screen.press("d").contains(unfed)
   expect not screen.press("u{left}").contains(unfed)
   _ = screen.press("le")
-  expect screen.state.study.your_floods.peaks[sample.low_corner].depth_mm() == 304
+  expect screen.state.study.your_floods.peaks[sample.low_corner].depth_mm() == 302
 }
 
 test "a drain that's level with the creek's bank still feeds its pipe" {
