@@ -134,6 +134,31 @@ test "a bad entry is refused, with its place and the reason" {
   }
 }
 
+fn with_rain_line(line: Str) -> Text {
+  write(Work.sample()).replace("rain 5 15 40 75 90 55 25 10", line)
+}
+
+const empty_cell = "line 3: a cell is empty, and a dry bar needs a 0"
+
+test "a rain line with an empty cell is refused" {
+  line = each("rain,10,45,60,20,,,,,15,60,75,30,10", "rain,,10", "rain,10, ,20")
+  expect refusal(with_rain_line(line.replace(",", each(",", "\t")))) == empty_cell
+}
+
+test "a rain line may have dry bars, spaces, and separators at its ends" {
+  (line, liters, minutes) = each(
+    ("rain,10,45,60,20,0,0,0,0,15,60,75,30,10", 243_720, 125),
+    ("rain,60,,,", 45_000, 65),
+    (",,rain,60", 45_000, 65),
+    ("rain, 10, 45", 41_040, 70),
+    ("rain 7,5", 9_000, 70),
+  )
+
+  design = parse(with_rain_line(line)).storm
+  expect design.total_liters_per_square() * grid.square_count == liters
+  expect design.run_ticks() == minutes * grid.ticks_per_minute
+}
+
 test "a roof over a pipe is fine, unless that has a drain or a manhole" {
   expect parse(sample_with(15, 16, "r")).layout.plots[square_at(15, 10)].pipe == Pipe { size: 5 }
   expect refusal(sample_with(15, 15, "r")) == "line 63, entry 15: a manhole can't go under a roof"
