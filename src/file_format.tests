@@ -159,6 +159,23 @@ test "a rain line may have dry bars, spaces, and separators at its ends" {
   expect design.run_ticks() == minutes * grid.ticks_per_minute
 }
 
+test "a spreadsheet's row of rain opens with each rate in its own bar, or not at all" (
+  cells: [Rate?; 6],
+  has_tabs: Bool,
+  is_padded: Bool,
+) {
+  separator = "{if has_tabs { "\t" } else { "," }}{if is_padded { " " } else { "" }}"
+  var line = "rain"
+  for cell in cells { line.add("{separator}{cell.map(rate => "{rate}") else ""}") }
+  work = parse(with_rain_line(line)) catch fault {
+    last = cells.find_last_where(cell => cell is not none) else 0
+    expect cells[..last].has(none) and fault.text() == empty_cell
+    return
+  }
+
+  for bar, cell in cells { expect work.storm.rates[bar] == (cell else 0) }
+}
+
 test "a roof over a pipe is fine, unless that has a drain or a manhole" {
   expect parse(sample_with(15, 16, "r")).layout.plots[square_at(15, 10)].pipe == Pipe { size: 5 }
   expect refusal(sample_with(15, 15, "r")) == "line 63, entry 15: a manhole can't go under a roof"
