@@ -79,20 +79,27 @@ Fault is Shown {
 const separators = ascii_set(" \t,")
 
 // A line that isn't blank. Past the end of the file, it has no entries.
-data Line { number: Size, entries: List<Str> }
+data Line { number: Size, text: Str, entries: List<Str> }
 
 fn Line.fault(self, reason: Str) -> Fault { Fault { line: @number, reason } }
+
+// Whether two commas or two tabs have only spaces between them, somewhere between its entries.
+fn Line.has_empty_cell(self) -> Bool {
+  packed = @text.trim_chars(separators).replace(" ", "")
+  packed.contains(",,") or packed.contains("\t\t")
+}
 
 type Reader { lines: List<Str>, lines_read: Size = 0 }
 
 fn Reader.next_line(edit self) -> Line {
   while @lines_read < @lines.size {
-    entries = @lines[@lines_read].split_in(separators).filter(entry => not entry.is_empty())
+    text = @lines[@lines_read]
+    entries = text.split_in(separators).filter(entry => not entry.is_empty())
     @lines_read += 1
-    if not entries.is_empty() { return Line { number: @lines_read, entries } }
+    if not entries.is_empty() { return Line { number: @lines_read, text, entries } }
   }
 
-  Line { number: @lines.size + 1, entries: [] }
+  Line { number: @lines.size + 1, text: "", entries: [] }
 }
 
 // Fails with the file's first fault.
@@ -136,6 +143,7 @@ fn parse_minutes(line: Line) -> BarMinutes {
 
 fn parse_rates(line: Line) -> List<Rate> {
   ["rain", ..] = line.entries else fail line.fault(`expected "rain" and its rates`)
+  if line.has_empty_cell() { fail line.fault("a cell is empty, and a dry bar needs a 0") }
   var rates = List<Rate>()
   for entry in line.entries[1..] {
     if rates.size == bar_count { fail line.fault("there are more than {bar_count} rates") }
