@@ -293,10 +293,10 @@ test "a line with a drain on it turns round to relieve a main, if its own water 
   expect Model.new(relieved_at_top(2, 7)).sewer.direction_at(manhole) == :south
 }
 
-test "a line also turns round into a relief pipe that has two ways to the creek" {
+test "a line also turns round into a relief pipe that a branch with a drain joins further down" {
   var plan = relieved_at_top(9, 7)
   plan.plots[square_at(8, 8)].pipe = Pipe { size: 9 }
-  for row in 8..grid.rows { plan.plots[square_at(9, row)].pipe = Pipe { size: 9 } }
+  plan.plots[square_at(9, 8)].pipe = Pipe { size: 9, opening: :drain }
   expect Model.new(plan).sewer.direction_at(manhole) == :north
 }
 

@@ -68,7 +68,7 @@ fn Routes.without_relief_drains(self, layout: Layout) -> Layout {
     for start in joined_to(layout, fork) {
       if trunk.has(start) { continue }
       side = spread(start, square => joined_to(layout, square).filter(next => not trunk.has(next)))
-      if is_one_drained_pipe(layout, side) and @relieves(layout, loads, mains, side, fork) {
+      if is_one_drained_pipe(layout, loads, side) and @relieves(layout, loads, mains, side, fork) {
         relief.add_all(side)
       }
     }
@@ -77,10 +77,10 @@ fn Routes.without_relief_drains(self, layout: Layout) -> Layout {
   sealed(layout, relief)
 }
 
-// Whether these pipes have a drain, but none on a branch that ends, and don't reach the creek in
-// two places.
-fn is_one_drained_pipe(layout: Layout, side: Set<Square>) -> Bool {
-  outfalls = side.keys().filter(square => grid.is_by_creek(square)).sorted()
+// Whether these pipes have a drain, but none on a branch that ends, and don't take their drains'
+// water to the creek in two places.
+fn is_one_drained_pipe(layout: Layout, loads: Loads, side: Set<Square>) -> Bool {
+  outfalls = side.keys().filter(square => grid.is_by_creek(square) and loads[square] > 0).sorted()
   if outfalls.size > 1 and outfalls[outfalls.size - 1] - outfalls[0] >= outfalls.size {
     return false
   }

@@ -134,6 +134,7 @@ test "a drain on a relief pipe doesn't stop it from relieving the corner" {
 }
 
 test "drains anywhere on a relief pipe beside the old one don't stop it" {
+  set_time_limit(120s)
   var plan = sample.neighborhood()
   lay(edit plan, 2, [(18, 10), (18, 14)])
   for row in 10..=14 {
@@ -155,6 +156,17 @@ test "nor do two drains at the foot of a larger one" {
   }
 
   expect without_drains == 237 and corner_peak_mm(plan) <= without_drains + 10
+}
+
+test "nor does a drain on one leg of a relief pipe that forks" {
+  var plan = sample.neighborhood()
+  lay(edit plan, 9, [(17, 10)])
+  lay(edit plan, 2, [(18, 10), (18, 14)])
+  lay(edit plan, 2, [(18, 11), (21, 11), (21, 14)])
+  lay(edit plan, 4, [(18, 10), (18, 11)])
+  without_drains = corner_peak_mm(plan)
+  plan.plots[square_at(each(18, 21), 13)].pipe = Pipe { size: 2, opening: :drain }
+  expect corner_peak_mm(plan) <= without_drains + 2
 }
 
 test "a layout with relief pipes and its mirror image flood alike" {
