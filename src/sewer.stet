@@ -148,6 +148,8 @@ fn Sewer.heads(self, layout: Layout, standing: [Size; square_count]) -> Heads {
   spec at_drains = heads
   for level, tier in reverse @tiers {
     invariant every square: Square { heads[square] <= at_drains[square] }
+
+    // A junction is below all of its feeders, so the tiers that are done stay that way.
     invariant every done in @tiers[level..] { never_rise(heads, done) }
 
     spec before = heads
