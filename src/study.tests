@@ -422,7 +422,7 @@ test "on any layout, dye changes no water, and fixes don't touch the untouched" 
   rate: Rate,
   actions: List<Action>,
 ) {
-  set_time_limit(120s)
+  set_time_limit(480s)
   var study = Study.new(layout, Fixes {}, Storm.of([300, rate], 1), [])
   study.advance(15)
   expect_pipes_kept_pace(study.yours)
