@@ -90,6 +90,14 @@ fn lay(edit plan: Layout, size: PipeSize, bends: [(Int, Int)]) {
   }
 }
 
+// A square that has no pipe gets one of size 2, as it does on the layout screen.
+fn add_drains(edit plan: Layout, places: [(Int, Int)]) {
+  for (column, row) in places {
+    edit plot = plan.plots[square_at(column, row)]
+    plot.pipe = Pipe { size: plot.pipe?.size else 2, opening: :drain }
+  }
+}
+
 // The corner's own pipe is as large as can be, and a relief pipe goes round by the east.
 fn with_detour(size: PipeSize) -> Layout {
   var plan = sample.neighborhood()
@@ -167,6 +175,50 @@ test "nor does a drain on one leg of a relief pipe that forks" {
   without_drains = corner_peak_mm(plan)
   plan.plots[square_at(each(18, 21), 13)].pipe = Pipe { size: 2, opening: :drain }
   expect corner_peak_mm(plan) <= without_drains + 2
+}
+
+fn corner_mm_and_discharge(plan: Layout) -> (Int, Int) {
+  study = after_cloudburst(plan)
+  (study.your_floods.peaks[low_corner].depth_mm(), study.yours.water.liters.discharged)
+}
+
+test "a drain on a side branch undoes most of a relief pipe" {
+  var plan = with_detour(9)
+  expect corner_peak_mm(plan) == 151
+  add_drains(edit plan, [(19, 9)])
+  expect corner_mm_and_discharge(plan) == (285, 181_837)
+}
+
+test "the top of a main only turns round into a relief pipe that's wide enough for its drains" {
+  (size, expected) = each((2, (300, 181_242)), (9, (282, 181_654)))
+  var plan = sample.neighborhood()
+  lay(edit plan, size, [(18, 1), (21, 1), (21, 14)])
+  expect corner_mm_and_discharge(plan) == expected
+}
+
+test "a narrow relief pipe that's joined to the top of its main floods alike with a drain on it" {
+  var plan = sample.neighborhood()
+  lay(edit plan, 9, [(8, 1), (12, 1), (12, 14)])
+  lay(edit plan, 1, [(18, 1), (18, 14)])
+  if each(false, true) { add_drains(edit plan, [(18, 10)]) }
+  record = after_cloudburst(plan).your_floods
+  expect record.peaks[low_corner].depth_mm() == 104 and record.area_m2() == 100
+}
+
+test "a relief pipe that takes its drains' water to the creek in two places counts as a main" {
+  var plan = sample.neighborhood()
+  lay(edit plan, 4, [(18, 9), (18, 14)])
+  lay(edit plan, 6, [(18, 8), (20, 8), (20, 14)])
+  add_drains(edit plan, [(18, 10), (20, 14)])
+  expect corner_mm_and_discharge(plan) == (166, 182_492)
+}
+
+test "a pipe with a drain isn't taken for a relief pipe if the main has relief already" {
+  var plan = sample.neighborhood()
+  lay(edit plan, 2, [(18, 10), (21, 10), (21, 14)])
+  add_drains(edit plan, [(21, 11)])
+  lay(edit plan, 9, [(18, 4), (22, 4), (22, 14)])
+  expect corner_mm_and_discharge(plan) == (219, 182_475)
 }
 
 test "a layout with relief pipes and its mirror image flood alike" {
