@@ -394,6 +394,14 @@ test "a full garden between two buildings takes as much from each" {
   expect stores[west] > 5_000 and stores[west] == stores[east]
 }
 
+test "two buildings beside one tank each have half of its room in a downpour" {
+  plan = with_buildings([block((2, 2), (10, 5)), block((12, 2), (20, 5))])
+  tanks = [square_at(11, 5), square_at(1, 2), square_at(21, 2)]
+  liters = after_storm(plan, Storm.of([300], 5), tanks).yours.water.liters
+  expect tanks.map(tank => liters.stores[tank]) == [15_000, 10_731, 10_558]
+  expect liters.discharged == 128_174
+}
+
 test "rewinding keeps the fixes and the dye, and dries everything" {
   var study = cloudburst()
   study.set_dye(square_at(1, 0), true)
