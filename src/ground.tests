@@ -2,6 +2,7 @@ import ./fixes { Fix, Fixes }
 import ./grid { columns, rows, square_at }
 import ./layout { Pipe, Plot }
 import ./model { Model }
+import ./turns { Turns }
 
 // The ground is drawn on a small patch, and the rest of the map is roof.
 const patch_side = 4
@@ -101,9 +102,9 @@ test "no water runs past a drain, a garden or a tank that could take more" (
 
   // No garden or tank can fill up in this time, but a pipe can.
   model = Model.new(plan, built)
-  var water = wetted(plan, patch, squares)
+  var water = wetted(plan, patch, squares), turns = Turns.new()
   for tick in 0..8 {
-    model.step(edit water, 0, tick)
+    model.step(edit water, edit turns, 0, tick)
     for square in squares {
       if plan.plots[square].has(:drain) and water.room_in_pipe(square) == 0 { continue }
       leaving = water.moves.filter(move => move.from == :surface(square))

@@ -6,6 +6,7 @@ import ./layout { Layout, PipeSize, rated_liters_per_second }
 import ./pools { Place }
 import ./roofs { Downspout }
 import ./sewer { Sewer }
+import ./turns { Turns }
 import ./water { Water, liters_into, liters_out_of }
 
 // A layout and its fixes, with the routes that follow from them.
@@ -59,7 +60,7 @@ pub fn Model.dry_water(self) -> Water {
   Water.new(volumes)
 }
 
-pub fn Model.step(self, edit water: Water, rain_liters: Size, tick: Size) {
+pub fn Model.step(self, edit water: Water, edit turns: Turns, rain_liters: Size, tick: Size) {
   claim water.rained == old water.rained + rain_liters * square_count
   claim every place: Place {
     water.start.at(place)
@@ -121,7 +122,7 @@ pub fn Model.step(self, edit water: Water, rain_liters: Size, tick: Size) {
   }
 
   water.rain(rain_liters)
-  roofs.shed(edit water, @downspouts, @fixes)
+  roofs.shed(edit water, edit turns, @downspouts, @fixes)
   @sewer.flow(edit water, @layout, @fixes)
   sewer.take_in_backlogs(edit water)
   sewer.take_in_drains(edit water, @layout)

@@ -12,9 +12,9 @@ fn walled(cover: Cover) -> Layout {
 // Rains `liters_each` on every square in each of `wet_ticks`, and then waits.
 fn after_rain(plan: Layout, liters_each: Size, wet_ticks: Size, dry_ticks: Size) -> Water {
   model = Model.new(plan)
-  var water = model.dry_water()
+  var water = model.dry_water(), turns = Turns.new()
   for tick in 0..wet_ticks + dry_ticks {
-    model.step(edit water, if tick < wet_ticks { liters_each } else { 0 }, tick)
+    model.step(edit water, edit turns, if tick < wet_ticks { liters_each } else { 0 }, tick)
   }
 
   water
@@ -79,7 +79,7 @@ test "a roof sheds onto the lowest ground beside it, and no water runs onto it" 
   (roof, hollow) = (square_at(5, 5), square_at(4, 5))
   yard.plots[roof] = Plot { cover: :roof, height: 0 }
   yard.plots[hollow].height = 990
-  expect Model.new(yard).downspouts == [Downspout { roofs: [roof], onto: [hollow] }]
+  expect Model.new(yard).downspouts == [Downspout { roofs: [roof], stops: [:ground([hollow])] }]
   expect after_rain(yard, 500, 1, 100).liters.surface[roof] == 0
 }
 
@@ -187,8 +187,8 @@ test "a manhole fills a pit to the level of the lowest drain upstream, and no hi
   plan.plots[upper_drain].height = upper_height
   plan.plots[square_at(5, 4)].height = lower_height
   (model, wet) = with_fix(plan, upper_drain, :garden, 100, 1)
-  var water = wet
-  for tick in 0..400 { model.step(edit water, 0, tick) }
+  var water = wet, turns = Turns.new()
+  for tick in 0..400 { model.step(edit water, edit turns, 0, tick) }
 
   // The upper drain is deep under water, and the other is dry.
   expect ground.level(plan, water, manhole) == lower_height * 25
@@ -252,9 +252,9 @@ test "a manhole only spills what a relief pipe further up can't take" {
 
 test "a tank takes nothing from its pipe while a relief pipe further up has room" {
   (built, dry) = with_fix(relieved_upstream(2), manhole, :tank, 0, 0)
-  var water = dry
+  var water = dry, turns = Turns.new()
   for tick in 0..200 {
-    built.step(edit water, 60, tick)
+    built.step(edit water, edit turns, 60, tick)
     expect moved(water, :pipe(square_at(5, 5)), :store(manhole)) == 0
   }
 }
@@ -359,11 +359,11 @@ test "pipes that meet share the room in proportion to what they bring" {
   (junction, branch) = (square_at(5, 7), square_at(4, 7))
   plan.plots[branch].pipe = Pipe { size: 9 }
   model = Model.new(plan)
-  var water = model.dry_water()
+  var water = model.dry_water(), turns = Turns.new()
   water.rain(400)
   water.move(:surface(manhole), :pipe(manhole), 400)
   water.move(:surface(branch), :pipe(branch), 100)
-  model.step(edit water, 0, 0)
+  model.step(edit water, edit turns, 0, 0)
   expect moved(water, :pipe(manhole), :pipe(junction)) == 24
   expect moved(water, :pipe(branch), :pipe(junction)) == 6
 }
@@ -435,9 +435,9 @@ fn with_fix(
   liters_each: Size,
   ticks: Size,
 ) -> (Model, Water) {
-  var model = Model.new(plan), water = model.dry_water()
+  var model = Model.new(plan), water = model.dry_water(), turns = Turns.new()
   model.set_fix(edit water, square, fix)
-  for tick in 0..ticks { model.step(edit water, liters_each, tick) }
+  for tick in 0..ticks { model.step(edit water, edit turns, liters_each, tick) }
   (model, water)
 }
 
@@ -453,7 +453,8 @@ test "a barrel catches its roof's water until it's full" {
   expect early.liters.stores[roof] + early.liters.surface[roof] == 200
   (model, late) = with_fix(yard_with_roof(roof), roof, :barrel, 2, 300)
   expect late.liters.stores[roof] == 400
-  expect model.downspouts[0].onto.sum(square => moved(late, :surface(roof), :surface(square))) == 2
+  [:ground(beside)] = model.downspouts[0].stops else panic("it has just one stop")
+  expect beside.sum(square => moved(late, :surface(roof), :surface(square))) == 2
 }
 
 test "a garden beside a house takes its downspout, even uphill" {
@@ -481,8 +482,8 @@ test "a tank on a pipe takes what would have spilled, until it's full" {
 
 test "a tank empties into its pipe after the storm" {
   (model, full) = with_fix(street(1), manhole, :tank, 60, 200)
-  var water = full
-  for tick in 0..3 * ticks_per_hour { model.step(edit water, 0, tick) }
+  var water = full, turns = Turns.new()
+  for tick in 0..3 * ticks_per_hour { model.step(edit water, edit turns, 0, tick) }
   expect water.liters.stores[manhole] == 0
 }
 
@@ -511,21 +512,21 @@ test "a downspout goes back to the lowest ground when its garden is removed" {
   (built, wet) = with_fix(yard, bed, :garden, 2, 1)
   var model = built, water = wet
   model.set_fix(edit water, bed, none)
-  expect model.downspouts == [Downspout { roofs: [roof], onto: [hollow] }]
+  expect model.downspouts == [Downspout { roofs: [roof], stops: [:ground([hollow])] }]
 }
 
 const outfall = square_at(5, 14)
 
 test "a resized pipe carries its new rate from the very next tick" {
-  var model = Model.new(street(3)), water = in_a_downpour(street(3))
+  var model = Model.new(street(3)), water = in_a_downpour(street(3)), turns = Turns.new()
   model.resize_pipe(edit water, outfall, 1)
   for tick in 0..40 {
-    model.step(edit water, 60, tick)
+    model.step(edit water, edit turns, 60, tick)
     expect pipe_discharge(water) == 30
   }
 
   model.resize_pipe(edit water, outfall, 3)
-  model.step(edit water, 60, 0)
+  model.step(edit water, edit turns, 60, 0)
   expect pipe_discharge(water) == 75
 }
 
@@ -533,14 +534,14 @@ test "a backlog never comes up, even under a roof, and all goes down its pipe in
   narrowed = square_at(5, 9)
   var plan = street(3)
   plan.plots[narrowed].cover = each(:roof, :paving)
-  var model = Model.new(plan), water = in_a_downpour(plan)
+  var model = Model.new(plan), water = in_a_downpour(plan), turns = Turns.new()
   before = copy water.liters
   model.resize_pipe(edit water, narrowed, 1)
   expect water.liters.backlogs[narrowed] == 45 and water.liters.surface == before.surface
 
   var returned = 0
   for tick in 0..600 {
-    model.step(edit water, 0, tick)
+    model.step(edit water, edit turns, 0, tick)
     returned += moved(water, :backlog(narrowed), :pipe(narrowed))
     expect water.liters.backlogs[narrowed] == 0 or water.room_in_pipe(narrowed) == 0
   }
@@ -549,10 +550,10 @@ test "a backlog never comes up, even under a roof, and all goes down its pipe in
 }
 
 test "a backlog goes into its pipe before the drain's water does" {
-  var model = Model.new(street(3)), water = in_a_downpour(street(3))
+  var model = Model.new(street(3)), water = in_a_downpour(street(3)), turns = Turns.new()
   model.resize_pipe(edit water, upper_drain, 1)
   for (from_backlog, from_drain) in [(30, 0), (15, 15), (0, 30)] {
-    model.step(edit water, 60, 0)
+    model.step(edit water, edit turns, 60, 0)
     expect moved(water, :backlog(upper_drain), :pipe(upper_drain)) == from_backlog
     expect moved(water, :surface(upper_drain), :pipe(upper_drain)) == from_drain
   }
@@ -560,12 +561,12 @@ test "a backlog goes into its pipe before the drain's water does" {
 
 test "widening a relief pipe while it rains turns a line round, as if it had always been wide" {
   (narrow, wide) = (relieved_at_top(2, 7), relieved_at_top(9, 7))
-  var model = Model.new(narrow), water = in_a_downpour(narrow)
+  var model = Model.new(narrow), water = in_a_downpour(narrow), turns = Turns.new()
   for square, plot in wide.plots {
     if plot.pipe is some(pipe) { model.resize_pipe(edit water, square, pipe.size) }
   }
 
   expect model == Model.new(wide) and model.sewer.direction_at(manhole) == :north
-  for tick in 0..200 { model.step(edit water, 60, tick) }
+  for tick in 0..200 { model.step(edit water, edit turns, 60, tick) }
   expect pipe_discharge(water) == 30 and moved(water, :pipe(square_at(7, 14)), :creek) == 120
 }

@@ -2,15 +2,21 @@
 import ./fixes { Fixes }
 import ./grid { Square, square_count }
 import ./layout { Layout }
-import ./water { Turns, Water, liters_into }
+import ./pools { Place }
+import ./turns { StopId, Turns }
+import ./water { Water }
 
 // A roof sheds a tenth of its water in each tick.
 const shedding_ticks = 10
 
-// The water fills the groups of gardens and tanks in `by_way_of` in turn, and the rest goes `onto`
-// these squares. The squares of a group are equally low, and share it. A building that covers the
-// whole map has none, and sheds into the creek.
-pub data Downspout { roofs: List<Square>, by_way_of: List<List<Square>> = [], onto: List<Square> }
+// Somewhere that a building's water comes down. A stop's squares are equally low, and share it.
+pub type Stop =
+  | fixes(List<Square>)   // gardens and tanks, which take what they have room for
+  | ground(List<Square>)  // takes all that's left
+  | creek                 // for a building that covers the whole map
+
+// The water goes to each stop in turn.
+pub data Downspout { roofs: List<Square>, stops: List<Stop> }
 
 // The gardens and tanks beside the building from the lowest up, and then the lowest of them, or
 // else the lowest ground there.
@@ -19,9 +25,11 @@ fn downspout(layout: Layout, fixes: Fixes, roofs: [Square]) -> Downspout {
     .keys()
     .filter(next => not layout.is_roof(next))
 
-  by_way_of = lowest_first(layout, beside.filter(square => fixes.on[square] is not none))
-  onto = by_way_of.first() else lowest_first(layout, beside).first() else []
-  Downspout { roofs, by_way_of, onto }
+  with_fixes = lowest_first(layout, beside.filter(square => fixes.on[square] is not none))
+  lowest = with_fixes.first() else lowest_first(layout, beside).first()
+  var stops = with_fixes.map(squares => Stop.fixes(squares))
+  stops.push(if lowest is some(squares) { :ground(squares) } else { :creek })
+  Downspout { roofs, stops }
 }
 
 // Groups the squares by their height.
@@ -38,85 +46,80 @@ pub fn downspouts(layout: Layout, fixes: Fixes) -> List<Downspout> {
   layout.buildings().map(roofs => downspout(layout, fixes, roofs))
 }
 
-// A roof's barrel fills before any of its water reaches the downspout.
-pub fn shed(edit water: Water, spouts: [Downspout], fixes: Fixes) {
-  claim every square: Square {
-    liters_into(water.moves, :pipe(square)) == liters_into(old water.moves, :pipe(square))
-  }
+pub fn shed(edit water: Water, edit turns: Turns, spouts: [Downspout], fixes: Fixes) {
+  claim water.entered_no_pipe_since(old water)
 
-  rooms = room_for_each_building(water, spouts, fixes)
+  in_fixes = room_for_each_building(water, spouts, fixes)
   var shedding = List<Size>()
-  for spout in spouts {
+  for number, spout in spouts {
+    invariant water.entered_no_pipe_since(old water)
+
     shedding.clear()
-    for roof in spout.roofs {
-      liters = water.liters.surface[roof].ceil_div(shedding_ticks)
-      caught = min(liters, fixes.room_at(water, roof))
-      water.move(:surface(roof), :store(roof), caught)
-      shedding.push(liters - caught)
-    }
+    for roof in spout.roofs { shedding.push(past_barrel(edit water, fixes, roof)) }
+    for position, stop in spout.stops {
+      invariant water.entered_no_pipe_since(old water)
 
-    for at, group in spout.by_way_of {
-      spout.pour(edit water, edit shedding, at, group, square => rooms[square])
-    }
+      left = shedding.sum()
+      if left == 0 { break }
+      id = StopId { downspout: number, stop: position }
+      var rooms = stop.rooms(in_fixes, left)
+      turns.deal(id, edit shedding, edit rooms, portion => {
+        invariant water.entered_no_pipe_since(old water)
 
-    rest = shedding.sum()
-    spout.pour(edit water, edit shedding, spout.by_way_of.size, spout.onto, _ => rest)
-    if spout.onto.is_empty() {
-      for at, roof in spout.roofs { water.move(:surface(roof), :creek, shedding[at]) }
+        water.move(:surface(spout.roofs[portion.roof]), stop.place(portion.square), portion.liters)
+      })
     }
   }
+}
+
+// How much of what's `left` each of a stop's squares can take. The creek counts as one square.
+fn Stop.rooms(self, in_fixes: [Size; square_count], left: Size) -> List<Size> {
+  match self {
+    :fixes(squares) => squares.map(square => in_fixes[square])
+    :ground(squares) => List.filled(squares.size, left)
+    :creek => [left]
+  }
+}
+
+fn Stop.place(self, position: Size) -> Place {
+  match self {
+    :fixes(squares) | :ground(squares) => :surface(squares[position])
+    :creek => :creek
+  }
+}
+
+// A roof's barrel fills first. Returns the rest of this tick's water, which is still on the roof.
+fn past_barrel(edit water: Water, fixes: Fixes, roof: Square) -> Size {
+  claim water.entered_no_pipe_since(old water)
+
+  liters = water.liters.surface[roof].ceil_div(shedding_ticks)
+  caught = min(liters, fixes.room_at(water, roof))
+  water.move(:surface(roof), :store(roof), caught)
+  liters - caught
 }
 
 // The buildings beside a garden or a tank have equal parts of its room. The water that's already on
 // the square counts. A full garden soaks a little away in each tick, so otherwise it would always
 // have room, and would get the whole building's water.
 fn room_for_each_building(water: Water, spouts: [Downspout], fixes: Fixes) -> [Size; square_count] {
-  var buildings = [0; square_count], rooms: [Size; square_count] = [0; square_count]
-  for spout in spouts {
-    for group in spout.by_way_of {
-      for square in group {
-        buildings[square] += 1
-        rooms[square] =
-          max(fixes.room_at(water, square) - water.liters.surface[square], 0) / buildings[square]
-      }
-    }
+  var rooms: [Size; square_count] = [0; square_count]
+  for square, buildings in buildings_beside_fixes(spouts) {
+    if buildings == 0 { continue }
+    room = max(fixes.room_at(water, square) - water.liters.surface[square], 0)
+    rooms[square] = room / buildings
   }
 
   rooms
 }
 
-// Deals what each roof is still `shedding` round a group of squares, as far as they have room.
-fn Downspout.pour(
-  self,
-  edit water: Water,
-  edit shedding: [Size],
-  group_number: Size,
-  group: [Square],
-  room: fn(Square) -> Size,
-) {
-  if group.is_empty() or shedding.sum() == 0 { return }
-  key = (@roofs[0], group_number)
-  var turns = copy water.turns.get(key) else Turns {}
-  if turns.queue.size != group.size { turns.queue = List.filled_by(group.size, index => index) }
-  var rooms = group.map(room)
-  for count in 0..@roofs.size {
-    at = (turns.roof + count) % @roofs.size
-    while shedding[at] > 0 {
-      with_room = rooms.count(liters => liters > 0)
-      if with_room == 0 { break }
-      share = max(shedding[at] / with_room, 1)
-      for _ in 0..min(with_room, shedding[at]) {
-        place = turns.queue.find_where(index => rooms[index] > 0) else panic("one has room")
-        next = turns.queue.remove(place)
-        turns.queue.push(next)
-        poured = min(share, rooms[next])
-        water.move(:surface(@roofs[at]), :surface(group[next]), poured)
-        shedding[at] -= poured
-        rooms[next] -= poured
-      }
+fn buildings_beside_fixes(spouts: [Downspout]) -> [Size; square_count] {
+  var buildings: [Size; square_count] = [0; square_count]
+  for spout in spouts {
+    for stop in spout.stops {
+      :fixes(squares) = stop else continue
+      for square in squares { buildings[square] += 1 }
     }
   }
 
-  turns.roof += 1
-  if group.size > 1 { water.turns[key] = turns }
+  buildings
 }

@@ -16,7 +16,10 @@ test "a building's water fills the gardens and tanks beside it from the lowest u
   spots: [Spot; 6],
   tenth: Few,
 ) {
-  var plan = Layout.empty(), built = Fixes {}, water = Water.new([0; square_count])
+  var plan = Layout.empty()
+  var built = Fixes {}
+  var water = Water.new([0; square_count])
+  var turns = Turns.new()
   water.rain(16_000)
   for roof in house {
     plan.plots[roof].cover = :roof
@@ -34,7 +37,7 @@ test "a building's water fills the gardens and tanks beside it from the lowest u
     water.move(:surface(square), :soil, water.liters.surface[square] - spot.standing)
   }
 
-  shed(edit water, downspouts(plan, built), built)
+  shed(edit water, edit turns, downspouts(plan, built), built)
 
   // Each liter in turn goes to the lowest that has room, or else to the lowest of them. Of those
   // that tie, it goes to the one that has had least in the same way.
@@ -88,7 +91,7 @@ fn patch_square(index: Size, is_mirrored: Bool) -> Square {
 fn received(lots: [Lot; patch_squares], rain: [Drizzle; 4], is_mirrored: Bool) -> List<Int> {
   squares = List.filled_by(patch_squares, index => patch_square(index, is_mirrored))
   var plan = Layout { plots: [layout.Plot { height: 2 }; square_count] }, built = Fixes {}
-  var water = Water.new([0; square_count])
+  var water = Water.new([0; square_count]), turns = Turns.new()
   water.rain(15_000)
   for index, lot in lots {
     square = squares[index]
@@ -107,7 +110,7 @@ fn received(lots: [Lot; patch_squares], rain: [Drizzle; 4], is_mirrored: Bool) -
       if not plan.is_roof(square) { water.move_all(:surface(square), :soil) }
     }
 
-    shed(edit water, spouts, built)
+    shed(edit water, edit turns, spouts, built)
     for index, square in squares {
       if not plan.is_roof(square) { totals[index] += water.liters.surface[square] }
     }

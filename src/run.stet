@@ -5,9 +5,15 @@ import ./grid { Square, square_count }
 import ./layout { PipeSize, rated_liters_per_second }
 import ./model { Model }
 import ./pools { Place }
+import ./turns { Turns }
 import ./water { Water, liters_into, liters_out_of }
 
-pub type Run { pub readonly model: Model, pub readonly water: Water, pub readonly dye: Dye }
+pub type Run {
+  pub readonly model: Model,
+  pub readonly water: Water,
+  pub readonly turns: Turns,
+  pub readonly dye: Dye,
+}
   // No place has more dyed water than it has water.
   claim every place: Place { @dye.ml.at(place) <= 1000 * @water.liters.at(place) }
   // A pipe holds three seconds' flow for its size in the layout, and a square with none holds none.
@@ -23,13 +29,21 @@ spec fn dyed_rain(dyed: [Square], rain_liters: Int, place: Place) -> Int {
   if place is :surface(square) and dyed.has(square) { rain_liters } else { 0 }
 }
 
-pub fn Run.new(model: Model) -> Run { Run { model, water: model.dry_water(), dye: Dye.new() } }
+pub fn Run.new(model: Model) -> Run {
+  Run { model, water: model.dry_water(), turns: Turns.new(), dye: Dye.new() }
+}
 
 // A claim can't call `Model.step`, which edits the water, so it calls this.
-fn after_tick(model: Model, take before: Water, rain_liters: Size, tick: Size) -> Water {
-  var after = before
-  model.step(edit after, rain_liters, tick)
-  after
+fn after_tick(
+  model: Model,
+  take water: Water,
+  take turns: Turns,
+  rain_liters: Size,
+  tick: Size,
+) -> (Water, Turns) {
+  var water_after = water, turns_after = turns
+  model.step(edit water_after, edit turns_after, rain_liters, tick)
+  (water_after, turns_after)
 }
 
 pub fn Run.step(edit self, rain_liters: Size, tick: Size, dyed: [Square]) {
@@ -52,9 +66,9 @@ pub fn Run.step(edit self, rain_liters: Size, tick: Size, dyed: [Square]) {
   }
 
   // The water does what it would with no dye at all.
-  claim identical(@water, after_tick(@model, old @water, rain_liters, tick))
+  claim identical((@water, @turns), after_tick(@model, old @water, old @turns, rain_liters, tick))
 
-  @model.step(edit @water, rain_liters, tick)
+  @model.step(edit @water, edit @turns, rain_liters, tick)
   for at, roof in dyed {
     invariant every place: Place {
       @dye.ml.at(place)
@@ -145,5 +159,5 @@ pub fn dye_is_passive_in_a_resize(
 }
 
 pub spec fn flows_alike(a: Run, b: Run) -> Bool {
-  identical(a.model, b.model) and identical(a.water, b.water)
+  identical(a.model, b.model) and identical(a.water, b.water) and identical(a.turns, b.turns)
 }

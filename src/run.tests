@@ -19,7 +19,8 @@ test "dye from a roof across the neighborhood reaches the low corner" {
 test "the water is the same with dye as without" {
   plain = after_shower([])
   expect plain.dye.ml == pools.Pools {}
-  expect after_shower([uphill_roof]).water == plain.water
+  dyed = after_shower([uphill_roof])
+  expect dyed.water == plain.water and dyed.turns == plain.turns
 }
 
 test "if all of the rain is dyed, all of the water is" {

@@ -245,7 +245,7 @@ test "dye follows the water down a relief pipe, and doesn't change where that go
   var clear = Study.new(plan, Fixes {}, Preset.cloudburst.storm(), [])
   dyed.advance(25 * grid.ticks_per_minute)
   clear.advance(25 * grid.ticks_per_minute)
-  expect dyed.yours.water == clear.yours.water
+  expect dyed.yours.water == clear.yours.water and dyed.yours.turns == clear.yours.turns
   for square in [square_at(18, 10), square_at(21, 14)] {
     expect dyed.yours.dye_per_mille(:pipe(square)) > 200
   }
@@ -497,7 +497,7 @@ test "on any layout, dye changes no water, and fixes don't touch the untouched" 
     if action is :wait(1..=12) { expect_pipes_kept_pace(study.yours) }
   }
 
-  expect study.yours.water == undyed.yours.water
+  expect study.yours.water == undyed.yours.water and study.yours.turns == undyed.yours.turns
   expect study.untouched == unfixed.yours
 }
 

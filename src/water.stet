@@ -22,11 +22,6 @@ pub spec fn held_after(start: Pools, moves: [Move], place: Place) -> Int {
   start.at(place) + liters_into(moves, place) - liters_out_of(moves, place)
 }
 
-// Where a building carries on from as it deals its water round a group of squares. They queue by
-// their indexes, so that odd liters favor none of them. The roofs take turns to go first, so that
-// one's dye doesn't all go to the same square.
-pub data Turns { queue: List<Size> = [], roof: Size = 0 }
-
 pub type Water {
   pub readonly liters: Pools = Pools {},
   pub readonly rained: Size = 0,
@@ -37,8 +32,6 @@ pub type Water {
   // Where the water was before those moves. Only claims read it, but a ProofOnly field would take
   // `==` away from the tests.
   pub readonly start: Pools = Pools {},
-  // For each building, by its first roof, and each group of squares that share its water.
-  pub turns: Map<(Square, Size), Turns> = Map(),
 }
   // Rainfall equals water stored, soaked away and discharged, to the liter.
   claim @rained == @liters.total()
@@ -55,6 +48,12 @@ pub fn Water.new(pipe_volumes: [Size; square_count]) -> Water { Water { pipe_vol
 // No pipe has passed on more in this tick than it held when the tick began.
 pub spec fn Water.pipes_keep_pace(self) -> Bool {
   every square: Square { liters_out_of(@moves, :pipe(square)) <= @start.pipes[square] }
+}
+
+pub spec fn Water.entered_no_pipe_since(self, before: Water) -> Bool {
+  every square: Square {
+    liters_into(@moves, :pipe(square)) == liters_into(before.moves, :pipe(square))
+  }
 }
 
 pub spec fn Water.left_no_pipe_since(self, before: Water) -> Bool {
