@@ -9,7 +9,7 @@ import ./water { Water, liters_into, liters_out_of }
 
 const drain_liters_per_tick = drain_liters_per_second * grid.seconds_per_tick
 
-// One square's pipe, and the pipes of one level that run into it.
+// One square's pipe, and the pipes of one tier that run into it.
 data Junction { square: Square, feeders: List<Square> }
 
 // Where water can go at a junction, in the order that it tries them. A clear way has room all the
@@ -37,13 +37,13 @@ pub type Sewer {
   ways: List<List<Square>>,
   // For each square, the pipes whose shortest way runs into it.
   regular_feeders: List<List<Square>> = List.filled(square_count, []),
-  // How far each pipe is from the end of its line, by the longest of its ways.
-  levels: [Size?; square_count] = [none; square_count],
-  // The junctions, grouped by their feeders' level, lowest first.
-  tiers: List<List<Junction>> = [],
+  // A pipe's tier is how far it is from the end of its line, by the longest of its ways.
+  tier_of: [Size?; square_count] = [none; square_count],
+  // For each tier, the junctions that the tier after it runs into.
+  junctions_by_tier: List<List<Junction>> = [],
 }
   // So `flow` has finished emptying each pipe before it begins to fill it.
-  claim are_in_order(@tiers, @levels)
+  claim are_in_order(@junctions_by_tier, @tier_of)
   claim every outfall in @outfalls { outfall / 24 == 14 }
 
 pub spec fn may_leave_pipe(from: Square, to: Place) -> Bool {
@@ -54,16 +54,16 @@ pub spec fn may_leave_pipe(from: Square, to: Place) -> Bool {
   }
 }
 
-spec fn are_in_order(tiers: [List<Junction>], levels: [Size?; square_count]) -> Bool {
-  every level, tier in tiers {
-    every junction in tier { is_at(junction, level, levels) }
+spec fn are_in_order(junctions_by_tier: [List<Junction>], tier_of: [Size?; square_count]) -> Bool {
+  every tier, junctions in junctions_by_tier {
+    every junction in junctions { is_at(junction, tier, tier_of) }
   }
 }
 
-// A junction is at this level or below, and its feeders are all beside it and on the next level up.
-spec fn is_at(junction: Junction, level: Int, levels: [Size?; square_count]) -> Bool {
-  (levels[junction.square] is some(own) and own <= level) and every feeder in junction.feeders {
-    (levels[feeder] is some(further) and further == level + 1)
+// A junction is in this tier or an earlier one, and its feeders are all beside it and in the next.
+spec fn is_at(junction: Junction, tier: Int, tier_of: [Size?; square_count]) -> Bool {
+  (tier_of[junction.square] is some(own) and own <= tier) and every feeder in junction.feeders {
+    (tier_of[feeder] is some(further) and further == tier + 1)
       and ground.share_a_side(feeder, junction.square)
   }
 }
@@ -77,57 +77,58 @@ pub fn Sewer.new(layout: Layout) -> Sewer {
   sewer
 }
 
-// A pipe gets its level as soon as all of those that it runs into have theirs.
+// A pipe gets its tier as soon as all of those that it runs into have theirs.
 fn Sewer.find_tiers(edit self, pipes: [Square]) {
-  proved require @tiers.is_empty() and every level in @levels { level is none }
+  proved require @junctions_by_tier.is_empty() and every tier in @tier_of { tier is none }
 
   for square in pipes {
-    if @ways[square].is_empty() { @levels[square] = 0 }
+    if @ways[square].is_empty() { @tier_of[square] = 0 }
   }
 
   loop {
-    invariant every square: Square { (@levels[square] else 0) <= @tiers.size }
+    invariant every square: Square { (@tier_of[square] else 0) <= @junctions_by_tier.size }
 
     ready = pipes.filter(square => {
-      @levels[square] is none and @ways[square].all(to => @levels[to] is not none)
+      @tier_of[square] is none and @ways[square].all(to => @tier_of[to] is not none)
     })
 
     if ready.is_empty() { return }
-    tier = @junctions_fed_by(ready, pipes)
-    spec before = @levels
+    junctions = @junctions_fed_by(ready, pipes)
+    spec before = @tier_of
     for at, square in ready {
       invariant every each: Square {
-        @levels[each] == if ready[..at].has(each) { some(@tiers.size + 1) } else { before[each] }
+        @tier_of[each]
+          == if ready[..at].has(each) { some(@junctions_by_tier.size + 1) } else { before[each] }
       }
 
-      @levels[square] = @tiers.size + 1
+      @tier_of[square] = @junctions_by_tier.size + 1
     }
 
-    @tiers.push(tier)
+    @junctions_by_tier.push(junctions)
   }
 }
 
 fn Sewer.junctions_fed_by(self, ready: [Square], pipes: [Square]) -> List<Junction> {
   claim every junction in result {
-    @levels[junction.square] is not none and every feeder in junction.feeders {
+    @tier_of[junction.square] is not none and every feeder in junction.feeders {
       ready.has(feeder) and ground.share_a_side(feeder, junction.square)
     }
   }
 
-  var tier = List<Junction>()
+  var junctions = List<Junction>()
   for square in pipes {
-    if @levels[square] is none or not ready.any(from => @ways[from].has(square)) { continue }
+    if @tier_of[square] is none or not ready.any(from => @ways[from].has(square)) { continue }
     feeders = grid.neighbors(square).filter(from => ready.has(from) and @ways[from].has(square))
-    tier.push(Junction { square, feeders })
+    junctions.push(Junction { square, feeders })
   }
 
-  tier
+  junctions
 }
 
 fn Sewer.find_shortest_ways(edit self) {
   var distances = [0; square_count]
-  for tier in @tiers {
-    for junction in tier {
+  for junctions in @junctions_by_tier {
+    for junction in junctions {
       for from in junction.feeders {
         shortest = @ways[from].map(to => distances[to]).min() else panic("a feeder has a way")
         distances[from] = shortest + 1
@@ -146,18 +147,18 @@ fn Sewer.heads(self, layout: Layout, standing: [Size; square_count]) -> Heads {
   }
 
   spec at_drains = heads
-  for level, tier in reverse @tiers {
+  for tier, junctions in reverse @junctions_by_tier {
     invariant every square: Square { heads[square] <= at_drains[square] }
 
-    // A junction is below all of its feeders, so the tiers that are done stay that way.
-    invariant every done in @tiers[level..] { never_rise(heads, done) }
+    // A junction's tier is before its feeders', so the tiers that are done stay that way.
+    invariant every done in @junctions_by_tier[tier..] { never_rise(heads, done) }
 
     spec before = heads
-    for at, junction in tier {
-      invariant never_rise(heads, tier[..at])
+    for at, junction in junctions {
+      invariant never_rise(heads, junctions[..at])
       invariant every square: Square {
         heads[square] <= before[square]
-          and ((@levels[square] else 0) <= level or heads[square] == before[square])
+          and ((@tier_of[square] else 0) <= tier or heads[square] == before[square])
       }
 
       for feeder in junction.feeders {
@@ -172,7 +173,7 @@ fn Sewer.heads(self, layout: Layout, standing: [Size; square_count]) -> Heads {
 
 // Since heads never rise from one pipe to the next, they don't over any number of steps.
 proof fn heads_fall(sewer: Sewer, heads: Heads, steps: Int) {
-  require every tier in sewer.tiers { never_rise(heads, tier) }
+  require every junctions in sewer.junctions_by_tier { never_rise(heads, junctions) }
   claim every from: Square, to: Square {
     if sewer.leads(from, to, steps) { heads[to] <= heads[from] }
   }
@@ -194,8 +195,8 @@ spec fn Sewer.are_low_enough(
   }
 }
 
-spec fn never_rise(heads: Heads, tier: [Junction]) -> Bool {
-  every junction in tier {
+spec fn never_rise(heads: Heads, junctions: [Junction]) -> Bool {
+  every junction in junctions {
     every feeder in junction.feeders { heads[junction.square] <= heads[feeder] }
   }
 }
@@ -214,15 +215,15 @@ pub fn Sewer.direction_at(self, square: Square) -> Direction? {
   })
 }
 
-// A sewer's `levels` never change, so water that only goes to lower ones can't go round in a
+// A sewer's tiers never change, so water that only goes to earlier ones can't go round in a
 // circle. Resizing a pipe makes a new sewer.
 pub spec fn Sewer.runs_down(self, from: Square, to: Square) -> Bool {
-  @levels[from] is some(upper) and @levels[to] is some(lower) and lower < upper
+  @tier_of[from] is some(upper) and @tier_of[to] is some(lower) and lower < upper
 }
 
 spec fn Sewer.feeds(self, from: Square, to: Square) -> Bool {
-  any tier in @tiers {
-    any junction in tier { junction.square == to and junction.feeders.has(from) }
+  any junctions in @junctions_by_tier {
+    any junction in junctions { junction.square == to and junction.feeders.has(from) }
   }
 }
 
@@ -249,10 +250,10 @@ pub spec fn Sewer.may_spill(
   }
 }
 
-// Nothing has come into the pipes at this level or above.
-spec fn Sewer.is_unfed_from(self, level: Int, water: Water) -> Bool {
+// Nothing has come into the pipes of this tier or a later one.
+spec fn Sewer.is_unfed_from(self, tier: Int, water: Water) -> Bool {
   every square: Square {
-    if @levels[square] is some(own) and own >= level {
+    if @tier_of[square] is some(own) and own >= tier {
       liters_into(water.moves, :pipe(square)) == 0
     }
   }
@@ -272,26 +273,26 @@ pub fn Sewer.flow(self, edit water: Water, layout: Layout, fixes: Fixes) {
   }
 
   heads = @heads(layout, water.liters.surface)
-  for level, tier in @tiers {
-    invariant water.pipes_keep_pace() and @is_unfed_from(level, water)
+  for tier, junctions in @junctions_by_tier {
+    invariant water.pipes_keep_pace() and @is_unfed_from(tier, water)
     invariant @are_low_enough(heads, layout, water.liters.surface)
 
-    onward = @room_onward(water, limits, tier)
+    onward = @room_onward(water, limits, junctions)
 
     // Nothing spills until each of a pipe's ways has taken what it can.
     for outlet in Outlet.all {
-      invariant water.pipes_keep_pace() and @is_unfed_from(level + 1, water)
+      invariant water.pipes_keep_pace() and @is_unfed_from(tier + 1, water)
       invariant @are_low_enough(heads, layout, water.liters.surface)
 
-      @pass_on(edit water, layout, fixes, limits, heads, tier, outlet)
+      @pass_on(edit water, layout, fixes, limits, heads, junctions, outlet)
     }
 
     for (square, liters) in onward { limits[square] = fill_limit(water, layout, square, liters) }
   }
 }
 
-// Moves all that it can from a tier's feeders into one kind of outlet. If one side of a fork fills
-// up, the next round offers the rest to the others.
+// Moves all that it can from these junctions' feeders into one kind of outlet. If one side of a
+// fork fills up, the next round offers the rest to the others.
 fn Sewer.pass_on(
   self,
   edit water: Water,
@@ -299,29 +300,29 @@ fn Sewer.pass_on(
   fixes: Fixes,
   limits: Limits,
   heads: Heads,
-  tier: [Junction],
+  junctions: [Junction],
   outlet: Outlet,
 ) {
-  proved require every junction in tier {
+  proved require every junction in junctions {
     every feeder in junction.feeders { ground.share_a_side(feeder, junction.square) }
   }
 
   proved require @are_low_enough(heads, layout, water.liters.surface)
-  claim flowed_only_at(tier, old water, water)
+  claim flowed_only_at(junctions, old water, water)
   claim streets_only_rose(old water, water)
 
   loop {
-    invariant flowed_only_at(tier, old water, water) and streets_only_rose(old water, water)
+    invariant flowed_only_at(junctions, old water, water) and streets_only_rose(old water, water)
 
     shares = @fair_shares(
       water,
-      tier,
+      junctions,
       outlet,
       link => @room_for(water, layout, fixes, limits, heads, link, outlet),
     )
     if shares.is_empty() { return }
     for share in shares {
-      invariant flowed_only_at(tier, old water, water) and streets_only_rose(old water, water)
+      invariant flowed_only_at(junctions, old water, water) and streets_only_rose(old water, water)
 
       liters = min(share.liters, @room_for(water, layout, fixes, limits, heads, share.link, outlet))
       if liters > 0 {
@@ -334,12 +335,12 @@ fn Sewer.pass_on(
 }
 
 // Of all the pipes, water came only into these junctions', and went only out of their feeders.
-spec fn flowed_only_at(tier: [Junction], before: Water, after: Water) -> Bool {
+spec fn flowed_only_at(junctions: [Junction], before: Water, after: Water) -> Bool {
   every square: Square {
     (liters_into(after.moves, :pipe(square)) == liters_into(before.moves, :pipe(square))
-        or any junction in tier { junction.square == square })
+        or any junction in junctions { junction.square == square })
       and (liters_out_of(after.moves, :pipe(square)) == liters_out_of(before.moves, :pipe(square))
-        or any junction in tier { junction.feeders.has(square) })
+        or any junction in junctions { junction.feeders.has(square) })
   }
 }
 
@@ -381,11 +382,11 @@ fn Sewer.room_for(
 }
 
 // How much more a link could carry all the way to the creek. Room is left for the other pipes whose
-// shortest way it joins. Those on lower levels have already had their turn.
+// shortest way it joins. Those in earlier tiers have already had their turn.
 fn Sewer.clear_room(self, water: Water, limits: Limits, link: Link) -> Size {
   var room = limits[link.to] - water.liters.pipes[link.to]
   for other in @regular_feeders[link.to] {
-    if other != link.from and (@levels[other] else 0) >= (@levels[link.from] else 0) {
+    if other != link.from and (@tier_of[other] else 0) >= (@tier_of[link.from] else 0) {
       room -= water.liters.pipes[other]
     }
   }
@@ -393,10 +394,16 @@ fn Sewer.clear_room(self, water: Water, limits: Limits, link: Link) -> Size {
   max(room, 0)
 }
 
-// What each of a tier's feeders can get to the creek in this tick, before any of it has gone.
-fn Sewer.room_onward(self, water: Water, limits: Limits, tier: [Junction]) -> List<(Square, Size)> {
+// What each of these junctions' feeders can get to the creek in this tick, before any of it has
+// gone.
+fn Sewer.room_onward(
+  self,
+  water: Water,
+  limits: Limits,
+  junctions: [Junction],
+) -> List<(Square, Size)> {
   var onward = List<(Square, Size)>()
-  for junction in tier {
+  for junction in junctions {
     for from in junction.feeders {
       onward.push((from, @ways[from].sum(to => @clear_room(water, limits, Link { from, to }))))
     }
@@ -424,18 +431,18 @@ fn fill_limit(water: Water, layout: Layout, square: Square, onward: Size) -> Siz
 fn Sewer.fair_shares(
   self,
   water: Water,
-  tier: [Junction],
+  junctions: [Junction],
   outlet: Outlet,
   room: fn(Link) -> Size,
 ) -> List<Share> {
   claim every share in result {
-    any junction in tier {
+    any junction in junctions {
       junction.square == share.link.to and junction.feeders.has(share.link.from)
     }
   }
 
   var shares = List<Share>()
-  for junction in tier {
+  for junction in junctions {
     to = junction.square
     offered = junction.feeders.sum(from => @offer(water, Link { from, to }, outlet, room))
     if offered == 0 { continue }

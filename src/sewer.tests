@@ -62,7 +62,7 @@ test "pipes that are laid the other way round do the same with their water" (pat
 
 test "no water waits or spills while a pipe that it runs into has room" (patch: Patch) {
   (sewer, water) = after_flow(patch, false)
-  for junction in sewer.tiers.join([]) {
+  for junction in sewer.junctions_by_tier.join([]) {
     if water.room_in_pipe(junction.square) == 0 { continue }
     for feeder in junction.feeders {
       passed_on = water.moves.filter(move => move.from == :pipe(feeder) and move.to is :pipe(_))
