@@ -7,12 +7,21 @@ import ./live_map
 import ./model { Model }
 import ./palette
 import ./panel
+import ./sewer { Link, Sewer }
 
 table arrow(direction: Direction) -> Char {
   :north => '↑'
   :east  => '→'
   :south => '↓'
   :west  => '←'
+}
+
+// The way that this square's pipe runs first, or one of them if it forks. It's none at a dead end.
+pub fn direction_at(sewer: Sewer, square: Square) -> Direction? {
+  if sewer.outfalls.has(square) { return :south }
+  Direction.all.first_where(side => {
+    grid.neighbor(square, side) is some(to) and sewer.is_shortest(Link { from: square, to })
+  })
 }
 
 pub fn draw_pipes(model: Model) -> Frame {
@@ -30,7 +39,7 @@ pub fn draw_pipes(model: Model) -> Frame {
       continue
     }
 
-    direction = model.sewer.direction_at(square)
+    direction = direction_at(model.sewer, square)
     mark = match pipe.opening {
       :drain => '#'
       :manhole => '○'
@@ -77,7 +86,7 @@ pub fn draw_heights(plan: Layout) -> Frame {
 
 fn pipe_text(model: Model, square: Square, plot: Plot) -> Text {
   pipe = plot.pipe else return "No pipe"
-  way = if model.sewer.direction_at(square) is some(direction) {
+  way = if direction_at(model.sewer, square) is some(direction) {
     "runs {direction.name}"
   } else {
     "dead end"
@@ -92,7 +101,7 @@ pub fn draw_panel(model: Model, cursor: Square) -> Frame {
   frame.put(0, 0, "Here: {panel.describe(plot)}", Style { bold: true })
   frame.put(0, 1, "Ground {panel.centimeters(plot.height)} above creek", Style {})
   frame.put(0, 2, pipe_text(model, cursor, plot), Style {})
-  if plot.pipe is not none and not model.sewer.is_fed_by_drain(model.layout, cursor) {
+  if plot.pipe is not none and not model.sewer.is_fed_by_drain[cursor] {
     frame.put(0, 3, "No drain feeds this pipe", Style { color: palette.warning.color() })
   }
 

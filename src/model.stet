@@ -3,6 +3,7 @@ import ./fixes { Fix, Fixes, rated_liters }
 import ./grid { Square, square_count }
 import ./ground
 import ./layout { Layout, PipeSize, rated_liters_per_second }
+import ./manholes
 import ./pools { Place }
 import ./roofs { Downspout }
 import ./sewer { Sewer }
@@ -89,7 +90,7 @@ pub fn Model.step(self, edit water: Water, edit turns: Turns, rain_liters: Size,
   // No manhole lifts water above the level of a drain upstream.
   claim before Water.move(now, from, to, liters) {
     if from is :pipe(_) and to is :surface(square) {
-      @sewer.may_spill(@layout, now, square, liters)
+      manholes.may_spill(@sewer, @layout, now, square, liters)
     }
   }
 

@@ -1,5 +1,6 @@
 import ./grid { square_at, ticks_per_hour }
 import ./layout { Cover, Pipe, PipeSize, Plot }
+import ./layout_screen { direction_at }
 import ./pools { Place }
 
 // A level yard, with the row by the creek raised as a wall.
@@ -167,7 +168,7 @@ test "a pipe that's cut off from the creek backs up too" {
   plan.plots[lower_drain].pipe = none
   water = in_a_downpour(plan)
   expect pipe_discharge(water) == 0 and spilled(water, manhole) == 75
-  expect Model.new(plan).sewer.direction_at(square_at(5, 9)) is none
+  expect direction_at(Model.new(plan).sewer, square_at(5, 9)) is none
 }
 
 test "water doesn't come up through a manhole that's higher than every drain" {
@@ -232,7 +233,7 @@ test "a relief pipe that's a longer way to the creek takes just what the shortes
   water = in_a_downpour(plan)
   expect pipe_discharge(water) == by_shortest and spilled(water, manhole) == 0
   expect moved(water, :pipe(square_at(7, 14)), :creek) == by_relief
-  expect Model.new(plan).sewer.direction_at(square_at(6, 5)) == :east
+  expect direction_at(Model.new(plan).sewer, square_at(6, 5)) == :east
 }
 
 // A relief pipe of this size leaves the street's own three squares above the manhole.
@@ -289,15 +290,15 @@ fn relieved_at_top(size: PipeSize, column: Int) -> Layout {
 test "a line with a drain on it turns round to relieve a main, if its own water fits" {
   water = in_a_downpour(relieved_at_top(9, 7))
   expect pipe_discharge(water) == 30 and moved(water, :pipe(square_at(7, 14)), :creek) == 120
-  expect Model.new(relieved_at_top(9, 7)).sewer.direction_at(manhole) == :north
-  expect Model.new(relieved_at_top(2, 7)).sewer.direction_at(manhole) == :south
+  expect direction_at(Model.new(relieved_at_top(9, 7)).sewer, manhole) == :north
+  expect direction_at(Model.new(relieved_at_top(2, 7)).sewer, manhole) == :south
 }
 
 test "a line also turns round into a relief pipe that a branch with a drain joins further down" {
   var plan = relieved_at_top(9, 7)
   plan.plots[square_at(8, 8)].pipe = Pipe { size: 9 }
   plan.plots[square_at(9, 8)].pipe = Pipe { size: 9, opening: :drain }
-  expect Model.new(plan).sewer.direction_at(manhole) == :north
+  expect direction_at(Model.new(plan).sewer, manhole) == :north
 }
 
 test "a line keeps its shortest way if the main below has relief of its own, or needs none" {
@@ -305,7 +306,7 @@ test "a line keeps its shortest way if the main below has relief of its own, or 
   for row in 11..grid.rows { roomy.plots[square_at(5, row)].pipe = Pipe { size: 3 } }
   for plan in [relieved_at_top(9, 6), roomy] {
     sewer = Model.new(plan).sewer
-    for row in 2..grid.rows { expect sewer.direction_at(square_at(5, row)) == :south }
+    for row in 2..grid.rows { expect direction_at(sewer, square_at(5, row)) == :south }
   }
 }
 
@@ -347,11 +348,11 @@ test "a pipe between two mains runs toward the one with more room, even if that'
 test "pipes run to the creek whatever the ground does, or else to their lowest square" {
   var plan = street(3)
   plan.plots[square_at(5, 4)].height = 0
-  expect Model.new(plan).sewer.direction_at(manhole) == :south
+  expect direction_at(Model.new(plan).sewer, manhole) == :south
   plan.plots[lower_drain].pipe = none
   sewer = Model.new(plan).sewer
-  expect sewer.direction_at(manhole) == :north and sewer.direction_at(upper_drain) == :south
-  expect sewer.direction_at(square_at(5, 4)) is none
+  expect direction_at(sewer, manhole) == :north and direction_at(sewer, upper_drain) == :south
+  expect direction_at(sewer, square_at(5, 4)) is none
 }
 
 test "pipes that meet share the room in proportion to what they bring" {
@@ -566,7 +567,7 @@ test "widening a relief pipe while it rains turns a line round, as if it had alw
     if plot.pipe is some(pipe) { model.resize_pipe(edit water, square, pipe.size) }
   }
 
-  expect model == Model.new(wide) and model.sewer.direction_at(manhole) == :north
+  expect model == Model.new(wide) and direction_at(model.sewer, manhole) == :north
   for tick in 0..200 { model.step(edit water, edit turns, 60, tick) }
   expect pipe_discharge(water) == 30 and moved(water, :pipe(square_at(7, 14)), :creek) == 120
 }

@@ -1,8 +1,9 @@
 // The pipes: what they carry, and where they back up.
 import ./fixes { Fixes }
-import ./grid { Direction, Square, square_count }
+import ./grid { Square, square_count }
 import ./ground
 import ./layout { Layout, drain_liters_per_second }
+import ./manholes { Heads, are_low_enough }
 import ./pools { Place }
 import ./routes { Routes }
 import ./water { Water, liters_into, liters_out_of }
@@ -10,7 +11,7 @@ import ./water { Water, liters_into, liters_out_of }
 const drain_liters_per_tick = drain_liters_per_second * grid.seconds_per_tick
 
 // One square's pipe, and the pipes of one tier that run into it.
-data Junction { square: Square, feeders: List<Square> }
+pub data Junction { square: Square, feeders: List<Square> }
 
 // Where water can go at a junction, in the order that it tries them. A clear way has room all the
 // way to the creek, and not just on the next square. Only a pipe that has a choice looks that far.
@@ -19,28 +20,23 @@ type Outlet = shortest_clear_way | clear_way | pipe | tank | manhole
 // How far each pipe can be filled from upstream in this tick, without more backing up further on.
 type Limits = [Size; square_count]
 
-// For each pipe, the lowest level of any drain at or upstream of it, which is that drain's ground
-// and the water standing on it. A manhole spills no higher.
-type Heads = [Int; square_count]
-
-// For a pipe that no drain's water can reach.
-const no_head = Int.max_value()
-
 // From a feeder to a junction that it runs into.
-data Link { from: Square, to: Square }
+pub data Link { from: Square, to: Square }
 
 data Share { link: Link, liters: Size }
 
 pub type Sewer {
-  outfalls: List<Square>,
+  pub readonly outfalls: List<Square>,
   // For each square, the pipes that its own runs into.
   ways: List<List<Square>>,
   // For each square, the pipes whose shortest way runs into it.
   regular_feeders: List<List<Square>> = List.filled(square_count, []),
   // A pipe's tier is how far it is from the end of its line, by the longest of its ways.
-  tier_of: [Size?; square_count] = [none; square_count],
+  pub readonly tier_of: [Size?; square_count] = [none; square_count],
   // For each tier, the junctions that the tier after it runs into.
-  junctions_by_tier: List<List<Junction>> = [],
+  pub readonly junctions_by_tier: List<List<Junction>> = [],
+  // Whether any drain's water can get to each pipe, even as overflow.
+  pub readonly is_fed_by_drain: [Bool; square_count] = [false; square_count],
 }
   // So `flow` has finished emptying each pipe before it begins to fill it.
   claim are_in_order(@junctions_by_tier, @tier_of)
@@ -74,6 +70,7 @@ pub fn Sewer.new(layout: Layout) -> Sewer {
   var sewer = Sewer { outfalls, ways: routes.ways }
   sewer.find_tiers(routes.pipes)
   sewer.find_shortest_ways()
+  sewer.find_fed_pipes(layout)
   sewer
 }
 
@@ -138,82 +135,18 @@ fn Sewer.find_shortest_ways(edit self) {
   }
 }
 
-fn Sewer.heads(self, layout: Layout, standing: [Size; square_count]) -> Heads {
-  claim @are_low_enough(result, layout, standing)
-
-  var heads: Heads = [no_head; square_count]
-  for square, plot in layout.plots {
-    if plot.has(:drain) { heads[square] = plot.ground_level() + standing[square] }
-  }
-
-  spec at_drains = heads
-  for tier, junctions in reverse @junctions_by_tier {
-    invariant every square: Square { heads[square] <= at_drains[square] }
-
-    // A junction's tier is before its feeders', so the tiers that are done stay that way.
-    invariant every done in @junctions_by_tier[tier..] { never_rise(heads, done) }
-
-    spec before = heads
-    for at, junction in junctions {
-      invariant never_rise(heads, junctions[..at])
-      invariant every square: Square {
-        heads[square] <= before[square]
-          and ((@tier_of[square] else 0) <= tier or heads[square] == before[square])
-      }
-
-      for feeder in junction.feeders {
-        heads[junction.square] = min(heads[junction.square], heads[feeder])
+fn Sewer.find_fed_pipes(edit self, layout: Layout) {
+  for square, plot in layout.plots { @is_fed_by_drain[square] = plot.has(:drain) }
+  for _, junctions in reverse @junctions_by_tier {
+    for junction in junctions {
+      if junction.feeders.any(from => @is_fed_by_drain[from]) {
+        @is_fed_by_drain[junction.square] = true
       }
     }
   }
-
-  proof heads_fall(self, heads, square_count)
-  heads
 }
 
-// Since heads never rise from one pipe to the next, they don't over any number of steps.
-proof fn heads_fall(sewer: Sewer, heads: Heads, steps: Int) {
-  require every junctions in sewer.junctions_by_tier { never_rise(heads, junctions) }
-  claim every from: Square, to: Square {
-    if sewer.leads(from, to, steps) { heads[to] <= heads[from] }
-  }
-
-  if steps > 0 { heads_fall(sewer, heads, steps - 1) }
-}
-
-// No pipe's head is above the water on a drain upstream of it.
-spec fn Sewer.are_low_enough(
-  self,
-  heads: Heads,
-  layout: Layout,
-  standing: [Size; square_count],
-) -> Bool {
-  every drain: Square, square: Square {
-    if layout.plots[drain].pipe?.opening == :drain and @leads(drain, square, square_count) {
-      heads[square] <= 25 * layout.plots[drain].height + standing[drain]
-    }
-  }
-}
-
-spec fn never_rise(heads: Heads, junctions: [Junction]) -> Bool {
-  every junction in junctions {
-    every feeder in junction.feeders { heads[junction.square] <= heads[feeder] }
-  }
-}
-
-pub fn Sewer.is_fed_by_drain(self, layout: Layout, square: Square) -> Bool {
-  @heads(layout, [0; square_count])[square] != no_head
-}
-
-fn Sewer.is_shortest(self, link: Link) -> Bool { @regular_feeders[link.to].has(link.from) }
-
-// The way that this square's pipe runs first, or one of them if it forks. It's none at a dead end.
-pub fn Sewer.direction_at(self, square: Square) -> Direction? {
-  if @outfalls.has(square) { return :south }
-  Direction.all.first_where(side => {
-    grid.neighbor(square, side) is some(to) and @is_shortest(Link { from: square, to })
-  })
-}
+pub fn Sewer.is_shortest(self, link: Link) -> Bool { @regular_feeders[link.to].has(link.from) }
 
 // A sewer's tiers never change, so water that only goes to earlier ones can't go round in a
 // circle. Resizing a pipe makes a new sewer.
@@ -228,26 +161,9 @@ spec fn Sewer.feeds(self, from: Square, to: Square) -> Bool {
 }
 
 // Water can get from one pipe to the other by any of their ways, in at most so many steps.
-spec fn Sewer.leads(self, from: Square, to: Square, steps: Int) -> Bool {
+pub spec fn Sewer.leads(self, from: Square, to: Square, steps: Int) -> Bool {
   if steps <= 0 { return from == to }
   from == to or any last: Square { @feeds(last, to) and @leads(from, last, steps - 1) }
-}
-
-// This much more on the manhole's square leaves it no higher than the water on any drain upstream.
-// It shares no helper with the code, so that it can check them.
-pub spec fn Sewer.may_spill(
-  self,
-  layout: Layout,
-  water: Water,
-  manhole: Square,
-  liters: Int,
-) -> Bool {
-  every drain: Square {
-    if layout.plots[drain].pipe?.opening == :drain and @leads(drain, manhole, square_count) {
-      25 * layout.plots[manhole].height + water.liters.surface[manhole] + liters
-        <= 25 * layout.plots[drain].height + water.liters.surface[drain]
-    }
-  }
 }
 
 // Nothing has come into the pipes of this tier or a later one.
@@ -272,17 +188,17 @@ pub fn Sewer.flow(self, edit water: Water, layout: Layout, fixes: Fixes) {
     limits[outfall] = fill_limit(water, layout, outfall, water.pipe_volumes[outfall])
   }
 
-  heads = @heads(layout, water.liters.surface)
+  heads = manholes.heads_in(self, layout, water.liters.surface)
   for tier, junctions in @junctions_by_tier {
     invariant water.pipes_keep_pace() and @is_unfed_from(tier, water)
-    invariant @are_low_enough(heads, layout, water.liters.surface)
+    invariant are_low_enough(self, heads, layout, water.liters.surface)
 
     onward = @room_onward(water, limits, junctions)
 
     // Nothing spills until each of a pipe's ways has taken what it can.
     for outlet in Outlet.all {
       invariant water.pipes_keep_pace() and @is_unfed_from(tier + 1, water)
-      invariant @are_low_enough(heads, layout, water.liters.surface)
+      invariant are_low_enough(self, heads, layout, water.liters.surface)
 
       @pass_on(edit water, layout, fixes, limits, heads, junctions, outlet)
     }
@@ -307,7 +223,7 @@ fn Sewer.pass_on(
     every feeder in junction.feeders { ground.share_a_side(feeder, junction.square) }
   }
 
-  proved require @are_low_enough(heads, layout, water.liters.surface)
+  proved require are_low_enough(self, heads, layout, water.liters.surface)
   claim flowed_only_at(junctions, old water, water)
   claim streets_only_rose(old water, water)
 
@@ -375,7 +291,7 @@ fn Sewer.room_for(
     :shortest_clear_way | :clear_way => @clear_room(water, limits, link)
     :pipe => water.room_in_pipe(link.to)
     :tank if fixes.on[link.to] == :tank => fixes.room_at(water, link.to)
-    :manhole if layout.plots[link.to].has(:manhole) and heads[link.from] != no_head =>
+    :manhole if layout.plots[link.to].has(:manhole) and @is_fed_by_drain[link.from] =>
       max(heads[link.to] - ground.level(layout, water, link.to), 0)
     :tank | :manhole => 0
   }
