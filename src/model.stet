@@ -1,5 +1,6 @@
 // One tick of the water's travels. Nothing here knows about dye.
 import ./fixes { Fix, Fixes, rated_liters }
+import ./flow
 import ./grid { Square, square_count }
 import ./ground
 import ./layout { Layout, PipeSize, rated_liters_per_second }
@@ -102,7 +103,7 @@ pub fn Model.step(self, edit water: Water, edit turns: Turns, rain_liters: Size,
   // So that a full pipe can't be rid of its water, that only goes to the square beside it, or into
   // the creek from the south edge.
   claim before Water.move(_, from, to, _) {
-    if from is :pipe(square) { sewer.may_leave_pipe(square, to) }
+    if from is :pipe(square) { flow.may_leave_pipe(square, to) }
   }
 
   // A backlog never grows in a tick, and only goes into its own pipe.
@@ -124,9 +125,9 @@ pub fn Model.step(self, edit water: Water, edit turns: Turns, rain_liters: Size,
 
   water.rain(rain_liters)
   roofs.shed(edit water, edit turns, @downspouts, @fixes)
-  @sewer.flow(edit water, @layout, @fixes)
-  sewer.take_in_backlogs(edit water)
-  sewer.take_in_drains(edit water, @layout)
+  flow.run_pipes(edit water, @sewer, @layout, @fixes)
+  flow.take_in_backlogs(edit water)
+  flow.take_in_drains(edit water, @layout)
   @fixes.work(edit water, tick)
   ground.soak_lawns(edit water, @layout, tick)
   ground.run_downhill(edit water, @layout)

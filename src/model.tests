@@ -206,8 +206,8 @@ test "a drain's level counts the water on it, so a manhole can spill on level gr
   // Only the pipes run, until the manhole stops.
   while water.liters.surface[manhole] == 0 or spilled(water, manhole) > 0 {
     water.rain(0)
-    model.sewer.flow(edit water, plan, Fixes {})
-    sewer.take_in_drains(edit water, plan)
+    flow.run_pipes(edit water, model.sewer, plan, Fixes {})
+    flow.take_in_drains(edit water, plan)
     expect water.liters.surface[upper_drain] > 0
   }
 

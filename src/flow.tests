@@ -42,7 +42,7 @@ fn after_flow(patch: Patch, is_mirrored: Bool) -> (Sewer, Water) {
 
   water.rain(0)
   sewer = Sewer.new(plan)
-  sewer.flow(edit water, plan, tanks)
+  run_pipes(edit water, sewer, plan, tanks)
   (sewer, water)
 }
 
@@ -82,7 +82,7 @@ fn after_downpour(plan: Layout, ticks: Size, dry: [Square] = []) -> Water {
       if plot.has(:manhole) or dry.has(square) { water.move_all(:surface(square), :soil) }
     }
 
-    sewer.flow(edit water, plan, Fixes {})
+    run_pipes(edit water, sewer, plan, Fixes {})
     take_in_drains(edit water, plan)
   }
 
