@@ -50,7 +50,7 @@ pub fn shed(edit water: Water, edit turns: Turns, spouts: [Downspout], fixes: Fi
   claim water.entered_no_pipe_since(old water)
 
   in_fixes = room_for_each_building(water, spouts, fixes)
-  var shedding = List<Size>()
+  var shedding = List<Size>(), rooms = List<Size>()
   for number, spout in spouts {
     invariant water.entered_no_pipe_since(old water)
 
@@ -62,7 +62,7 @@ pub fn shed(edit water: Water, edit turns: Turns, spouts: [Downspout], fixes: Fi
       left = shedding.sum()
       if left == 0 { break }
       id = StopId { downspout: number, stop: position }
-      var rooms = stop.rooms(in_fixes, left)
+      stop.measure(edit rooms, in_fixes, left)
       turns.deal(id, edit shedding, edit rooms, portion => {
         invariant water.entered_no_pipe_since(old water)
 
@@ -72,12 +72,14 @@ pub fn shed(edit water: Water, edit turns: Turns, spouts: [Downspout], fixes: Fi
   }
 }
 
-// How much of what's `left` each of a stop's squares can take. The creek counts as one square.
-fn Stop.rooms(self, in_fixes: [Size; square_count], left: Size) -> List<Size> {
+// Lists how much of what's `left` each of a stop's squares can take. The creek counts as one
+// square.
+fn Stop.measure(self, edit rooms: List<Size>, in_fixes: [Size; square_count], left: Size) {
+  rooms.clear()
   match self {
-    :fixes(squares) => squares.map(square => in_fixes[square])
-    :ground(squares) => List.filled(squares.size, left)
-    :creek => [left]
+    :fixes(squares) => for square in squares { rooms.push(in_fixes[square]) }
+    :ground(squares) => rooms.grow_to(squares.size, left)
+    :creek => rooms.push(left)
   }
 }
 
