@@ -1,30 +1,25 @@
-import ./grid { columns, rows, square_at }
+import ./grid { square_at }
 import ./layout { Opening, Pipe, PipeSize, Plot }
 import ./model { Model }
+import ./plans { Patch, add_drains, add_manholes, block, lay, mirror }
 import ./pools { Place }
 
 // The pipes are drawn on a small patch by the creek, so that they often fork and meet.
-const patch_columns = 5
-const patch_rows = 4
-const patch_squares = patch_columns * patch_rows
+const patch = Patch { columns: 5, rows: 4 }
+const patch_squares = 5 * 4
 
 type Percent = Int where 0 <= it <= 100
 type Steps = Int where 0 <= it <= 3
 
 data Spot { pipe: Pipe?, filled: Percent, steps_up: Steps, tank_room: u8? }
-type Patch = [Spot; patch_squares]
-
-fn patch_square(index: Size, is_mirrored: Bool) -> Square {
-  column = index % patch_columns
-  row = rows - patch_rows + index / patch_columns
-  square_at(if is_mirrored { columns - 1 - column } else { column }, row)
-}
+type Spots = [Spot; patch_squares]
 
 // Lays the patch out, fills its pipes and tanks, and lets the pipes flow for one tick.
-fn after_flow(patch: Patch, is_mirrored: Bool) -> (Sewer, Water) {
+fn after_flow(spots: Spots, is_mirrored: Bool) -> (Sewer, Water) {
+  squares = Patch { ..patch, is_mirrored }.squares()
   var plan = Layout.empty(), tanks = Fixes {}
-  for index, spot in patch {
-    square = patch_square(index, is_mirrored)
+  for index, spot in spots {
+    square = squares[index]
 
     // No two heights are the same, since a dead end has to choose between equally low squares.
     plan.plots[square] = Plot { height: patch_squares * spot.steps_up + index, pipe: spot.pipe }
@@ -33,8 +28,8 @@ fn after_flow(patch: Patch, is_mirrored: Bool) -> (Sewer, Water) {
 
   var water = Model.new(plan).dry_water()
   water.rain(16_000)
-  for index, spot in patch {
-    square = patch_square(index, is_mirrored)
+  for index, spot in spots {
+    square = squares[index]
     water.move(:surface(square), :pipe(square), water.pipe_volumes[square] * spot.filled / 100)
     if spot.tank_room is some(room) { water.move(:surface(square), :store(square), 15_000 - room) }
     water.move_all(:surface(square), :soil)
@@ -48,20 +43,20 @@ fn after_flow(patch: Patch, is_mirrored: Bool) -> (Sewer, Water) {
 
 fn places_on(square: Square) -> [Place; 3] { [:pipe(square), :store(square), :surface(square)] }
 
-test "pipes that are laid the other way round do the same with their water" (patch: Patch) {
-  (_, water) = after_flow(patch, false)
-  (_, mirrored) = after_flow(patch, true)
-  for index in 0..patch_squares {
-    opposites = places_on(patch_square(index, true))
-    for at, place in places_on(patch_square(index, false)) {
+test "pipes that are laid the other way round do the same with their water" (spots: Spots) {
+  (_, water) = after_flow(spots, false)
+  (_, mirrored) = after_flow(spots, true)
+  for square in patch.squares() {
+    opposites = places_on(mirror(square))
+    for at, place in places_on(square) {
       // An odd liter has to go to one side, and that can happen on each square along the way.
       expect (water.liters.at(place) - mirrored.liters.at(opposites[at])).abs() <= patch_squares
     }
   }
 }
 
-test "no water waits or spills while a pipe that it runs into has room" (patch: Patch) {
-  (sewer, water) = after_flow(patch, false)
+test "no water waits or spills while a pipe that it runs into has room" (spots: Spots) {
+  (sewer, water) = after_flow(spots, false)
   for junction in sewer.junctions_by_tier.join([]) {
     if water.room_in_pipe(junction.square) == 0 { continue }
     for feeder in junction.feeders {
@@ -99,15 +94,11 @@ type Column = Int where 0 <= it < 7
 // Five drains feed a wide pipe from west to east, and these legs run from that to the creek.
 fn comb(legs: [LegSize?; 7], entry: Column, gap: Int) -> Layout {
   var plan = Layout.empty()
-  for row in 5..10 {
-    plan.plots[square_at(gap * entry, row)].pipe = Pipe { size: 7, opening: :drain }
-  }
-
-  for column in 0..=gap * 6 { plan.plots[square_at(column, 10)].pipe = Pipe { size: 7 } }
+  lay(edit plan, 7, [(gap * entry, 5), (gap * entry, 9)])
+  add_drains(edit plan, block((gap * entry, 5), (gap * entry, 9)))
+  lay(edit plan, 7, [(0, 10), (gap * 6, 10)])
   for at, leg in legs {
-    for row in 11..rows {
-      plan.plots[square_at(gap * at, row)].pipe = leg.map(size => Pipe { size })
-    }
+    if leg is some(size) { lay(edit plan, size, [(gap * at, 11), (gap * at, 14)]) }
   }
 
   plan
@@ -133,8 +124,8 @@ test "manholes only spill what no pipe to the creek has room for" (
   // Each leg is wide as far as its manhole, so it takes more than it can pass on.
   for at, leg in legs {
     if leg is none { continue }
-    plan.plots[square_at(2 * at, 11)].pipe = Pipe { size: 7 }
-    plan.plots[square_at(2 * at, 12)].pipe = Pipe { size: 7, opening: :manhole }
+    lay(edit plan, 7, [(2 * at, 11), (2 * at, 12)])
+    add_manholes(edit plan, [square_at(2 * at, 12)])
   }
 
   water = after_downpour(plan, 200)
@@ -153,13 +144,9 @@ data Relief { size: PipeSize, bends: [Offset; 5], rejoins: Bool, is_to_west: Boo
 
 fn Main.laid_out(self) -> Layout {
   var plan = Layout.empty()
-  for row in 4..rows {
-    plan.plots[square_at(10, row)].pipe = Pipe {
-      size: if @narrow_from <= row <= @narrow_from + @more_narrow { @narrow_size } else { 7 },
-      opening: if row <= 4 + @more_drains { :drain } else { :sealed },
-    }
-  }
-
+  lay(edit plan, 7, [(10, 4), (10, 14)])
+  lay(edit plan, @narrow_size, [(10, @narrow_from), (10, min(@narrow_from + @more_narrow, 14))])
+  add_drains(edit plan, block((10, 4), (10, 4 + @more_drains)))
   plan
 }
 
@@ -189,9 +176,6 @@ test "dry drains take nothing from what a relief pipe carries, wherever on it th
   squares = relief.squares()
   for square in squares { plan.plots[square].pipe = Pipe { size: relief.size } }
   without_drains = piped_to_creek(after_downpour(plan, 100))
-  for choice in drains {
-    plan.plots[squares[choice % squares.size]].pipe = Pipe { size: relief.size, opening: :drain }
-  }
-
+  add_drains(edit plan, drains.map(choice => squares[choice % squares.size]))
   expect piped_to_creek(after_downpour(plan, 100, dry: squares)) >= without_drains
 }

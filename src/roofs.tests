@@ -1,5 +1,6 @@
 import ./fixes { Fix }
 import ./grid { square_at, square_count }
+import ./plans { Patch }
 
 // A building of two squares, and the ground beside it.
 const house = [square_at(5, 5), square_at(6, 5)]
@@ -71,25 +72,17 @@ test "a building's water fills the gardens and tanks beside it from the lowest u
 }
 
 // Buildings and the ground between them are drawn on a patch, which has higher ground all round.
-const patch_columns = 5
-const patch_squares = 3 * patch_columns
+const patch = Patch { columns: 5, rows: 3, left: 5, top: 5 }
+const patch_squares = 5 * 3
 
 type Use = roof | ground | tank | nearly_full_tank
 data Lot { use: Use, is_raised: Bool }
 type Drizzle = Int where 0 <= it <= 7
 
-fn patch_square(index: Size, is_mirrored: Bool) -> Square {
-  column = index % patch_columns
-  square_at(
-    5 + if is_mirrored { patch_columns - 1 - column } else { column },
-    5 + index / patch_columns,
-  )
-}
-
 // The liters that come down on each lot while this rain repeats. A nearly full tank has room for 2
 // more in each tick, like a full garden.
 fn received(lots: [Lot; patch_squares], rain: [Drizzle; 4], is_mirrored: Bool) -> List<Int> {
-  squares = List.filled_by(patch_squares, index => patch_square(index, is_mirrored))
+  squares = Patch { ..patch, is_mirrored }.squares()
   var plan = Layout { plots: [layout.Plot { height: 2 }; square_count] }, built = Fixes {}
   var water = Water.new([0; square_count]), turns = Turns.new()
   water.rain(15_000)

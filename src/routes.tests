@@ -1,22 +1,16 @@
-import ./grid { columns, rows, square_at }
 import ./layout { Pipe }
+import ./plans { Patch, mirror, mirrored }
 
 // The pipes are drawn on a patch by the creek. Most squares have one, so that there are many loops.
-const patch_columns = 6
-const patch_rows = 6
+const patch = Patch { columns: 6, rows: 6 }
 
 type Spot = bare | sealed(layout.PipeSize) | narrow | wide | drain(layout.PipeSize)
-type Patch = [Spot; patch_columns * patch_rows]
+type Spots = [Spot; 6 * 6]
 
-fn mirror(square: Square) -> Square {
-  square_at(columns - 1 - grid.column_of(square), grid.row_of(square))
-}
-
-fn laid_out(patch: Patch) -> Layout {
+fn laid_out(spots: Spots) -> Layout {
   var plan = Layout.empty()
-  for index, spot in patch {
-    square = square_at(index % patch_columns, rows - patch_rows + index / patch_columns)
-    plan.plots[square].pipe = match spot {
+  for index, square in patch.squares() {
+    plan.plots[square].pipe = match spots[index] {
       :bare => none
       :sealed(size) => Pipe { size }
       :narrow => Pipe { size: 1 }
@@ -51,20 +45,18 @@ fn steps_to_creek(plan: Layout, onward: fn(Square) -> List<Square>) -> List<Int?
   steps
 }
 
-test "a layout's mirror image has the mirror image of its routes" (patch: Patch) {
-  plan = laid_out(patch)
-  var mirrored = copy plan
-  for square, plot in plan.plots { mirrored.plots[mirror(square)] = plot }
-  (routes, opposite) = (Routes.new(plan), Routes.new(mirrored))
+test "a layout's mirror image has the mirror image of its routes" (spots: Spots) {
+  plan = laid_out(spots)
+  (routes, opposite) = (Routes.new(plan), Routes.new(mirrored(plan)))
   for square in routes.pipes {
     expect routes.ways[square].map(mirror).sorted() == opposite.ways[mirror(square)].sorted()
   }
 }
 
 test "no way goes round in a circle, or ends short of the creek if the pipes reach it" (
-  patch: Patch,
+  spots: Spots,
 ) {
-  plan = laid_out(patch)
+  plan = laid_out(spots)
   routes = Routes.new(plan)
   shortest = steps_to_creek(plan, square => grid.neighbors(square))
 
@@ -81,18 +73,18 @@ test "no way goes round in a circle, or ends short of the creek if the pipes rea
   expect reached.is_empty()
 }
 
-test "a lone drain's water has a way that's as short as any" (patch: Patch, index: u8) {
-  var plan = laid_out(patch)
+test "a lone drain's water has a way that's as short as any" (spots: Spots, index: u8) {
+  var plan = laid_out(spots)
   for edit plot in plan.plots { plot.pipe = plot.pipe.map(pipe => Pipe { size: pipe.size }) }
-  drain = square_at(index % patch_columns, rows - patch_rows + index / patch_columns % patch_rows)
+  drain = patch.squares()[Int(index) % spots.size]
   plan.plots[drain].pipe = Pipe { size: 9, opening: :drain }
   routes = Routes.new(plan)
   expect steps_to_creek(plan, square => routes.ways[square])[drain]
     == steps_to_creek(plan, square => grid.neighbors(square))[drain]
 }
 
-test "every drain keeps a shortest way while nothing can be overloaded" (patch: Patch) {
-  var plan = laid_out(patch), drains = List<Square>()
+test "every drain keeps a shortest way while nothing can be overloaded" (spots: Spots) {
+  var plan = laid_out(spots), drains = List<Square>()
   for square, edit plot in plan.plots {
     if plot.pipe is none { continue }
 

@@ -1,5 +1,6 @@
 import ./grid { square_at }
 import ./layout { Opening, Pipe, PipeSize }
+import ./plans { add_drains, block, lay, mirror, mirrored }
 import ./routes
 import ./sample { low_corner }
 import ./scenes
@@ -77,27 +78,6 @@ test "a full garden that's soaking its water away doesn't keep the rest from a t
   expect onto[0] <= 3 and onto.sum() == 40
 }
 
-// Lays pipe of this size from each column and row to the next, and keeps any drains and manholes.
-fn lay(edit plan: Layout, size: PipeSize, bends: [(Int, Int)]) {
-  for at, (column, row) in bends {
-    (last_column, last_row) = bends[max(at - 1, 0)]
-    for x in min(column, last_column)..=max(column, last_column) {
-      for y in min(row, last_row)..=max(row, last_row) {
-        edit plot = plan.plots[square_at(x, y)]
-        plot.pipe = Pipe { size, opening: plot.pipe?.opening else :sealed }
-      }
-    }
-  }
-}
-
-// A square that has no pipe gets one of size 2, as it does on the layout screen.
-fn add_drains(edit plan: Layout, places: [(Int, Int)]) {
-  for (column, row) in places {
-    edit plot = plan.plots[square_at(column, row)]
-    plot.pipe = Pipe { size: plot.pipe?.size else 2, opening: :drain }
-  }
-}
-
 // The corner's own pipe is as large as can be, and a relief pipe goes round by the east.
 fn with_detour(size: PipeSize) -> Layout {
   var plan = sample.neighborhood()
@@ -134,10 +114,7 @@ test "a drain on a relief pipe doesn't stop it from relieving the corner" {
   size = each(4, 9)
   var drained = with_detour(size)
   (first, last) = each((18, 18), (19, 19), (20, 20), (18, 20))
-  for column in first..=last {
-    drained.plots[square_at(column, 10)].pipe = Pipe { size, opening: :drain }
-  }
-
+  add_drains(edit drained, block((first, 10), (last, 10)))
   expect corner_peak_mm(drained) <= corner_peak_mm(with_detour(size)) + 2
 }
 
@@ -146,9 +123,7 @@ test "drains anywhere on a relief pipe beside the old one don't stop it" {
   var plan = sample.neighborhood()
   lay(edit plan, 2, [(18, 10), (18, 14)])
   for row in 10..=14 {
-    if each(false, true) {
-      plan.plots[square_at(18, row)].pipe = Pipe { size: 2, opening: :drain }
-    }
+    if each(false, true) { add_drains(edit plan, [square_at(18, row)]) }
   }
 
   expect corner_peak_mm(plan) <= 273 + 10
@@ -159,10 +134,7 @@ test "nor do two drains at the foot of a larger one" {
   lay(edit plan, 9, [(17, 10)])
   lay(edit plan, 4, [(18, 10), (18, 14)])
   without_drains = corner_peak_mm(plan)
-  for row in [13, 14] {
-    plan.plots[square_at(18, row)].pipe = Pipe { size: 4, opening: :drain }
-  }
-
+  add_drains(edit plan, block((18, 13), (18, 14)))
   expect without_drains == 237 and corner_peak_mm(plan) <= without_drains + 10
 }
 
@@ -173,7 +145,7 @@ test "nor does a drain on one leg of a relief pipe that forks" {
   lay(edit plan, 2, [(18, 11), (21, 11), (21, 14)])
   lay(edit plan, 4, [(18, 10), (18, 11)])
   without_drains = corner_peak_mm(plan)
-  plan.plots[square_at(each(18, 21), 13)].pipe = Pipe { size: 2, opening: :drain }
+  add_drains(edit plan, [square_at(each(18, 21), 13)])
   expect corner_peak_mm(plan) <= without_drains + 2
 }
 
@@ -185,7 +157,7 @@ fn corner_mm_and_discharge(plan: Layout) -> (Int, Int) {
 test "a drain on a side branch undoes most of a relief pipe" {
   var plan = with_detour(9)
   expect corner_peak_mm(plan) == 151
-  add_drains(edit plan, [(19, 9)])
+  add_drains(edit plan, [square_at(19, 9)])
   expect corner_mm_and_discharge(plan) == (285, 181_837)
 }
 
@@ -200,7 +172,7 @@ test "a narrow relief pipe that's joined to the top of its main floods alike wit
   var plan = sample.neighborhood()
   lay(edit plan, 9, [(8, 1), (12, 1), (12, 14)])
   lay(edit plan, 1, [(18, 1), (18, 14)])
-  if each(false, true) { add_drains(edit plan, [(18, 10)]) }
+  if each(false, true) { add_drains(edit plan, [square_at(18, 10)]) }
   record = after_cloudburst(plan).your_floods
   expect record.peaks[low_corner].depth_mm() == 104 and record.area_m2() == 100
 }
@@ -209,14 +181,14 @@ test "a relief pipe that takes its drains' water to the creek in two places coun
   var plan = sample.neighborhood()
   lay(edit plan, 4, [(18, 9), (18, 14)])
   lay(edit plan, 6, [(18, 8), (20, 8), (20, 14)])
-  add_drains(edit plan, [(18, 10), (20, 14)])
+  add_drains(edit plan, [square_at(18, 10), square_at(20, 14)])
   expect corner_mm_and_discharge(plan) == (166, 182_492)
 }
 
 test "a pipe with a drain isn't taken for a relief pipe if the main has relief already" {
   var plan = sample.neighborhood()
   lay(edit plan, 2, [(18, 10), (21, 10), (21, 14)])
-  add_drains(edit plan, [(21, 11)])
+  add_drains(edit plan, [square_at(21, 11)])
   lay(edit plan, 9, [(18, 4), (22, 4), (22, 14)])
   expect corner_mm_and_discharge(plan) == (219, 182_475)
 }
@@ -226,17 +198,11 @@ test "a layout with relief pipes and its mirror image flood alike" {
   lay(edit plan, 3, [(18, 5), (22, 5), (22, 14)])
   lay(edit plan, 1, [(12, 11), (12, 14)])
   lay(edit plan, 4, [(8, 3), (10, 3)])
-  var mirrored = copy plan
-  for square, plot in plan.plots { mirrored.plots[mirror(square)] = plot }
-  (peaks, opposites) =
-    (after_cloudburst(plan).your_floods.peaks, after_cloudburst(mirrored).your_floods.peaks)
+  peaks = after_cloudburst(plan).your_floods.peaks
+  opposites = after_cloudburst(mirrored(plan)).your_floods.peaks
   for square, peak in peaks {
     expect (peak.depth_mm() - opposites[mirror(square)].depth_mm()).abs() <= 2
   }
-}
-
-fn mirror(square: Square) -> Square {
-  square_at(grid.columns - 1 - grid.column_of(square), grid.row_of(square))
 }
 
 test "dye follows the water down a relief pipe, and doesn't change where that goes" {
@@ -288,16 +254,6 @@ fn after_storm(plan: Layout, design: Storm, tanks: [Square] = []) -> Study {
   study
 }
 
-// From one corner to the other, a row at a time.
-fn block(first: (Int, Int), last: (Int, Int)) -> List<Square> {
-  var squares = List<Square>()
-  for row in first.1..=last.1 {
-    for column in first.0..=last.0 { squares.push(square_at(column, row)) }
-  }
-
-  squares
-}
-
 // A building, and a sunken street that runs down from it to a dip on its last square.
 fn build_street(edit plan: Layout, building: [Square], street: [Square]) {
   for roof in building { plan.plots[roof].cover = :roof }
@@ -332,7 +288,7 @@ test "a drain keeps a street's water out of the dip below it, in any row" {
   shift = each(-1, 0, 1)
   var plan = street_running_south(shift)
   lay(edit plan, 9, [(10, 10 + shift), (10, 14)])
-  plan.plots[square_at(10, 10 + shift)].pipe = Pipe { size: 9, opening: :drain }
+  add_drains(edit plan, [square_at(10, 10 + shift)])
 
   // That's the dip's own rain.
   expect after_storm(plan, light_hour).your_floods.peaks[square_at(10, 11 + shift)].depth_mm() == 15
