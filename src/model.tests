@@ -1,6 +1,7 @@
 import ./grid { square_at, ticks_per_hour }
 import ./layout { Cover, Pipe, PipeSize, Plot }
 import ./layout_screen { direction_at }
+import ./plans { add_drains, add_manholes, block, lay }
 import ./pools { Place }
 
 // A level yard, with the row by the creek raised as a wall.
@@ -101,12 +102,10 @@ const lower_drain = square_at(5, 10)
 fn street(lower_size: PipeSize) -> Layout {
   var slope = Layout.empty()
   for edit plot in slope.plots { plot.cover = :paving }
-  for row in 2..grid.rows {
-    slope.plots[square_at(5, row)].pipe = Pipe { size: if row <= 6 { 9 } else { lower_size } }
-  }
-
-  slope.plots[upper_drain].pipe = Pipe { size: 9, opening: :drain }
-  slope.plots[manhole].pipe = Pipe { size: 9, opening: :manhole }
+  lay(edit slope, 9, [(5, 2), (5, 6)])
+  lay(edit slope, lower_size, [(5, 7), (5, 14)])
+  add_drains(edit slope, [upper_drain])
+  add_manholes(edit slope, [manhole])
   slope
 }
 
@@ -132,10 +131,8 @@ test "a pipe that's large enough carries all that its drain takes" {
 test "each size of pipe carries its liters a second, when it's given more" {
   size = each(1..10)
   var plan = street(size)
-  for row in 0..=12 {
-    plan.plots[square_at(5, row)].pipe = Pipe { size: 9, opening: :drain }
-  }
-
+  lay(edit plan, 9, [(5, 0), (5, 12)])
+  add_drains(edit plan, block((5, 0), (5, 12)))
   liters_per_second = [10, 20, 30, 40, 60, 80, 120, 160, 240][size - 1]
   expect pipe_discharge(after_rain(plan, 100, 40, 0)) == 3 * liters_per_second
 }
@@ -155,11 +152,10 @@ test "with no manhole, it stays upstream and the drain takes less" {
 
 test "a drain further down takes water if its pipe has room, and not if it's full" {
   var plan = street(1)
-  plan.plots[lower_drain].pipe = Pipe { size: 1, opening: :drain }
+  add_drains(edit plan, [lower_drain])
   expect moved(in_a_downpour(plan), :surface(lower_drain), :pipe(lower_drain)) == 0
 
-  for row in 10..grid.rows { plan.plots[square_at(5, row)].pipe = Pipe { size: 9 } }
-  plan.plots[lower_drain].pipe = Pipe { size: 9, opening: :drain }
+  lay(edit plan, 9, [(5, 10), (5, 14)])
   expect pipe_discharge(in_a_downpour(plan)) == 105
 }
 
@@ -181,7 +177,7 @@ test "a manhole fills a pit to the level of the lowest drain upstream, and no hi
   var plan = street(1)
   for edit plot in plan.plots { plot.cover = :roof }
   for row in [2, 4, 6] { plan.plots[square_at(5, row)].cover = :paving }
-  plan.plots[square_at(5, 4)].pipe = Pipe { size: 9, opening: :drain }
+  add_drains(edit plan, [square_at(5, 4)])
 
   // The roofs all shed by the garden on the upper drain, so only the manhole feeds its pit.
   (upper_height, lower_height) = each((900, 800), (800, 900))
@@ -217,9 +213,8 @@ test "a drain's level counts the water on it, so a manhole can spill on level gr
 
 test "a low drain on one branch stops a manhole from spilling the other's water too" {
   var plan = street(1)
-  for column in 1..5 { plan.plots[square_at(column, 6)].pipe = Pipe { size: 9 } }
-  low_drain = square_at(1, 6)
-  plan.plots[low_drain].pipe = Pipe { size: 9, opening: :drain }
+  lay(edit plan, 9, [(1, 6), (4, 6)])
+  add_drains(edit plan, [square_at(1, 6)])
   expect spilled(in_a_downpour(plan), manhole) > 0
   plan.plots[manhole].height += 150
   expect spilled(in_a_downpour(plan), manhole) == 0
@@ -228,8 +223,7 @@ test "a low drain on one branch stops a manhole from spilling the other's water 
 test "a relief pipe that's a longer way to the creek takes just what the shortest can't" {
   (size, by_shortest, by_relief) = each((1, 30, 45), (2, 60, 15), (3, 75, 0))
   var plan = street(size)
-  plan.plots[square_at(6, 5)].pipe = Pipe { size: 9 }
-  for row in 5..grid.rows { plan.plots[square_at(7, row)].pipe = Pipe { size: 9 } }
+  lay(edit plan, 9, [(6, 5), (7, 5), (7, 14)])
   water = in_a_downpour(plan)
   expect pipe_discharge(water) == by_shortest and spilled(water, manhole) == 0
   expect moved(water, :pipe(square_at(7, 14)), :creek) == by_relief
@@ -239,8 +233,7 @@ test "a relief pipe that's a longer way to the creek takes just what the shortes
 // A relief pipe of this size leaves the street's own three squares above the manhole.
 fn relieved_upstream(size: PipeSize) -> Layout {
   var plan = street(1)
-  plan.plots[square_at(6, 3)].pipe = Pipe { size }
-  for row in 3..grid.rows { plan.plots[square_at(7, row)].pipe = Pipe { size } }
+  lay(edit plan, size, [(6, 3), (7, 3), (7, 14)])
   plan
 }
 
@@ -262,7 +255,7 @@ test "a tank takes nothing from its pipe while a relief pipe further up has room
 
 test "water that has a relief pipe leaves room for a drain further down that has none" {
   var plan = relieved_upstream(9)
-  plan.plots[lower_drain].pipe = Pipe { size: 1, opening: :drain }
+  add_drains(edit plan, [lower_drain])
   water = in_a_downpour(plan)
   expect moved(water, :surface(lower_drain), :pipe(lower_drain)) == 30
   expect moved(water, :pipe(square_at(7, 14)), :creek) == 75 and spilled(water, manhole) == 0
@@ -270,9 +263,8 @@ test "water that has a relief pipe leaves room for a drain further down that has
 
 test "a relief pipe can rejoin its main below the narrow place" {
   var plan = street(9)
-  plan.plots[square_at(5, 7)].pipe = Pipe { size: 1 }
-  for row in [5, 9] { plan.plots[square_at(6, row)].pipe = Pipe { size: 2 } }
-  for row in 5..=9 { plan.plots[square_at(7, row)].pipe = Pipe { size: 2 } }
+  lay(edit plan, 1, [(5, 7)])
+  lay(edit plan, 2, [(6, 5), (7, 5), (7, 9), (6, 9)])
   water = in_a_downpour(plan)
   expect pipe_discharge(water) == 75 and spilled(water, manhole) == 0
 }
@@ -280,10 +272,9 @@ test "a relief pipe can rejoin its main below the narrow place" {
 // The lower drain alone is too much for the street's pipe. A relief pipe leaves from the upper one.
 fn relieved_at_top(size: PipeSize, column: Int) -> Layout {
   var plan = street(9)
-  for row in 11..grid.rows { plan.plots[square_at(5, row)].pipe = Pipe { size: 1 } }
-  plan.plots[lower_drain].pipe = Pipe { size: 9, opening: :drain }
-  plan.plots[square_at(6, 2)].pipe = Pipe { size }
-  for row in 2..grid.rows { plan.plots[square_at(column, row)].pipe = Pipe { size } }
+  lay(edit plan, 1, [(5, 11), (5, 14)])
+  add_drains(edit plan, [lower_drain])
+  lay(edit plan, size, [(6, 2), (column, 2), (column, 14)])
   plan
 }
 
@@ -296,14 +287,14 @@ test "a line with a drain on it turns round to relieve a main, if its own water 
 
 test "a line also turns round into a relief pipe that a branch with a drain joins further down" {
   var plan = relieved_at_top(9, 7)
-  plan.plots[square_at(8, 8)].pipe = Pipe { size: 9 }
-  plan.plots[square_at(9, 8)].pipe = Pipe { size: 9, opening: :drain }
+  lay(edit plan, 9, [(8, 8), (9, 8)])
+  add_drains(edit plan, [square_at(9, 8)])
   expect direction_at(Model.new(plan).sewer, manhole) == :north
 }
 
 test "a line keeps its shortest way if the main below has relief of its own, or needs none" {
   var roomy = relieved_at_top(9, 7)
-  for row in 11..grid.rows { roomy.plots[square_at(5, row)].pipe = Pipe { size: 3 } }
+  lay(edit roomy, 3, [(5, 11), (5, 14)])
   for plan in [relieved_at_top(9, 6), roomy] {
     sewer = Model.new(plan).sewer
     for row in 2..grid.rows { expect direction_at(sewer, square_at(5, row)) == :south }
@@ -314,10 +305,8 @@ test "a spur gets nothing from a full main, even if it ends in a ring" {
   var plan = street(1)
   plan.plots[manhole].pipe = Pipe { size: 9 }
   spur = [(6, 5), (7, 5), (8, 5), (8, 4), (7, 4)].first_items(each(1, 5))
-  for (column, row) in spur {
-    plan.plots[square_at(column, row)].pipe = Pipe { size: 4, opening: :manhole }
-  }
-
+  lay(edit plan, 4, spur)
+  add_manholes(edit plan, spur.map(((column, row)) => square_at(column, row)))
   water = in_a_downpour(plan)
   expect water.room_in_pipe(square_at(5, 5)) == 0
   for (column, row) in spur {
@@ -330,17 +319,10 @@ test "a pipe between two mains runs toward the one with more room, even if that'
   (own_size, other_size, expected) = each((1, 9, (30, 120)), (9, 1, (120, 30)))
   var plan = street(own_size)
   plan.plots[manhole].pipe = Pipe { size: 9 }
-  for row in 2..grid.rows {
-    plan.plots[square_at(9, row)].pipe = Pipe {
-      size: if row <= 6 { 9 } else { other_size },
-      opening: if row == 2 { :drain } else { :sealed },
-    }
-  }
-
-  for (column, row) in [(6, 6), (7, 6), (7, 5), (8, 5)] {
-    plan.plots[square_at(column, row)].pipe = Pipe { size: 9 }
-  }
-
+  lay(edit plan, 9, [(9, 2), (9, 6)])
+  lay(edit plan, other_size, [(9, 7), (9, 14)])
+  add_drains(edit plan, [square_at(9, 2)])
+  lay(edit plan, 9, [(6, 6), (7, 6), (7, 5), (8, 5)])
   water = in_a_downpour(plan)
   expect (pipe_discharge(water), moved(water, :pipe(square_at(9, 14)), :creek)) == expected
 }
@@ -358,7 +340,7 @@ test "pipes run to the creek whatever the ground does, or else to their lowest s
 test "pipes that meet share the room in proportion to what they bring" {
   var plan = street(1)
   (junction, branch) = (square_at(5, 7), square_at(4, 7))
-  plan.plots[branch].pipe = Pipe { size: 9 }
+  lay(edit plan, 9, [(4, 7)])
   model = Model.new(plan)
   var water = model.dry_water(), turns = Turns.new()
   water.rain(400)
@@ -372,9 +354,8 @@ test "pipes that meet share the room in proportion to what they bring" {
 test "two pipes that meet at a full one both back up" {
   var plan = street(1)
   branch = square_at(4, 6)
-  plan.plots[branch].pipe = Pipe { size: 9 }
-  for row in 3..=6 { plan.plots[square_at(3, row)].pipe = Pipe { size: 9 } }
-  plan.plots[square_at(3, 2)].pipe = Pipe { size: 9, opening: :drain }
+  lay(edit plan, 9, [(3, 2), (3, 6), (4, 6)])
+  add_drains(edit plan, [square_at(3, 2)])
   water = in_a_downpour(plan)
   expect moved(water, :pipe(branch), :surface(manhole)) == 60 and spilled(water, manhole) == 120
 }
@@ -382,12 +363,9 @@ test "two pipes that meet at a full one both back up" {
 test "a fork fills both of its pipes before anything spills" {
   var plan = street(1)
   (west, east) = (square_at(4, 6), square_at(6, 6))
-  for row in 7..grid.rows {
-    plan.plots[square_at(5, row)].pipe = none
-    for column in [4, 6] { plan.plots[square_at(column, row)].pipe = Pipe { size: 2 } }
-  }
-
-  for side in [west, east] { plan.plots[side].pipe = Pipe { size: 2, opening: :manhole } }
+  for square in block((5, 7), (5, 14)) { plan.plots[square].pipe = none }
+  for column in [4, 6] { lay(edit plan, 2, [(column, 6), (column, 14)]) }
+  add_manholes(edit plan, [west, east])
   water = in_a_downpour(plan)
   expect moved(water, :pipe(manhole), :pipe(west)) + moved(water, :pipe(manhole), :pipe(east)) == 75
 }
@@ -395,12 +373,10 @@ test "a fork fills both of its pipes before anything spills" {
 // The street's pipe forks into two columns, and one of them has this size from row 11 on.
 fn forked(narrow: Int, wide: Int, narrow_size: PipeSize) -> Layout {
   var plan = street(9)
-  for row in 7..grid.rows { plan.plots[square_at(5, row)].pipe = none }
-  for row in 6..grid.rows {
-    plan.plots[square_at(narrow, row)].pipe = Pipe { size: if row <= 10 { 9 } else { narrow_size } }
-    plan.plots[square_at(wide, row)].pipe = Pipe { size: 9 }
-  }
-
+  for square in block((5, 7), (5, 14)) { plan.plots[square].pipe = none }
+  lay(edit plan, 9, [(narrow, 6), (narrow, 10)])
+  lay(edit plan, narrow_size, [(narrow, 11), (narrow, 14)])
+  lay(edit plan, 9, [(wide, 6), (wide, 14)])
   plan
 }
 
@@ -410,7 +386,7 @@ test "a fork uses both of its pipes, whichever side has a narrow place further d
 
   // The narrow place carries 60 liters a tick, which is enough for half of the drain's 75.
   above_narrow = square_at(narrow, 10)
-  plan.plots[above_narrow].pipe = Pipe { size: 9, opening: :manhole }
+  add_manholes(edit plan, [above_narrow])
   water = in_a_downpour(plan)
   expect spilled(water, above_narrow) == 0
   discharges = [narrow, wide].map(column => moved(water, :pipe(square_at(column, 14)), :creek))
@@ -421,7 +397,7 @@ test "a fork's narrow side doesn't spill while its wide side has room" {
   (narrow, wide) = each((4, 6), (6, 4))
   var plan = forked(narrow, wide, 1)
   above_narrow = square_at(narrow, 10)
-  plan.plots[above_narrow].pipe = Pipe { size: 9, opening: :manhole }
+  add_manholes(edit plan, [above_narrow])
   water = in_a_downpour(plan)
   expect spilled(water, above_narrow) == 0
   expect [narrow, wide].map(column => moved(water, :pipe(square_at(column, 14)), :creek))

@@ -41,7 +41,7 @@ test "tanks that are added while it rains lower the flood" {
 test "a garden over a full pipe takes none of its overflow" {
   bed = square_at(17, 13)
   var plan = sample.neighborhood()
-  plan.plots[bed].pipe = Pipe { size: 3 }
+  lay(edit plan, 3, [(17, 13)])
   var study = Study.new(plan, Fixes {}, Preset.cloudburst.storm(), [])
   study.set_fix(bed, :garden)
   study.finish()

@@ -1,6 +1,7 @@
 import system { FakeDisk }
 import ./grid { square_at }
 import ./layout { Pipe, Plot }
+import ./plans { lay }
 import ./sample
 import ./scenes
 import ./screens { Screen, down, escape, left, right, up }
@@ -416,11 +417,7 @@ test "no resizes or undos move the clock or a peak, and a rewind has just their 
         screen.state.cursor = square_at(17, row)
         _ = screen.press("{size}")
         var plan = copy plans[plans.size - 1]
-        plan.plots[square_at(17, row)].pipe = Pipe {
-          size,
-          opening: if row == 10 { :drain } else { :sealed },
-        }
-
+        lay(edit plan, size, [(17, row)])
         if plans.last() != plan { plans.push(plan) }
       }
       :take_back => {
