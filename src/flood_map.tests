@@ -1,12 +1,10 @@
-import ./fixes { Fixes }
 import ./grid { square_at }
 import ./sample { low_corner }
 import ./scenes { is_more_violet, squares_on }
-import ./storm { Preset }
+import ./studies { finished, started }
 
 test "the map of peaks has each one's centimeters, and its violet, after the flood has drained" {
-  var study = scenes.before_storm()
-  study.advance(study.storm.run_ticks())
+  study = finished(scenes.before_storm())
   plain = scenes.without_dye(study)
   for (record, clear_record) in [
     (study.your_floods, plain.your_floods),
@@ -26,9 +24,8 @@ test "the map of peaks has each one's centimeters, and its violet, after the flo
 }
 
 test "the map of changes is green where yours is lower, and red where it's higher" {
-  var study = Study.new(sample.neighborhood(), Fixes {}, Preset.cloudburst.storm(), [])
   (kept, tipped) = (low_corner, square_at(7, 10))
-  for square in [kept, tipped] { study.set_fix(square, :tank) }
+  var study = started(tanks: [kept, tipped])
   study.advance(30 * grid.ticks_per_minute)
   study.set_fix(tipped, none)
   study.advance(1)

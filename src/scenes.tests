@@ -1,9 +1,8 @@
 // A study and a way to read colors, for the tests of what's drawn.
 import extra/tui { Frame, Style }
-import ./fixes { Fixes }
 import ./grid { square_at }
 import ./sample { low_corner }
-import ./storm { Preset }
+import ./studies { started }
 import ./study { Study }
 
 pub const large_roof = square_at(20, 1)
@@ -15,9 +14,8 @@ pub const garden = square_at(19, 2)
 pub fn before_storm() -> Study {
   layout = sample.neighborhood()
   dyed = layout.building_at(large_roof) + layout.building_at(house)
-  var study = Study.new(layout, Fixes {}, Preset.cloudburst.storm(), dyed)
+  var study = started(tanks: [low_corner, square_at(16, 10)], dyed: dyed)
   study.set_fix(garden, :garden)
-  for square in [low_corner, square_at(16, 10)] { study.set_fix(square, :tank) }
   study
 }
 

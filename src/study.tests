@@ -5,16 +5,10 @@ import ./routes
 import ./sample { low_corner }
 import ./scenes
 import ./storm { Preset, Rate }
-
-fn cloudburst() -> Study {
-  Study.new(sample.neighborhood(), Fixes {}, Preset.cloudburst.storm(), [])
-}
-
-fn Study.finish(edit self) { @advance(@storm.run_ticks()) }
+import ./studies { finished, started }
 
 test "a cloudburst floods the low corner, which drains afterward" {
-  var study = cloudburst()
-  study.finish()
+  study = finished(started())
   expect study.is_over() and study.your_floods.worst_square() == low_corner
   depths = study.your_floods.depths_mm(low_corner)
   expect depths.size == floods.period_count and depths.max() == study.your_floods.deepest_mm()
@@ -22,16 +16,15 @@ test "a cloudburst floods the low corner, which drains afterward" {
 }
 
 test "with nothing added, the two neighborhoods are alike" {
-  var study = cloudburst()
-  study.finish()
+  study = finished(started())
   expect study.yours == study.untouched and study.your_floods == study.untouched_floods
 }
 
 test "tanks that are added while it rains lower the flood" {
-  var study = cloudburst()
+  var study = started()
   study.advance(20 * grid.ticks_per_minute)
   for square in [low_corner, square_at(16, 10)] { study.set_fix(square, :tank) }
-  study.finish()
+  study = finished(study)
 
   // The tanks hold 30,000 liters, which is 40 mm of a flood that covers about 750 m².
   expect study.your_floods.deepest_mm() + 35 < study.untouched_floods.deepest_mm()
@@ -42,21 +35,19 @@ test "a garden over a full pipe takes none of its overflow" {
   bed = square_at(17, 13)
   var plan = sample.neighborhood()
   lay(edit plan, 3, [(17, 13)])
-  var study = Study.new(plan, Fixes {}, Preset.cloudburst.storm(), [])
+  var study = started(plan)
   study.set_fix(bed, :garden)
-  study.finish()
+  study = finished(study)
   expect study.your_floods.peaks[low_corner].depth_mm() == 315
   expect study.yours.water.liters.soaked == 56_895 and study.yours.water.liters.stores[bed] == 0
 }
 
 test "a second tank beside a building fills once the lower one is full" {
   (lower, higher) = (square_at(19, 2), square_at(22, 2))
-  var study = Study.new(sample.neighborhood(), Fixes {}, Preset.all_day_rain.storm(), [])
-  for square in [lower, higher] { study.set_fix(square, :tank) }
+  var study = started(design: Preset.all_day_rain.storm(), tanks: [lower, higher])
   while study.yours.water.liters.stores[lower] < 15_000 and not study.is_over() { study.step() }
   expect study.yours.water.liters.stores[higher] < 3_152
-  study.finish()
-  stores = study.yours.water.liters.stores
+  stores = finished(study).yours.water.liters.stores
   expect stores[lower] == 15_000 and (stores[higher] - 10_777).abs() <= 100
 }
 
@@ -64,9 +55,8 @@ test "a full garden that's soaking its water away doesn't keep the rest from a t
   (lower, higher) = (square_at(19, 2), square_at(22, 2))
 
   // This is 5 liters a tick on each of the roof's eight squares.
-  var study = Study.new(sample.neighborhood(), Fixes {}, Storm.of([240], 20), [])
+  var study = started(design: Storm.of([240], 20), tanks: [higher])
   study.set_fix(lower, :garden)
-  study.set_fix(higher, :tank)
   study.advance(10 * grid.ticks_per_minute)
   onto = [lower, higher].map(square => {
     study.yours.water.moves.sum(move => {
@@ -86,14 +76,12 @@ fn with_detour(size: PipeSize) -> Layout {
   plan
 }
 
-fn after_cloudburst(plan: Layout) -> Study { after_storm(plan, Preset.cloudburst.storm()) }
-
 fn corner_peak_mm(plan: Layout) -> Int {
-  after_cloudburst(plan).your_floods.peaks[low_corner].depth_mm()
+  finished(started(plan)).your_floods.peaks[low_corner].depth_mm()
 }
 
 test "the sample's flood, with its one way to the creek" {
-  study = after_cloudburst(sample.neighborhood())
+  study = finished(started())
   expect study.your_floods.peaks[low_corner].depth_mm() == 302
   expect study.your_floods.area_m2() == 550 and study.yours.water.liters.discharged == 181_135
 }
@@ -150,7 +138,7 @@ test "nor does a drain on one leg of a relief pipe that forks" {
 }
 
 fn corner_mm_and_discharge(plan: Layout) -> (Int, Int) {
-  study = after_cloudburst(plan)
+  study = finished(started(plan))
   (study.your_floods.peaks[low_corner].depth_mm(), study.yours.water.liters.discharged)
 }
 
@@ -173,7 +161,7 @@ test "a narrow relief pipe that's joined to the top of its main floods alike wit
   lay(edit plan, 9, [(8, 1), (12, 1), (12, 14)])
   lay(edit plan, 1, [(18, 1), (18, 14)])
   if each(false, true) { add_drains(edit plan, [square_at(18, 10)]) }
-  record = after_cloudburst(plan).your_floods
+  record = finished(started(plan)).your_floods
   expect record.peaks[low_corner].depth_mm() == 104 and record.area_m2() == 100
 }
 
@@ -198,8 +186,8 @@ test "a layout with relief pipes and its mirror image flood alike" {
   lay(edit plan, 3, [(18, 5), (22, 5), (22, 14)])
   lay(edit plan, 1, [(12, 11), (12, 14)])
   lay(edit plan, 4, [(8, 3), (10, 3)])
-  peaks = after_cloudburst(plan).your_floods.peaks
-  opposites = after_cloudburst(mirrored(plan)).your_floods.peaks
+  peaks = finished(started(plan)).your_floods.peaks
+  opposites = finished(started(mirrored(plan))).your_floods.peaks
   for square, peak in peaks {
     expect (peak.depth_mm() - opposites[mirror(square)].depth_mm()).abs() <= 2
   }
@@ -207,8 +195,7 @@ test "a layout with relief pipes and its mirror image flood alike" {
 
 test "dye follows the water down a relief pipe, and doesn't change where that goes" {
   plan = with_detour(4)
-  var dyed = Study.new(plan, Fixes {}, Preset.cloudburst.storm(), plan.buildings().join([]))
-  var clear = Study.new(plan, Fixes {}, Preset.cloudburst.storm(), [])
+  var dyed = started(plan, dyed: plan.buildings().join([])), clear = started(plan)
   dyed.advance(25 * grid.ticks_per_minute)
   clear.advance(25 * grid.ticks_per_minute)
   expect dyed.yours.water == clear.yours.water and dyed.yours.turns == clear.yours.turns
@@ -219,7 +206,7 @@ test "dye follows the water down a relief pipe, and doesn't change where that go
 
 // Returns the corner's depth at the end, and those of these manholes that ever spilled.
 fn end_mm_and_spills(plan: Layout, manholes: [Square]) -> (Int, Set<Square>) {
-  var study = Study.new(plan, Fixes {}, Preset.cloudburst.storm(), []), spilled = Set<Square>()
+  var study = started(plan), spilled = Set<Square>()
   while not study.is_over() {
     study.step()
     spilled.extend(manholes.filter(manhole => study.yours.is_spilling(manhole)))
@@ -246,13 +233,6 @@ test "the sample's two manholes near the corner spill" {
 }
 
 const light_hour = Storm.of([15; 12], 5)
-
-fn after_storm(plan: Layout, design: Storm, tanks: [Square] = []) -> Study {
-  var study = Study.new(plan, Fixes {}, design, [])
-  for square in tanks { study.set_fix(square, :tank) }
-  study.finish()
-  study
-}
 
 // A building, and a sunken street that runs down from it to a dip on its last square.
 fn build_street(edit plan: Layout, building: [Square], street: [Square]) {
@@ -291,7 +271,8 @@ test "a drain keeps a street's water out of the dip below it, in any row" {
   add_drains(edit plan, [square_at(10, 10 + shift)])
 
   // That's the dip's own rain.
-  expect after_storm(plan, light_hour).your_floods.peaks[square_at(10, 11 + shift)].depth_mm() == 15
+  expect finished(started(plan, light_hour)).your_floods.peaks[square_at(10, 11 + shift)].depth_mm()
+    == 15
 }
 
 test "a tank keeps a street's water out of the dip below it, in any row or column" {
@@ -301,7 +282,7 @@ test "a tank keeps a street's water out of the dip below it, in any row or colum
     (street_running_east(shift), square_at(10 + shift, 3), square_at(11 + shift, 3)),
   )
 
-  study = after_storm(plan, light_hour, [tank])
+  study = finished(started(plan, light_hour, [tank]))
   expect study.your_floods.peaks[dip].depth_mm() == 15
   expect study.yours.water.liters.stores[tank] == 11_225
 }
@@ -316,7 +297,7 @@ test "a dip floods alike below either end of a building whose whole side ties fo
   peaks_mm = [square_at(8, 7), square_at(15, 7)].map(dip => {
     var plan = with_buildings([block((8, 2), (15, 5))])
     plan.plots[dip].height -= 400
-    after_cloudburst(plan).your_floods.peaks[dip].depth_mm()
+    finished(started(plan)).your_floods.peaks[dip].depth_mm()
   })
 
   expect (peaks_mm[0] - 359).abs() <= 10 and peaks_mm[0] == peaks_mm[1]
@@ -324,16 +305,14 @@ test "a dip floods alike below either end of a building whose whole side ties fo
 
 test "two tanks that tie beside a building each get half of its water" {
   tanks = [square_at(8, 6), square_at(15, 6)]
-  study = after_storm(with_buildings([block((8, 2), (15, 5))]), light_hour, tanks)
+  study = finished(started(with_buildings([block((8, 2), (15, 5))]), light_hour, tanks))
   for tank in tanks { expect study.yours.water.liters.stores[tank] == 6_375 }
 }
 
 test "they also each get half of the dye, if only part of the building has any" {
   tanks = [square_at(8, 6), square_at(15, 6)]
   plan = with_buildings([block((8, 2), (15, 5))])
-  var study = Study.new(plan, Fixes {}, light_hour, [square_at(each(8, 9), 2)])
-  for tank in tanks { study.set_fix(tank, :tank) }
-  study.finish()
+  study = finished(started(plan, light_hour, tanks, dyed: [square_at(each(8, 9), 2)]))
   for tank in tanks {
     expect (study.yours.dye.ml.stores[tank] - 187_500).abs() <= 1000
   }
@@ -342,24 +321,22 @@ test "they also each get half of the dye, if only part of the building has any" 
 test "a full garden between two buildings takes as much from each" {
   plan = with_buildings([block((7, 2), (10, 5)), block((12, 2), (15, 5))])
   (west, east) = (square_at(6, 2), square_at(16, 2))
-  var study = Study.new(plan, Fixes {}, Storm.of([15; 24], 5), [])
+  var study = started(plan, Storm.of([15; 24], 5), tanks: [west, east])
   study.set_fix(square_at(11, 5), :garden)
-  for tank in [west, east] { study.set_fix(tank, :tank) }
-  study.finish()
-  stores = study.yours.water.liters.stores
+  stores = finished(study).yours.water.liters.stores
   expect stores[west] > 5_000 and stores[west] == stores[east]
 }
 
 test "two buildings beside one tank each have half of its room in a downpour" {
   plan = with_buildings([block((2, 2), (10, 5)), block((12, 2), (20, 5))])
   tanks = [square_at(11, 5), square_at(1, 2), square_at(21, 2)]
-  liters = after_storm(plan, Storm.of([300], 5), tanks).yours.water.liters
+  liters = finished(started(plan, Storm.of([300], 5), tanks)).yours.water.liters
   expect tanks.map(tank => liters.stores[tank]) == [15_000, 10_731, 10_558]
   expect liters.discharged == 128_174
 }
 
 test "rewinding keeps the fixes and the dye, and dries everything" {
-  var study = cloudburst()
+  var study = started()
   study.set_dye(square_at(1, 0), true)
   study.advance(300)
   study.set_fix(low_corner, :tank)
@@ -372,7 +349,7 @@ test "dye marks the rain that falls while it's on, in both neighborhoods" {
   roof = square_at(1, 0)
 
   // This is 5 liters a tick.
-  var study = Study.new(sample.neighborhood(), Fixes {}, Storm.of([240], 5), [])
+  var study = started(design: Storm.of([240], 5))
   study.advance(10)
   study.set_dye(roof, true)
   expect study.yours.dye.ml.stored() == 0
@@ -384,7 +361,7 @@ test "dye marks the rain that falls while it's on, in both neighborhoods" {
 
 test "only roofs take dye, and only once" {
   roof = square_at(1, 0)
-  var study = Study.new(sample.neighborhood(), Fixes {}, Storm.of([], 5), [roof, low_corner, roof])
+  var study = started(dyed: [roof, low_corner, roof])
   study.set_dye(roof, true)
   study.set_dye(low_corner, true)
   expect study.dyed == [roof]
@@ -439,7 +416,7 @@ test "on any layout, dye changes no water, and fixes don't touch the untouched" 
   actions: List<Action>,
 ) {
   set_time_limit(480s)
-  var study = Study.new(layout, Fixes {}, Storm.of([300, rate], 1), [])
+  var study = started(layout, Storm.of([300, rate], 1))
   study.advance(15)
   expect_pipes_kept_pace(study.yours)
   var undyed = copy study
@@ -460,7 +437,7 @@ test "on any layout, dye changes no water, and fixes don't touch the untouched" 
 test "nothing overfills in the heaviest rain, with a fix on every square" {
   layout = sample.neighborhood()
   roofs = layout.buildings().join([])
-  var study = Study.new(layout, Fixes {}, Storm.of([300; 24], 5), roofs)
+  var study = started(layout, Storm.of([300; 24], 5), dyed: roofs)
   for square, plot in layout.plots {
     study.set_fix(
       square,
@@ -494,8 +471,7 @@ test "narrowing a full pipe and widening it again leaves the water and the dye a
 fn overloaded() -> Study {
   var plan = with_detour(4)
   lay(edit plan, 3, [(18, 5), (22, 5), (22, 14)])
-  var study = Study.new(plan, Fixes {}, Storm.of([300, 300], 2), plan.buildings().join([]))
-  study.set_fix(square_at(17, 11), :tank)
+  var study = started(plan, Storm.of([300, 300], 2), [square_at(17, 11)], plan.buildings().join([]))
   study.advance(50)
   study
 }
