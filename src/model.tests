@@ -2,24 +2,16 @@ import ./grid { square_at, ticks_per_hour }
 import ./layout { Cover, Pipe, PipeSize, Plot }
 import ./layout_screen { direction_at }
 import ./plans { add_drains, add_manholes, block, lay }
-import ./pools { Place }
+import ./streets {
+  after_rain, in_a_downpour, lower_drain, manhole, moved, pipe_discharge, spilled, street,
+  upper_drain, with_fix,
+}
 
 // A level yard, with the row by the creek raised as a wall.
 fn walled(cover: Cover) -> Layout {
   var yard = Layout { plots: [Plot { cover, height: 1000 }; square_count] }
   for column in 0..grid.columns { yard.plots[square_at(column, grid.rows - 1)].height = 3000 }
   yard
-}
-
-// Rains `liters_each` on every square in each of `wet_ticks`, and then waits.
-fn after_rain(plan: Layout, liters_each: Size, wet_ticks: Size, dry_ticks: Size) -> Water {
-  model = Model.new(plan)
-  var water = model.dry_water(), turns = Turns.new()
-  for tick in 0..wet_ticks + dry_ticks {
-    model.step(edit water, edit turns, if tick < wet_ticks { liters_each } else { 0 }, tick)
-  }
-
-  water
 }
 
 test "a lawn soaks up 15 mm an hour, and paving soaks up none" {
@@ -93,35 +85,6 @@ test "a roof over the whole map sheds into the creek" {
   water = after_rain(walled(:roof), 10, 1, 20)
   expect water.liters.discharged == water.rained
 }
-
-const upper_drain = square_at(5, 2)
-const manhole = square_at(5, 6)
-const lower_drain = square_at(5, 10)
-
-// A paved slope with one line of large pipe, which has this size from just below its manhole on.
-fn street(lower_size: PipeSize) -> Layout {
-  var slope = Layout.empty()
-  for edit plot in slope.plots { plot.cover = :paving }
-  lay(edit slope, 9, [(5, 2), (5, 6)])
-  lay(edit slope, lower_size, [(5, 7), (5, 14)])
-  add_drains(edit slope, [upper_drain])
-  add_manholes(edit slope, [manhole])
-  slope
-}
-
-// The liters that went straight from one place to the other in the last tick.
-fn moved(water: Water, from: Place, to: Place) -> Int {
-  water.moves.filter(move => move.from == from and move.to == to).sum(move => move.liters)
-}
-
-fn spilled(water: Water, onto: Square) -> Int {
-  grid.neighbors(onto).sum(feeder => moved(water, :pipe(feeder), :surface(onto)))
-}
-
-fn pipe_discharge(water: Water) -> Int { moved(water, :pipe(square_at(5, 14)), :creek) }
-
-// This is enough to keep every drain taking its 75 liters a tick.
-fn in_a_downpour(plan: Layout) -> Water { after_rain(plan, 60, 200, 0) }
 
 test "a pipe that's large enough carries all that its drain takes" {
   water = in_a_downpour(street(3))
@@ -220,87 +183,6 @@ test "a low drain on one branch stops a manhole from spilling the other's water 
   expect spilled(in_a_downpour(plan), manhole) == 0
 }
 
-test "a relief pipe that's a longer way to the creek takes just what the shortest can't" {
-  (size, by_shortest, by_relief) = each((1, 30, 45), (2, 60, 15), (3, 75, 0))
-  var plan = street(size)
-  lay(edit plan, 9, [(6, 5), (7, 5), (7, 14)])
-  water = in_a_downpour(plan)
-  expect pipe_discharge(water) == by_shortest and spilled(water, manhole) == 0
-  expect moved(water, :pipe(square_at(7, 14)), :creek) == by_relief
-  expect direction_at(Model.new(plan).sewer, square_at(6, 5)) == :east
-}
-
-// A relief pipe of this size leaves the street's own three squares above the manhole.
-fn relieved_upstream(size: PipeSize) -> Layout {
-  var plan = street(1)
-  lay(edit plan, size, [(6, 3), (7, 3), (7, 14)])
-  plan
-}
-
-test "a manhole only spills what a relief pipe further up can't take" {
-  (size, by_relief, by_manhole) = each((9, 45, 0), (2, 45, 0), (1, 30, 15))
-  water = in_a_downpour(relieved_upstream(size))
-  expect pipe_discharge(water) == 30 and spilled(water, manhole) == by_manhole
-  expect moved(water, :pipe(square_at(7, 14)), :creek) == by_relief
-}
-
-test "a tank takes nothing from its pipe while a relief pipe further up has room" {
-  (built, dry) = with_fix(relieved_upstream(2), manhole, :tank, 0, 0)
-  var water = dry, turns = Turns.new()
-  for tick in 0..200 {
-    built.step(edit water, edit turns, 60, tick)
-    expect moved(water, :pipe(square_at(5, 5)), :store(manhole)) == 0
-  }
-}
-
-test "water that has a relief pipe leaves room for a drain further down that has none" {
-  var plan = relieved_upstream(9)
-  add_drains(edit plan, [lower_drain])
-  water = in_a_downpour(plan)
-  expect moved(water, :surface(lower_drain), :pipe(lower_drain)) == 30
-  expect moved(water, :pipe(square_at(7, 14)), :creek) == 75 and spilled(water, manhole) == 0
-}
-
-test "a relief pipe can rejoin its main below the narrow place" {
-  var plan = street(9)
-  lay(edit plan, 1, [(5, 7)])
-  lay(edit plan, 2, [(6, 5), (7, 5), (7, 9), (6, 9)])
-  water = in_a_downpour(plan)
-  expect pipe_discharge(water) == 75 and spilled(water, manhole) == 0
-}
-
-// The lower drain alone is too much for the street's pipe. A relief pipe leaves from the upper one.
-fn relieved_at_top(size: PipeSize, column: Int) -> Layout {
-  var plan = street(9)
-  lay(edit plan, 1, [(5, 11), (5, 14)])
-  add_drains(edit plan, [lower_drain])
-  lay(edit plan, size, [(6, 2), (column, 2), (column, 14)])
-  plan
-}
-
-test "a line with a drain on it turns round to relieve a main, if its own water fits" {
-  water = in_a_downpour(relieved_at_top(9, 7))
-  expect pipe_discharge(water) == 30 and moved(water, :pipe(square_at(7, 14)), :creek) == 120
-  expect direction_at(Model.new(relieved_at_top(9, 7)).sewer, manhole) == :north
-  expect direction_at(Model.new(relieved_at_top(2, 7)).sewer, manhole) == :south
-}
-
-test "a line also turns round into a relief pipe that a branch with a drain joins further down" {
-  var plan = relieved_at_top(9, 7)
-  lay(edit plan, 9, [(8, 8), (9, 8)])
-  add_drains(edit plan, [square_at(9, 8)])
-  expect direction_at(Model.new(plan).sewer, manhole) == :north
-}
-
-test "a line keeps its shortest way if the main below has relief of its own, or needs none" {
-  var roomy = relieved_at_top(9, 7)
-  lay(edit roomy, 3, [(5, 11), (5, 14)])
-  for plan in [relieved_at_top(9, 6), roomy] {
-    sewer = Model.new(plan).sewer
-    for row in 2..grid.rows { expect direction_at(sewer, square_at(5, row)) == :south }
-  }
-}
-
 test "a spur gets nothing from a full main, even if it ends in a ring" {
   var plan = street(1)
   plan.plots[manhole].pipe = Pipe { size: 9 }
@@ -313,18 +195,6 @@ test "a spur gets nothing from a full main, even if it ends in a ring" {
     expect water.liters.pipes[square_at(column, row)] == 0
       and spilled(water, square_at(column, row)) == 0
   }
-}
-
-test "a pipe between two mains runs toward the one with more room, even if that's further" {
-  (own_size, other_size, expected) = each((1, 9, (30, 120)), (9, 1, (120, 30)))
-  var plan = street(own_size)
-  plan.plots[manhole].pipe = Pipe { size: 9 }
-  lay(edit plan, 9, [(9, 2), (9, 6)])
-  lay(edit plan, other_size, [(9, 7), (9, 14)])
-  add_drains(edit plan, [square_at(9, 2)])
-  lay(edit plan, 9, [(6, 6), (7, 6), (7, 5), (8, 5)])
-  water = in_a_downpour(plan)
-  expect (pipe_discharge(water), moved(water, :pipe(square_at(9, 14)), :creek)) == expected
 }
 
 test "pipes run to the creek whatever the ground does, or else to their lowest square" {
@@ -402,20 +272,6 @@ test "a fork's narrow side doesn't spill while its wide side has room" {
   expect spilled(water, above_narrow) == 0
   expect [narrow, wide].map(column => moved(water, :pipe(square_at(column, 14)), :creek))
     == [30, 45]
-}
-
-// Adds one fix, and then steps through these ticks with the same rain in each.
-fn with_fix(
-  plan: Layout,
-  square: Square,
-  fix: Fix,
-  liters_each: Size,
-  ticks: Size,
-) -> (Model, Water) {
-  var model = Model.new(plan), water = model.dry_water(), turns = Turns.new()
-  model.set_fix(edit water, square, fix)
-  for tick in 0..ticks { model.step(edit water, edit turns, liters_each, tick) }
-  (model, water)
 }
 
 fn yard_with_roof(roof: Square) -> Layout {
@@ -534,16 +390,4 @@ test "a backlog goes into its pipe before the drain's water does" {
     expect moved(water, :backlog(upper_drain), :pipe(upper_drain)) == from_backlog
     expect moved(water, :surface(upper_drain), :pipe(upper_drain)) == from_drain
   }
-}
-
-test "widening a relief pipe while it rains turns a line round, as if it had always been wide" {
-  (narrow, wide) = (relieved_at_top(2, 7), relieved_at_top(9, 7))
-  var model = Model.new(narrow), water = in_a_downpour(narrow), turns = Turns.new()
-  for square, plot in wide.plots {
-    if plot.pipe is some(pipe) { model.resize_pipe(edit water, square, pipe.size) }
-  }
-
-  expect model == Model.new(wide) and direction_at(model.sewer, manhole) == :north
-  for tick in 0..200 { model.step(edit water, edit turns, 60, tick) }
-  expect pipe_discharge(water) == 30 and moved(water, :pipe(square_at(7, 14)), :creek) == 120
 }

@@ -1,6 +1,7 @@
 // Ways to lay out a neighborhood, for the tests.
 import ./grid { Square, square_at }
 import ./layout { Layout, Opening, Pipe, PipeSize }
+import ./sample
 
 // Lays pipe of this size from each column and row to the next, and keeps any drains and manholes.
 pub fn lay(edit plan: Layout, size: PipeSize, bends: [(Int, Int)]) {
@@ -37,6 +38,14 @@ pub fn block(first: (Int, Int), last: (Int, Int)) -> List<Square> {
   }
 
   squares
+}
+
+// The sample, with the corner's own pipe as large as can be, and a relief pipe round by the east.
+pub fn with_detour(size: PipeSize) -> Layout {
+  var plan = sample.neighborhood()
+  lay(edit plan, 9, [(17, 10)])
+  lay(edit plan, size, [(18, 10), (21, 10), (21, 14)])
+  plan
 }
 
 // The square that's as far from the east edge as this one is from the west.

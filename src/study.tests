@@ -1,6 +1,6 @@
 import ./grid { square_at }
 import ./layout { Opening, Pipe, PipeSize }
-import ./plans { add_drains, block, lay, mirror, mirrored }
+import ./plans { add_drains, block, lay, with_detour }
 import ./routes
 import ./sample { low_corner }
 import ./scenes
@@ -13,6 +13,12 @@ test "a cloudburst floods the low corner, which drains afterward" {
   depths = study.your_floods.depths_mm(low_corner)
   expect depths.size == floods.period_count and depths.max() == study.your_floods.deepest_mm()
   expect study.your_floods.deepest_mm() > 200 and depths.last() == 0
+}
+
+test "the sample's flood, with its one way to the creek" {
+  study = finished(started())
+  expect study.your_floods.peaks[low_corner].depth_mm() == 302
+  expect study.your_floods.area_m2() == 550 and study.yours.water.liters.discharged == 181_135
 }
 
 test "with nothing added, the two neighborhoods are alike" {
@@ -66,142 +72,6 @@ test "a full garden that's soaking its water away doesn't keep the rest from a t
   })
 
   expect onto[0] <= 3 and onto.sum() == 40
-}
-
-// The corner's own pipe is as large as can be, and a relief pipe goes round by the east.
-fn with_detour(size: PipeSize) -> Layout {
-  var plan = sample.neighborhood()
-  lay(edit plan, 9, [(17, 10)])
-  lay(edit plan, size, [(18, 10), (21, 10), (21, 14)])
-  plan
-}
-
-fn corner_peak_mm(plan: Layout) -> Int {
-  finished(started(plan)).your_floods.peaks[low_corner].depth_mm()
-}
-
-test "the sample's flood, with its one way to the creek" {
-  study = finished(started())
-  expect study.your_floods.peaks[low_corner].depth_mm() == 302
-  expect study.your_floods.area_m2() == 550 and study.yours.water.liters.discharged == 181_135
-}
-
-test "a relief pipe beside the old one does as much as widening that" {
-  var widened = sample.neighborhood(), relieved = sample.neighborhood()
-  lay(edit widened, 5, [(17, 11), (17, 14)])
-  lay(edit relieved, each(2, 9), [(18, 10), (18, 14)])
-  expect corner_peak_mm(widened) == 273 and (corner_peak_mm(relieved) - 273).abs() <= 10
-}
-
-test "a relief pipe that's a longer way to the creek eases the flood" {
-  (size, peak_mm) = each((9, 151), (4, 237))
-  expect (corner_peak_mm(with_detour(size)) - peak_mm).abs() <= 10
-}
-
-test "a drain on a relief pipe doesn't stop it from relieving the corner" {
-  size = each(4, 9)
-  var drained = with_detour(size)
-  (first, last) = each((18, 18), (19, 19), (20, 20), (18, 20))
-  add_drains(edit drained, block((first, 10), (last, 10)))
-  expect corner_peak_mm(drained) <= corner_peak_mm(with_detour(size)) + 2
-}
-
-test "drains anywhere on a relief pipe beside the old one don't stop it" {
-  set_time_limit(120s)
-  var plan = sample.neighborhood()
-  lay(edit plan, 2, [(18, 10), (18, 14)])
-  for row in 10..=14 {
-    if each(false, true) { add_drains(edit plan, [square_at(18, row)]) }
-  }
-
-  expect corner_peak_mm(plan) <= 273 + 10
-}
-
-test "nor do two drains at the foot of a larger one" {
-  var plan = sample.neighborhood()
-  lay(edit plan, 9, [(17, 10)])
-  lay(edit plan, 4, [(18, 10), (18, 14)])
-  without_drains = corner_peak_mm(plan)
-  add_drains(edit plan, block((18, 13), (18, 14)))
-  expect without_drains == 237 and corner_peak_mm(plan) <= without_drains + 10
-}
-
-test "nor does a drain on one leg of a relief pipe that forks" {
-  var plan = sample.neighborhood()
-  lay(edit plan, 9, [(17, 10)])
-  lay(edit plan, 2, [(18, 10), (18, 14)])
-  lay(edit plan, 2, [(18, 11), (21, 11), (21, 14)])
-  lay(edit plan, 4, [(18, 10), (18, 11)])
-  without_drains = corner_peak_mm(plan)
-  add_drains(edit plan, [square_at(each(18, 21), 13)])
-  expect corner_peak_mm(plan) <= without_drains + 2
-}
-
-fn corner_mm_and_discharge(plan: Layout) -> (Int, Int) {
-  study = finished(started(plan))
-  (study.your_floods.peaks[low_corner].depth_mm(), study.yours.water.liters.discharged)
-}
-
-test "a drain on a side branch undoes most of a relief pipe" {
-  var plan = with_detour(9)
-  expect corner_peak_mm(plan) == 151
-  add_drains(edit plan, [square_at(19, 9)])
-  expect corner_mm_and_discharge(plan) == (285, 181_837)
-}
-
-test "the top of a main only turns round into a relief pipe that's wide enough for its drains" {
-  (size, expected) = each((2, (300, 181_242)), (9, (282, 181_654)))
-  var plan = sample.neighborhood()
-  lay(edit plan, size, [(18, 1), (21, 1), (21, 14)])
-  expect corner_mm_and_discharge(plan) == expected
-}
-
-test "a narrow relief pipe that's joined to the top of its main floods alike with a drain on it" {
-  var plan = sample.neighborhood()
-  lay(edit plan, 9, [(8, 1), (12, 1), (12, 14)])
-  lay(edit plan, 1, [(18, 1), (18, 14)])
-  if each(false, true) { add_drains(edit plan, [square_at(18, 10)]) }
-  record = finished(started(plan)).your_floods
-  expect record.peaks[low_corner].depth_mm() == 104 and record.area_m2() == 100
-}
-
-test "a relief pipe that takes its drains' water to the creek in two places counts as a main" {
-  var plan = sample.neighborhood()
-  lay(edit plan, 4, [(18, 9), (18, 14)])
-  lay(edit plan, 6, [(18, 8), (20, 8), (20, 14)])
-  add_drains(edit plan, [square_at(18, 10), square_at(20, 14)])
-  expect corner_mm_and_discharge(plan) == (166, 182_492)
-}
-
-test "a pipe with a drain isn't taken for a relief pipe if the main has relief already" {
-  var plan = sample.neighborhood()
-  lay(edit plan, 2, [(18, 10), (21, 10), (21, 14)])
-  add_drains(edit plan, [square_at(21, 11)])
-  lay(edit plan, 9, [(18, 4), (22, 4), (22, 14)])
-  expect corner_mm_and_discharge(plan) == (219, 182_475)
-}
-
-test "a layout with relief pipes and its mirror image flood alike" {
-  var plan = with_detour(2)
-  lay(edit plan, 3, [(18, 5), (22, 5), (22, 14)])
-  lay(edit plan, 1, [(12, 11), (12, 14)])
-  lay(edit plan, 4, [(8, 3), (10, 3)])
-  peaks = finished(started(plan)).your_floods.peaks
-  opposites = finished(started(mirrored(plan))).your_floods.peaks
-  for square, peak in peaks {
-    expect (peak.depth_mm() - opposites[mirror(square)].depth_mm()).abs() <= 2
-  }
-}
-
-test "dye follows the water down a relief pipe, and doesn't change where that goes" {
-  plan = with_detour(4)
-  var dyed = started(plan, dyed: plan.buildings().join([])), clear = started(plan)
-  dyed.advance(25 * grid.ticks_per_minute)
-  clear.advance(25 * grid.ticks_per_minute)
-  expect dyed.yours.water == clear.yours.water and dyed.yours.turns == clear.yours.turns
-  for square in [square_at(18, 10), square_at(21, 14)] {
-    expect dyed.yours.dye_per_mille(:pipe(square)) > 200
-  }
 }
 
 // Returns the corner's depth at the end, and those of these manholes that ever spilled.
