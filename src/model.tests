@@ -105,7 +105,7 @@ test "what a small pipe can't accept comes up through the manhole above it" {
   expect pipe_discharge(water) == 30 and spilled(water, manhole) == 45
 }
 
-test "with no manhole, it stays upstream and the drain takes less" {
+test "with no manhole, what a small pipe can't accept stays upstream, and the drain takes less" {
   var plan = street(1)
   plan.plots[manhole].pipe = Pipe { size: 9 }
   water = in_a_downpour(plan)
@@ -122,7 +122,7 @@ test "a drain further down takes water if its pipe has room, and not if it's ful
   expect pipe_discharge(in_a_downpour(plan)) == 105
 }
 
-test "a pipe that's cut off from the creek backs up too" {
+test "a pipe that's cut off from the creek backs up through its manhole" {
   var plan = street(3)
   plan.plots[lower_drain].pipe = none
   water = in_a_downpour(plan)

@@ -80,7 +80,7 @@ test "a line with a drain on it turns round to relieve a main, if its own water 
   expect direction_at(Model.new(relieved_at_top(2, 7)).sewer, manhole) == :south
 }
 
-test "a line also turns round into a relief pipe that a branch with a drain joins further down" {
+test "a line turns round into a relief pipe that a branch with a drain joins further down" {
   var plan = relieved_at_top(9, 7)
   lay(edit plan, 9, [(8, 8), (9, 8)])
   add_drains(edit plan, [square_at(9, 8)])
@@ -238,7 +238,7 @@ fn corner_peak_mm(plan: Layout) -> Int {
   finished(started(plan)).your_floods.peaks[low_corner].depth_mm()
 }
 
-test "a relief pipe beside the old one does as much as widening that" {
+test "a relief pipe beside the sample's outfall does as much as widening that" {
   var widened = sample.neighborhood(), relieved = sample.neighborhood()
   lay(edit widened, 5, [(17, 11), (17, 14)])
   lay(edit relieved, each(2, 9), [(18, 10), (18, 14)])
@@ -258,7 +258,7 @@ test "a drain on a relief pipe doesn't stop it from relieving the corner" {
   expect corner_peak_mm(drained) <= corner_peak_mm(with_detour(size)) + 2
 }
 
-test "drains anywhere on a relief pipe beside the old one don't stop it" {
+test "drains anywhere on a relief pipe beside the sample's outfall don't stop it" {
   set_time_limit(120s)
   var plan = sample.neighborhood()
   lay(edit plan, 2, [(18, 10), (18, 14)])
@@ -269,7 +269,7 @@ test "drains anywhere on a relief pipe beside the old one don't stop it" {
   expect corner_peak_mm(plan) <= 273 + 10
 }
 
-test "nor do two drains at the foot of a larger one" {
+test "two drains at the foot of a large relief pipe don't stop it" {
   var plan = sample.neighborhood()
   lay(edit plan, 9, [(17, 10)])
   lay(edit plan, 4, [(18, 10), (18, 14)])
@@ -278,7 +278,7 @@ test "nor do two drains at the foot of a larger one" {
   expect without_drains == 237 and corner_peak_mm(plan) <= without_drains + 10
 }
 
-test "nor does a drain on one leg of a relief pipe that forks" {
+test "a drain on one leg of a relief pipe that forks doesn't stop it" {
   var plan = sample.neighborhood()
   lay(edit plan, 9, [(17, 10)])
   lay(edit plan, 2, [(18, 10), (18, 14)])

@@ -179,7 +179,7 @@ test "two tanks that tie beside a building each get half of its water" {
   for tank in tanks { expect study.yours.water.liters.stores[tank] == 6_375 }
 }
 
-test "they also each get half of the dye, if only part of the building has any" {
+test "two tanks that tie beside a partly dyed building each get half of its dye" {
   tanks = [square_at(8, 6), square_at(15, 6)]
   plan = with_buildings([block((8, 2), (15, 5))])
   study = finished(started(plan, light_hour, tanks, dyed: [square_at(each(8, 9), 2)]))

@@ -368,7 +368,7 @@ test "u takes back the pen's resizes one square at a time, wherever the cursor i
   expect screen.press("u").contains("There's nothing to undo.")
 }
 
-test "any other change to the layout starts again, and so does taking it back" {
+test "any change to the layout but a resize starts again, and so does taking it back" {
   var screen = Screen.new()
   screen.run_to(20)
   keys = each("{right}9", "{down}{down}0", "{down}{down}m", "5\r{right}", "+", "g", "n")

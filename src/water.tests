@@ -8,7 +8,7 @@ test "a full pipe leaves the rest where it was" {
   expect water.moves == [Move { from: :surface(7), to: :pipe(7), liters: 30, out_of: 100 }]
 }
 
-test "no more moves than is there" {
+test "a move takes no more water than is there" {
   var water = Water.new([0; square_count])
   water.rain(10)
   water.move(:surface(0), :soil, 4)
