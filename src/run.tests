@@ -4,6 +4,8 @@ import ./sample
 const uphill_roof = square_at(4, 1)
 
 fn after_shower(dyed: [Square]) -> Run {
+  proved require has_no_repeats(dyed)
+
   var run = Run.new(Model.new(sample.neighborhood()))
   for tick in 0..400 { run.step(2, tick, dyed) }
   run
