@@ -32,10 +32,10 @@ pub table Lens | next: Lens {
 pub type Mode = watching | designing_storm | laying_out | reading_help
 
 // How to take back a change to the layout. A resize only needs the size that the pipe had.
-pub type Undo = resize(Square, PipeSize) | restore(Earlier)
+pub type LayoutUndo = resize(Square, PipeSize) | restore(EarlierLayout)
 
 // The layout before a change, and the fixes and the dye that the change took away.
-pub data Earlier { layout: Layout, lost_fixes: Fixes, lost_dye: List<Square> }
+pub data EarlierLayout { layout: Layout, lost_fixes: Fixes, lost_dye: List<Square> }
 
 pub data App {
   study: Study,
@@ -52,8 +52,8 @@ pub data App {
   // While the pen is down, the last tool is used on each square that the cursor moves to.
   is_pen_down: Bool = false,
   // These are frozen because the whole App is copied for every event.
-  undo_history: List<Frozen<Undo>> = [],
-  earlier_storms: List<Frozen<Storm>> = [],
+  layout_history: List<Frozen<LayoutUndo>> = [],
+  storm_history: List<Frozen<Storm>> = [],
   // What was last saved or opened, or else the sample.
   saved_work: Frozen<Work>,
   last_file: Frozen<KnownFile>? = none,
@@ -73,7 +73,7 @@ pub fn App.new() -> App {
 }
 
 // The storm waits while another screen is open.
-pub fn App.open(edit self, mode: Mode) {
+pub fn App.switch_to(edit self, mode: Mode) {
   @mode = mode
   @is_pen_down = false
   @is_running = false
@@ -101,19 +101,22 @@ pub fn App.save(edit self, name: Str, may_replace: Bool) {
 }
 
 // Puts a file's work in place of what's here.
-pub fn App.load(edit self, name: Str) {
+pub fn App.open(edit self, name: Str) {
   claim if fails { identical(self, old self) }
   claim if succeeds { @saved_work.is_sound() and @saved_work.describes(@study) }
   claim if succeeds {
-    @study.tick == 0 and not @is_running and @undo_history.is_empty() and @earlier_storms.is_empty()
+    @study.tick == 0
+      and not @is_running
+      and @layout_history.is_empty()
+      and @storm_history.is_empty()
   }
 
   (work, file) = disk.open(name)
   @study = work.new_study()
   @saved_work = Frozen.of(work)
   @last_file = Frozen.of(file)
-  @undo_history.clear()
-  @earlier_storms.clear()
+  @layout_history.clear()
+  @storm_history.clear()
   @is_running = false
   @is_pen_down = false
   @message = file_names.fit("Opened ", name, ". Press Space for the storm, or ? for help.")
@@ -190,12 +193,12 @@ fn App.replay_hint(self) -> Str {
 
 pub fn App.set_storm(edit self, design: Storm) {
   if design == @study.storm { return }
-  @earlier_storms.push(Frozen.of(@study.storm))
+  @storm_history.push(Frozen.of(@study.storm))
   @restart_with(design)
 }
 
 pub fn App.undo_storm(edit self) {
-  if @earlier_storms.pop() is some(design) {
+  if @storm_history.pop() is some(design) {
     @restart_with(design)
   } else {
     @message = nothing_to_undo
@@ -234,7 +237,7 @@ pub fn App.use_tool(edit self, tool: Tool) {
 
   if plan == @study.layout() { return }
   if tool is :pipe(size) and @study.layout().plots[@cursor].pipe is some(pipe) {
-    @undo_history.push(Frozen.of(Undo.resize(@cursor, pipe.size)))
+    @layout_history.push(Frozen.of(LayoutUndo.resize(@cursor, pipe.size)))
     @resize_pipe(@cursor, size)
     @message = "This pipe now carries {layout.liters_per_second(size)} L/s."
   } else {
@@ -272,13 +275,13 @@ fn App.change_layout(edit self, plan: Layout, kept_fixes: Fixes) {
   }
 
   lost_dye = @study.dyed.filter(roof => not plan.is_roof(roof))
-  earlier = Earlier { layout: @study.layout(), lost_fixes, lost_dye }
-  @undo_history.push(Frozen.of(Undo.restore(earlier)))
+  earlier = EarlierLayout { layout: @study.layout(), lost_fixes, lost_dye }
+  @layout_history.push(Frozen.of(LayoutUndo.restore(earlier)))
   @study = Study.new(plan, kept_fixes, @study.storm, @study.dyed)
 }
 
-pub fn App.undo(edit self) {
-  last = @undo_history.pop() else {
+pub fn App.undo_layout(edit self) {
+  last = @layout_history.pop() else {
     @message = nothing_to_undo
     return
   }
@@ -290,7 +293,7 @@ pub fn App.undo(edit self) {
 }
 
 // The fixes and the dye that have been added since the change stay, where they still suit.
-fn App.restore(edit self, earlier: Earlier) {
+fn App.restore(edit self, earlier: EarlierLayout) {
   var restored = @study.fixes().suited_to(earlier.layout)
   for square, fix in earlier.lost_fixes.on {
     if restored.on[square] is none { restored.on[square] = fix }

@@ -12,7 +12,7 @@ test "the liters that are said to be added or removed really were" (
     state.cursor = square_at(column, 0)
     match action {
       :lay(cover) => state.use_tool(:cover(cover))
-      :undo => state.undo()
+      :undo => state.undo_layout()
       :toggle(fix) => {
         before = state.study.fixes().count(fix)
         state.toggle_fix(fix)

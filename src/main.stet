@@ -39,7 +39,7 @@ fn main() -> u8 {
   options = cli.read<Options>("drains") catch e { return cli.report(e) }
   var app = App.new()
   if options.file is some(file) {
-    app.load(file.text()) catch e {
+    app.open(file.text()) catch e {
       return io.report(
         1,
         system.unquoted_line(file_names.fit("drains: ", file.text(), ": {e.reason}")),

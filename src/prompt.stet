@@ -76,7 +76,7 @@ fn carry_out(edit state: App, asking: Prompt) {
       :save => state.save(asking.name, may_replace: asking.is_confirming)
       :open if not asking.is_confirming and state.unsaved_work() is not none =>
         state.prompt = question
-      :open => state.load(asking.name)
+      :open => state.open(asking.name)
     }
   } catch e {
     match e {

@@ -21,7 +21,7 @@ fn named(name: Str) -> Text { "{backspace.repeat(20)}{name}\r" }
 
 fn started_on(name: Str) -> Screen {
   var screen = Screen.new()
-  screen.state.load(name)
+  screen.state.open(name)
   screen
 }
 

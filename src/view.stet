@@ -68,7 +68,7 @@ fn press(edit state: App, key: Key) {
     }
     :char('q') => ui.quit()
     :char(' ') => state.run_or_pause()
-    :char('?') if state.mode is not :reading_help => state.open(:reading_help)
+    :char('?') if state.mode is not :reading_help => state.switch_to(:reading_help)
     :char('S') if state.mode is not :reading_help => prompt.begin(edit state, :save)
     :char('O') if state.mode is not :reading_help => prompt.begin(edit state, :open)
     :escape => state.mode = :watching
@@ -97,8 +97,8 @@ fn press_while_watching(edit state: App, key: Key) {
     :char('b') => state.toggle_fix(:barrel)
     :char('g') => state.toggle_fix(:garden)
     :char('t') => state.toggle_fix(:tank)
-    :char('s') => state.open(:designing_storm)
-    :char('l') => state.open(:laying_out)
+    :char('s') => state.switch_to(:designing_storm)
+    :char('l') => state.switch_to(:laying_out)
     else => {}
   }
 }
@@ -143,7 +143,7 @@ fn press_while_laying_out(edit state: App, key: Key) {
     :char('-') => state.use_tool(:lower)
     :enter => state.is_pen_down = not state.is_pen_down
     :tab => state.shows_heights = not state.shows_heights
-    :char('u') => state.undo()
+    :char('u') => state.undo_layout()
     :char('n') => state.clear_map()
     :char('l') => state.mode = :watching
     else => {}
