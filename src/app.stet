@@ -79,8 +79,13 @@ pub fn App.switch_to(edit self, mode: Mode) {
   @is_running = false
 }
 
+fn App.work(self) -> Work { Work.of(@study) }
+
+// Both neighborhoods start again, so that neither has had any of the old storm or layout.
+fn App.restart(edit self, work: Work) { @study = work.new_study() }
+
 // What quitting would lose, if anything.
-pub fn App.unsaved_work(self) -> Text? { Work.of(@study).changes_from(@saved_work) }
+pub fn App.unsaved_work(self) -> Text? { @work().changes_from(@saved_work) }
 
 pub fn App.save(edit self, name: Str, may_replace: Bool) {
   claim if fails { identical(self, old self) }
@@ -94,7 +99,7 @@ pub fn App.save(edit self, name: Str, may_replace: Bool) {
     message: @message,
   })
 
-  work = Work.of(@study)
+  work = @work()
   @last_file = Frozen.of(disk.save(work, name, @last_file, may_replace))
   @saved_work = Frozen.of(work)
   @message = file_names.fit("Saved ", name, ".")
@@ -112,7 +117,7 @@ pub fn App.open(edit self, name: Str) {
   }
 
   (work, file) = disk.open(name)
-  @study = work.new_study()
+  @restart(work)
   @saved_work = Frozen.of(work)
   @last_file = Frozen.of(file)
   @layout_history.clear()
@@ -194,20 +199,15 @@ fn App.replay_hint(self) -> Str {
 pub fn App.set_storm(edit self, design: Storm) {
   if design == @study.storm { return }
   @storm_history.push(Frozen.of(@study.storm))
-  @restart_with(design)
+  @restart(Work { ..@work(), storm: design })
 }
 
 pub fn App.undo_storm(edit self) {
   if @storm_history.pop() is some(design) {
-    @restart_with(design)
+    @restart(Work { ..@work(), storm: design })
   } else {
     @message = nothing_to_undo
   }
-}
-
-// Both neighborhoods start again, so that neither has had any of the old storm.
-fn App.restart_with(edit self, design: Storm) {
-  @study = Study.new(@study.layout(), @study.fixes(), design, @study.dyed)
 }
 
 pub fn App.move_bar(edit self, step: Int) {
@@ -241,7 +241,7 @@ pub fn App.use_tool(edit self, tool: Tool) {
     @resize_pipe(@cursor, size)
     @message = "This pipe now carries {layout.liters_per_second(size)} L/s."
   } else {
-    @change_layout(plan, @study.fixes().suited_to(plan))
+    @change_layout(@work().with_layout(plan))
   }
 }
 
@@ -264,20 +264,20 @@ pub fn App.move_pen(edit self, direction: Direction) {
 }
 
 pub fn App.clear_map(edit self) {
-  @change_layout(Layout.empty(), Fixes {})
+  @change_layout(Work { layout: Layout.empty(), storm: @study.storm })
   @message = "This is a bare lawn that slopes to the creek. u brings back what was here."
 }
 
-fn App.change_layout(edit self, plan: Layout, kept_fixes: Fixes) {
+fn App.change_layout(edit self, changed: Work) {
   var lost_fixes = Fixes {}
   for square, fix in @study.fixes().on {
-    if kept_fixes.on[square] is none { lost_fixes.on[square] = fix }
+    if changed.fixes.on[square] is none { lost_fixes.on[square] = fix }
   }
 
-  lost_dye = @study.dyed.filter(roof => not plan.is_roof(roof))
+  lost_dye = @study.dyed.filter(roof => not changed.is_dyed[roof])
   earlier = EarlierLayout { layout: @study.layout(), lost_fixes, lost_dye }
   @layout_history.push(Frozen.of(LayoutUndo.restore(earlier)))
-  @study = Study.new(plan, kept_fixes, @study.storm, @study.dyed)
+  @restart(changed)
 }
 
 pub fn App.undo_layout(edit self) {
@@ -294,10 +294,11 @@ pub fn App.undo_layout(edit self) {
 
 // The fixes and the dye that have been added since the change stay, where they still suit.
 fn App.restore(edit self, earlier: EarlierLayout) {
-  var restored = @study.fixes().suited_to(earlier.layout)
+  var restored = @work().with_layout(earlier.layout)
   for square, fix in earlier.lost_fixes.on {
-    if restored.on[square] is none { restored.on[square] = fix }
+    if restored.fixes.on[square] is none { restored.fixes.on[square] = fix }
   }
 
-  @study = Study.new(earlier.layout, restored, @study.storm, @study.dyed + earlier.lost_dye)
+  for roof in earlier.lost_dye { restored.is_dyed[roof] = true }
+  @restart(restored)
 }

@@ -299,5 +299,5 @@ test "whatever keys made it, what's saved opens just the same" (choices: List<u8
   expect title(screen.press("Sb.txt\r")) == "b.txt"
   (made, opened) = (screen.state.study, started_on("b.txt").state.study)
   expect opened.yours == made.yours and opened.untouched == made.untouched
-  expect opened.storm == made.storm and opened.dyed.sorted() == made.dyed.sorted()
+  expect opened.storm == made.storm and opened.dyed == made.dyed
 }

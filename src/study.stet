@@ -9,6 +9,7 @@ import ./storm { Storm }
 
 pub type Study {
   pub readonly storm: Storm,
+  // These are in order, so the order in which they were dyed makes no difference.
   pub readonly dyed: List<Square>,
   pub readonly tick: Size = 0,
   pub readonly yours: Run,
@@ -45,7 +46,7 @@ pub fn Study.new(layout: Layout, fixes: Fixes, storm: Storm, dyed: [Square]) -> 
 
   Study {
     storm,
-    dyed: dyed_roofs,
+    dyed: dyed_roofs.sorted(),
     yours: Run.new(Model.new(layout, fixes)),
     untouched: Run.new(Model.new(layout)),
     your_floods: Floods.new(),
@@ -132,4 +133,5 @@ pub fn Study.set_dye(edit self, roof: Square, is_dyed: Bool) {
 
   if not @layout().is_roof(roof) { return }
   if is_dyed { @dyed.push_unique(roof) } else { @dyed.retain(each => each != roof) }
+  @dyed.sort()
 }

@@ -464,7 +464,7 @@ test "paving over a roof takes its barrel and dye, and undo brings them back" {
   _ = screen.press("nuu")
   expect screen.state.study.layout() == before.layout()
   expect screen.state.study.fixes() == before.fixes()
-  expect screen.state.study.dyed.sorted() == before.dyed.sorted()
+  expect screen.state.study.dyed == before.dyed
   expect screen.press("u").contains("nothing to undo")
 }
 

@@ -45,6 +45,13 @@ pub fn Work.of(study: Study) -> Work {
   work
 }
 
+// Only the fixes and the dye that suit the new layout are kept.
+pub fn Work.with_layout(self, plan: Layout) -> Work {
+  var work = Work { ..self, layout: plan, fixes: @fixes.suited_to(plan) }
+  for square, edit is_dyed in work.is_dyed { is_dyed = is_dyed and plan.is_roof(square) }
+  work
+}
+
 pub fn Work.new_study(self) -> Study {
   claim if @is_sound() { @describes(result) }
   claim result.tick == 0
