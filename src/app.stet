@@ -58,7 +58,6 @@ pub data App {
   saved_work: Frozen<Work>,
   last_file: Frozen<KnownFile>? = none,
   prompt: Prompt? = none,
-  is_confirming_quit: Bool = false,
   // The answer to the last key, if it needs one.
   message: Text = "",
 }

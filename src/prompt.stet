@@ -1,4 +1,6 @@
-// Asks for a file's name at the foot of the screen, and asks again before replacing anything.
+// The questions at the foot of the screen: a file's name, and whether to replace a file or to lose
+// unsaved work.
+import extra/term_ui as ui
 import extra/tui { Event, Key }
 import ./app { App }
 import ./disk
@@ -9,103 +11,130 @@ pub table Errand | label: Str  | cancelled: Str {
   open           | "Open: "    | "Nothing was opened."
 }
 
-pub data Prompt { errand: Errand, name: Text, is_confirming: Bool = false }
+pub type Prompt =
+  | name(Errand, Text)     // the name so far
+  | confirm(Errand, Text)  // whether to go on with that name, and lose a file or unsaved work
+  | confirm_quit
 
 pub fn begin(edit state: App, errand: Errand) {
   state.is_running = false
-  state.prompt = Prompt { errand, name: state.last_file?.name else "" }
+  state.prompt = :name(errand, state.last_file?.name else "")
 }
 
-// A prompt takes every plain key until it's over. Returns false for others, such as Ctrl-C.
-pub fn handle(edit state: App, asking: Prompt, event: Event) -> Bool {
-  match event {
-    :key(key, :plain) => press(edit state, asking, key)
+// The storm doesn't wait for the answer.
+pub fn begin_quitting(edit state: App) {
+  if state.unsaved_work() is none { ui.quit() } else { state.prompt = :confirm_quit }
+}
 
-    // Some terminals send this for Backspace.
-    :key(:char('h'), :ctrl) => press(edit state, asking, :backspace)
-    :paste(text) if not asking.is_confirming => state.prompt = asking.with_pasted(text)
+// Returns whether the prompt took the event. None takes Ctrl-C.
+pub fn handle(edit state: App, asking: Prompt, event: Event) -> Bool {
+  match asking {
+    :name(errand, name) if event is :paste(text) =>
+      state.prompt = :name(errand, with_pasted(name, text))
+    :name(errand, name) if key_of(event) is some(key) => type_name(edit state, errand, name, key)
+    :confirm(errand, name) if key_of(event) is some(key) => if key is :char('y') {
+      carry_out(edit state, errand, name, is_confirmed: true)
+    } else {
+      cancel(edit state, errand)
+    }
+    :confirm_quit if event is :key(key, :plain) => {
+      state.prompt = none
+
+      // Any other key goes on to do what it usually does.
+      if key is not :char('q') { return false }
+      ui.quit()
+    }
     else => return false
   }
 
   true
 }
 
-fn press(edit state: App, asking: Prompt, key: Key) {
-  if asking.is_confirming {
-    return if key is :char('y') {
-      carry_out(edit state, asking)
-    } else {
-      cancel(edit state, asking)
-    }
-  }
+fn key_of(event: Event) -> Key? {
+  match event {
+    :key(key, :plain) => key
 
-  var name = copy asking.name
+    // Some terminals send this for Backspace.
+    :key(:char('h'), :ctrl) => :backspace
+    else => none
+  }
+}
+
+fn type_name(edit state: App, errand: Errand, so_far: Str, key: Key) {
+  var name = Text(so_far)
   match key {
-    :escape => return cancel(edit state, asking)
-    :enter if name.is_empty() => return cancel(edit state, asking)
-    :enter => return carry_out(edit state, asking)
+    :escape => return cancel(edit state, errand)
+    :enter if name.is_empty() => return cancel(edit state, errand)
+    :enter => return carry_out(edit state, errand, name, is_confirmed: false)
     :backspace => _ = name.pop()
     :char(typed) => name.push_char(typed)
     else => {}
   }
 
-  state.prompt = Prompt { ..asking, name }
+  state.prompt = :name(errand, name)
 }
 
 // A line break that was copied with a name is left out.
-fn Prompt.with_pasted(self, text: Str) -> Prompt {
-  var name = copy @name
+fn with_pasted(so_far: Str, text: Str) -> Text {
+  var name = Text(so_far)
   for pasted in text.chars {
     if not pasted.is_unsafe_to_print() { name.push_char(pasted) }
   }
 
-  Prompt { ..self, name }
+  name
 }
 
-fn cancel(edit state: App, asking: Prompt) {
+fn cancel(edit state: App, errand: Errand) {
   state.prompt = none
-  state.message = asking.errand.cancelled
+  state.message = errand.cancelled
 }
 
 // The user has given a name, or has just agreed to a question about it.
-fn carry_out(edit state: App, asking: Prompt) {
+fn carry_out(edit state: App, errand: Errand, name: Str, is_confirmed: Bool) {
   state.prompt = none
-  question = Prompt { ..asking, is_confirming: true }
   {
-    match asking.errand {
-      :save => state.save(asking.name, may_replace: asking.is_confirming)
-      :open if not asking.is_confirming and state.unsaved_work() is not none =>
-        state.prompt = question
-      :open => state.open(asking.name)
+    match errand {
+      :save => state.save(name, may_replace: is_confirmed)
+      :open if not is_confirmed and state.unsaved_work() is not none =>
+        state.prompt = :confirm(errand, name)
+      :open => state.open(name)
     }
   } catch e {
     match e {
-      disk.NameTaken(_) => state.prompt = question
-      disk.Failure(failure) => state.message =
-        file_names.fit("Can't {asking.errand.name} ", asking.name, ": {failure.reason}")
+      disk.NameTaken(_) => state.prompt = :confirm(errand, name)
+      disk.Failure(failure) =>
+        state.message = file_names.fit("Can't {errand.name} ", name, ": {failure.reason}")
     }
   }
 }
 
 pub fn Prompt.text(self, state: App) -> Text {
-  if not @is_confirming { return file_names.fit(@errand.label, @name, "█") }
-  match @errand {
-    :save => {
-      news = if state.last_file?.name == @name {
+  match self {
+    :name(errand, name) => file_names.fit(errand.label, name, "█")
+    :confirm(:save, name) => {
+      news = if state.last_file?.name == name {
         "has changed on the disk"
       } else {
         "already exists"
       }
 
-      file_names.fit("", @name, " {news}. Replace it? (y/n)")
+      file_names.fit("", name, " {news}. Replace it? (y/n)")
     }
-    :open => {
-      work = state.unsaved_work() else panic("it only asks about unsaved work")
-      file_names.fit("Your {work} won't be kept. Open ", @name, "? (y/n)")
-    }
+    :confirm(:open, name) => file_names.fit("{loss_warning(state)} Open ", name, "? (y/n)")
+    :confirm_quit => "{loss_warning(state)} Press q again to quit."
   }
 }
 
-pub fn Prompt.key_help(self) -> [Str; 2] {
-  [if @is_confirming { "y yes  n no" } else { "Enter accept  Backspace erase  Esc cancel" }, ""]
+fn loss_warning(state: App) -> Text {
+  work = state.unsaved_work() else panic("it only asks about unsaved work")
+  "Your {work} won't be kept."
+}
+
+// Returns none if the screen's own keys still work.
+pub fn Prompt.key_help(self) -> [Str; 2]? {
+  match self {
+    :name(_, _) => ["Enter accept  Backspace erase  Esc cancel", ""]
+    :confirm(_, _) => ["y yes  n no", ""]
+    :confirm_quit => none
+  }
 }

@@ -45,7 +45,7 @@ table key_help(mode: Mode) -> [Str; 2] {
 
 pub fn show(edit state: App) {
   ui.intercept_keys(event => {
-    if state.prompt is some(asking) { return prompt.handle(edit state, asking, event) }
+    if state.prompt is some(asking) and prompt.handle(edit state, asking, event) { return true }
     :key(key, :plain) = event else return false
     state.message.clear()
     press(edit state, key)
@@ -60,13 +60,8 @@ pub fn show(edit state: App) {
 }
 
 fn press(edit state: App, key: Key) {
-  was_asked = replace(edit state.is_confirming_quit, false)
   match key {
-    :char('q') if not was_asked and state.unsaved_work() is some(work) => {
-      state.message = "Your {work} won't be kept. Press q again to quit."
-      state.is_confirming_quit = true
-    }
-    :char('q') => ui.quit()
+    :char('q') => prompt.begin_quitting(edit state)
     :char(' ') => state.run_or_pause()
     :char('?') if state.mode is not :reading_help => state.switch_to(:reading_help)
     :char('S') if state.mode is not :reading_help => prompt.begin(edit state, :save)
@@ -172,7 +167,7 @@ fn draw(edit frame: Frame, state: App) {
   }
 
   (message, keys) = if state.prompt is some(asking) {
-    (asking.text(state), asking.key_help())
+    (asking.text(state), asking.key_help() else key_help(state.mode))
   } else {
     (state.message, key_help(state.mode))
   }

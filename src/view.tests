@@ -583,6 +583,15 @@ test "quitting asks first once the layout has changed" {
   expect screen.session.has_quit()
 }
 
+test "the storm runs on while q asks, and any other key does what it usually does" {
+  var screen = Screen.new()
+  _ = screen.press("t q")
+  shown = screen.wait(10)
+  expect shown.contains("0:01 of 1:40") and shown.contains("Press q again")
+  expect shown.contains("Space run  e end")
+  expect not screen.press("f").contains("Press q again") and screen.state.speed is :fast
+}
+
 test "quitting names what would be lost" {
   var screen = Screen.new()
   (keys, work) = each(
