@@ -2,11 +2,11 @@
 import extra/tui { Frame, Style }
 import ./floods { period_count }
 import ./grid { Square }
-import ./live_map
+import ./labels { gauge }
 import ./palette { Rgb }
-import ./panel
 import ./storm { Storm }
 import ./study { Study }
+import ./window
 
 const track = palette.paving.toward(palette.black, 45)
 
@@ -24,13 +24,13 @@ fn heaviest_rates(design: Storm) -> List<Size> {
 
 fn draw_bars(edit frame: Frame, row: Int, values: [Size], top: Size, ink: Rgb, label: Str) {
   var bars = ""
-  for value in values { bars.push_char(live_map.gauge(value, top)) }
+  for value in values { bars.push_char(gauge(value, top)) }
   frame.put(0, row, bars.pad_end(period_count), ink.on(track))
   frame.put(period_count + 1, row, label, Style { color: ink.color() })
 }
 
 pub fn draw(study: Study, cursor: Square) -> Frame {
-  var frame = Frame.new((period_count + 1 + panel.width, 3))
+  var frame = Frame.new((window.columns, 3))
   rates = heaviest_rates(study.storm)
   heaviest = rates.max() else 0
   draw_bars(edit frame, 0, rates, heaviest, palette.idle, "rain, up to {heaviest} mm/h")

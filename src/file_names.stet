@@ -1,9 +1,10 @@
 // Fits a file's name into a line of the screen.
 import printf
 import unicode
+import ./window
 
 // A name that's too wide keeps its end, which tells one file in a folder from another.
-pub fn fit(before: Str, name: Str, after: Str, columns: Int = 80) -> Text {
+pub fn fit(before: Str, name: Str, after: Str, columns: Int = window.columns) -> Text {
   room = columns - unicode.display_width(before) - unicode.display_width(after)
   "{before}{unicode.truncate_start(printf.replace_control_chars(name), room)}{after}"
 }

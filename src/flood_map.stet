@@ -5,6 +5,7 @@ import ./grid { Square, square_count }
 import ./live_map
 import ./palette { Rgb }
 import ./study { Study }
+import ./window
 
 // A square has room for two characters.
 fn label(cm: Size) -> Text {
@@ -22,7 +23,7 @@ fn change_label(rise_cm: Int) -> Text {
 }
 
 fn faded_map(study: Study) -> Frame {
-  var frame = Frame.new((live_map.width, live_map.height))
+  var frame = Frame.new((window.map_width, window.map_height))
   for square, plot in study.layout().plots {
     color = if study.dyed.has(square) { palette.violet } else { live_map.cover_color(plot.cover) }
     background = color.toward(palette.black, 40)

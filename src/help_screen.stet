@@ -3,6 +3,7 @@ import extra/tui { Frame, Style }
 import ./fixes { Fix }
 import ./floods
 import ./palette { Rgb, paving, white }
+import ./window
 
 data Entry { marks: Text, style: Style, meaning: Text }
 
@@ -69,7 +70,7 @@ const advice = [
 ]
 
 pub fn draw() -> Frame {
-  var frame = Frame.new((80, 20))
+  var frame = Frame.new((window.columns, 20))
   frame.put(0, 0, "On the map", Style { bold: true })
   for index, item in legend() {
     frame.put(0, 1 + index, item.marks, item.style)

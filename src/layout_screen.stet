@@ -2,12 +2,13 @@
 import extra/tui { Frame, Style }
 import ./flood_map
 import ./grid { Direction, Square }
+import ./labels { centimeters, describe }
 import ./layout { Layout, Plot }
 import ./live_map
 import ./model { Model }
 import ./palette
-import ./panel
 import ./sewer { Link, Sewer }
+import ./window
 
 table arrow(direction: Direction) -> Char {
   :north => '↑'
@@ -25,7 +26,7 @@ pub fn direction_at(sewer: Sewer, square: Square) -> Direction? {
 }
 
 pub fn draw_pipes(model: Model) -> Frame {
-  var frame = Frame.new((live_map.width, live_map.height))
+  var frame = Frame.new((window.map_width, window.map_height))
   for square, plot in model.layout.plots {
     background = live_map.cover_color(plot.cover)
     pipe = plot.pipe else {
@@ -62,7 +63,7 @@ pub fn draw_pipes(model: Model) -> Frame {
 }
 
 pub fn draw_heights(plan: Layout) -> Frame {
-  var frame = Frame.new((live_map.width, live_map.height))
+  var frame = Frame.new((window.map_width, window.map_height))
   var lowest = layout.max_height, highest = 0
   for plot in plan.plots {
     (lowest, highest) = (min(lowest, plot.height), max(highest, plot.height))
@@ -96,10 +97,10 @@ fn pipe_text(model: Model, square: Square, plot: Plot) -> Text {
 }
 
 pub fn draw_panel(model: Model, cursor: Square) -> Frame {
-  var frame = Frame.new((panel.width, 17))
+  var frame = Frame.new((window.panel_width, window.panel_height))
   plot = model.layout.plots[cursor]
-  frame.put(0, 0, "Here: {panel.describe(plot)}", Style { bold: true })
-  frame.put(0, 1, "Ground {panel.centimeters(plot.height)} above creek", Style {})
+  frame.put(0, 0, "Here: {describe(plot)}", Style { bold: true })
+  frame.put(0, 1, "Ground {centimeters(plot.height)} above creek", Style {})
   frame.put(0, 2, pipe_text(model, cursor, plot), Style {})
   if plot.pipe is not none and not model.sewer.is_fed_by_drain[cursor] {
     frame.put(0, 3, "No drain feeds this pipe", Style { color: palette.warning.color() })

@@ -5,25 +5,17 @@ import ./fixes { Fix }
 import ./floods
 import ./grid { Direction, Square, square_count }
 import ./ground
+import ./labels { gauge }
 import ./layout { Cover, Layout, Pipe }
 import ./palette { Rgb }
 import ./pools { Place }
 import ./run { Run }
 import ./study { Study }
-
-pub const width = 2 * grid.columns
-pub const height = grid.rows + 1  // with the creek
+import ./window
 
 // These are indexed by the sides that are joined: 1 for north, 2 east, 4 south and 8 west.
 const pipe_marks = "·│─└││┌├─┘─┴┐┤┬┼".char_list()
 const full_pipe_marks = "•┃━┗┃┃┏┣━┛━┻┓┫┳╋".char_list()
-
-const gauge_marks = " ▁▂▃▄▅▆▇█".char_list()
-
-// Only a part that's empty is blank, and only one that's complete is a whole block.
-pub fn gauge(part: Size, whole: Size) -> Char {
-  gauge_marks[if part == 0 { 0 } else if part >= whole { 8 } else { 1 + part * 7 / whole }]
-}
 
 pub fn put(edit frame: Frame, square: Square, marks: Str, style: Style) {
   frame.put(2 * grid.column_of(square), grid.row_of(square), marks, style)
@@ -42,7 +34,7 @@ pub table fix_mark(fix: Fix) -> Char {
 }
 
 pub fn draw(study: Study, run: Run) -> Frame {
-  var frame = Frame.new((width, height))
+  var frame = Frame.new((window.map_width, window.map_height))
   for square in 0..square_count {
     (marks, style) = picture(study, run, square)
     put(edit frame, square, marks, style)
@@ -158,7 +150,7 @@ fn pipe_picture(run: Run, square: Square, pipe: Pipe, background: Rgb) -> (Text,
 
 pub fn draw_creek(edit frame: Frame, tick: Size) {
   style = palette.shallows.on(palette.depths.toward(palette.black, 45))
-  frame.put(-(tick / 4 % 4), grid.rows, "~   ".repeat(width / 4 + 1), style)
+  frame.put(-(tick / 4 % 4), grid.rows, "~   ".repeat(window.map_width / 4 + 1), style)
   frame.put(1, grid.rows, " creek ", style)
 }
 

@@ -3,20 +3,17 @@ import extra/tui { Frame, Style }
 import ./dye { ml_per_liter }
 import ./floods { Floods, Puddle }
 import ./grid { Square }
-import ./layout { Plot }
+import ./labels { centimeters, describe }
+import ./layout
 import ./palette
 import ./run { Run }
 import ./study { Study }
-
-pub const width = 31
-const height = 17
+import ./window
 
 // There's room for the largest storm's liters, which are 64,800,000.
 const number_width = 10
 
 const violet = Style { color: palette.pale_violet.color() }
-
-pub fn centimeters(mm: Size) -> Text { "{mm / 10}.{mm % 10} cm" }
 
 fn violet_share(puddle: Puddle) -> Text {
   if puddle.violet_ml == 0 { return "-" }
@@ -34,11 +31,6 @@ fn violet_in_floods_liters(run: Run) -> Int {
   ml / ml_per_liter
 }
 
-pub fn describe(plot: Plot) -> Text {
-  pipe = plot.pipe else return plot.cover.name
-  "{plot.cover.name}, {if pipe.opening is :sealed { "pipe" } else { pipe.opening.name }}"
-}
-
 fn compare(
   edit frame: Frame,
   row: Int,
@@ -53,7 +45,7 @@ fn compare(
 }
 
 pub fn draw(study: Study, cursor: Square) -> Frame {
-  var frame = Frame.new((width, height))
+  var frame = Frame.new((window.panel_width, window.panel_height))
   frame.put(0, 0, "Liters         Yours  Untouched", Style { bold: true })
   compare(edit frame, 1, study, "Rained", (run, _) => run.water.rained.with_commas())
   compare(edit frame, 2, study, "Stored", (run, _) => run.water.liters.stored().with_commas())

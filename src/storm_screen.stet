@@ -1,17 +1,15 @@
 // The storm as a bar chart, for designing it.
 import extra/tui { Frame, Style }
 import ./grid
-import ./live_map
+import ./labels { clock, gauge }
 import ./palette
 import ./storm { Bar, Storm }
+import ./window
 
-const width = 80
 const chart_rows = 15
 const axis_width = 6
 const bar_width = 3
 const bars_per_label = 4
-
-pub fn clock(minutes: Size) -> Text { "{minutes / 60}:{(minutes % 60).zero_pad(2)}" }
 
 // The mm/h that each row stands for.
 fn row_rate(design: Storm) -> Size {
@@ -26,12 +24,7 @@ fn draw_bar(edit frame: Frame, design: Storm, bar: Bar, is_selected: Bool) {
 
   for level in 0..chart_rows {
     part = max(design.rates[bar] - level * row_rate(design), 0)
-    frame.put(
-      column,
-      chart_rows - level,
-      "{live_map.gauge(part, row_rate(design))}".repeat(2),
-      style,
-    )
+    frame.put(column, chart_rows - level, "{gauge(part, row_rate(design))}".repeat(2), style)
   }
 
   frame.put(column, chart_rows + 1, if is_selected { "▲▲" } else { "──" }, style)
@@ -41,7 +34,7 @@ fn draw_bar(edit frame: Frame, design: Storm, bar: Bar, is_selected: Bool) {
 }
 
 pub fn draw(design: Storm, selected: Bar) -> Frame {
-  var frame = Frame.new((width, chart_rows + 5))
+  var frame = Frame.new((window.columns, chart_rows + 5))
   frame.put(0, 0, "Design a storm, in mm of rain an hour", Style { bold: true })
   for level in 3..=chart_rows by 3 {
     frame.put(0, chart_rows + 1 - level, "{level * row_rate(design)} ▔".pad_start(5), Style {

@@ -7,6 +7,7 @@ import ./file_names
 import ./flood_map
 import ./grid { Square }
 import ./help_screen
+import ./labels
 import ./layout { PipeSize }
 import ./layout_screen
 import ./live_map
@@ -15,16 +16,13 @@ import ./panel
 import ./prompt
 import ./storm { Preset }
 import ./storm_screen
-
-const min_columns = 80
-const min_rows = 24
+import ./window { panel_column }
 
 // A window that's wide enough shows the untouched neighborhood here, beyond the panel.
-const second_map_column = min_columns + 2
+const second_map_column = window.columns + 2
 
 const map_row = 2
-const panel_column = live_map.width + 1
-const chart_row = map_row + live_map.height
+const chart_row = map_row + window.map_height
 const message_row = 21
 
 table key_help(mode: Mode) -> [Str; 2] {
@@ -146,13 +144,13 @@ fn press_while_laying_out(edit state: App, key: Key) {
 }
 
 fn draw(edit frame: Frame, state: App) {
-  if frame.columns < min_columns or frame.rows < min_rows {
-    frame.put(0, 0, "Make the window {min_columns} by {min_rows} or larger.", Style {})
+  if frame.columns < window.columns or frame.rows < window.rows {
+    frame.put(0, 0, "Make the window {window.columns} by {window.rows} or larger.", Style {})
     return
   }
 
   status = status_text(state)
-  status_column = min_columns - status.char_count()
+  status_column = window.columns - status.char_count()
   frame.put(0, 0, title_text(state, status_column - 1), Style { bold: true })
   frame.put(status_column, 0, status, Style {})
   match state.mode {
@@ -182,7 +180,7 @@ fn title_text(state: App, columns: Int) -> Text {
   file_names.fit("", file.name, mark, columns)
 }
 
-fn clock(tick: Size) -> Text { storm_screen.clock(tick / grid.ticks_per_minute) }
+fn clock(tick: Size) -> Text { labels.clock(tick / grid.ticks_per_minute) }
 
 fn status_text(state: App) -> Text {
   study = state.study
@@ -213,7 +211,7 @@ fn draw_layout(edit frame: Frame, state: App) {
 }
 
 fn draw_maps(edit frame: Frame, state: App) {
-  has_room_for_both = frame.columns >= second_map_column + live_map.width
+  has_room_for_both = frame.columns >= second_map_column + window.map_width
   if state.shows_untouched and not has_room_for_both {
     draw_untouched(edit frame, 0, state)
   } else {
@@ -247,7 +245,7 @@ fn draw_untouched(edit frame: Frame, column: Size, state: App) {
 
 fn draw_map(edit frame: Frame, column: Size, title: Str, take map: Frame, cursor: Square) {
   frame.put(column, map_row - 1, title, Style { bold: true })
-  line = map.text().lines()[grid.row_of(cursor)].pad_end(live_map.width).char_list()
+  line = map.text().lines()[grid.row_of(cursor)].pad_end(window.map_width).char_list()
   at = 2 * grid.column_of(cursor)
 
   // A roof's shading would hide the cursor.

@@ -670,7 +670,7 @@ test "the storm and the layout each go back through all that they've been" (edit
 }
 
 test "the keys fit in the smallest window" {
-  expect key_help(each(Mode.all)).all(line => line.char_count() <= min_columns)
+  expect key_help(each(Mode.all)).all(line => line.char_count() <= window.columns)
 }
 
 test "each screen lists all of its keys, with those that save and open" {
