@@ -2,10 +2,9 @@
 import extra/tui { Frame }
 import ./floods { Floods }
 import ./grid { Square, square_count }
-import ./live_map
-import ./palette { Rgb }
+import ./map_frame { MapFrame, checkered, cover_color, fix_mark }
+import ./palette
 import ./study { Study }
-import ./window
 
 // A square has room for two characters.
 fn label(cm: Size) -> Text {
@@ -22,56 +21,43 @@ fn change_label(rise_cm: Int) -> Text {
   }
 }
 
-fn faded_map(study: Study) -> Frame {
-  var frame = Frame.new((window.map_width, window.map_height))
+fn faded_map(study: Study, cursor: Square?) -> MapFrame {
+  var map = MapFrame.new(cursor, study.tick)
   for square, plot in study.layout().plots {
-    color = if study.dyed.has(square) { palette.violet } else { live_map.cover_color(plot.cover) }
-    background = color.toward(palette.black, 40)
-    live_map.put(
-      edit frame,
-      square,
-      if plot.cover is :roof { "░░" } else { "  " },
-      color.on(background),
-    )
+    color = if study.dyed.has(square) { palette.violet } else { cover_color(plot.cover) }
+    style = color.on(color.toward(palette.black, 40))
+    if plot.cover is :roof { map.put_roof(square, style) } else { map.put(square, "  ", style) }
   }
 
-  live_map.draw_creek(edit frame, study.tick)
-  frame
+  map
 }
 
-// Alternate squares are shaded, so that numbers side by side can be told apart.
-pub fn put_number(edit frame: Frame, square: Square, text: Str, color: Rgb) {
-  is_shaded = (grid.column_of(square) + grid.row_of(square)) % 2 == 0
-  background = color.toward(palette.black, if is_shaded { 28 } else { 0 })
-  live_map.put(edit frame, square, text, palette.white.on(background))
-}
-
-pub fn draw_peaks(study: Study, record: Floods) -> Frame {
-  var frame = faded_map(study)
+pub fn draw_peaks(study: Study, record: Floods, cursor: Square? = none) -> Frame {
+  var map = faded_map(study, cursor)
   for square, peak in record.peaks {
     if peak.depth_mm() < 10 { continue }
-    cover = live_map.cover_color(study.layout().plots[square].cover)
+    cover = cover_color(study.layout().plots[square].cover)
     color = cover.under_water(peak.depth_mm(), peak.violet_per_mille())
-    put_number(edit frame, square, label(peak.depth_mm() / 10), color)
+    map.put(square, label(peak.depth_mm() / 10), checkered(square, color))
   }
 
-  frame
+  map.finish()
 }
 
-pub fn draw_change(study: Study) -> Frame {
-  var frame = faded_map(study)
+pub fn draw_change(study: Study, cursor: Square? = none) -> Frame {
+  var map = faded_map(study, cursor)
   for square in 0..square_count {
     rise_mm =
       study.your_floods.peaks[square].depth_mm() - study.untouched_floods.peaks[square].depth_mm()
     cm = rise_mm.abs() / 10
     if cm > 0 {
       color = if rise_mm > 0 { palette.worse } else { palette.better }
-      text = change_label(rise_mm / 10)
-      put_number(edit frame, square, text, palette.paving.toward(color, min(45 + 5 * cm, 100)))
+      style = checkered(square, palette.paving.toward(color, min(45 + 5 * cm, 100)))
+      map.put(square, change_label(rise_mm / 10), style)
     } else if study.fixes().on[square] is some(fix) {
-      live_map.put(edit frame, square, "{live_map.fix_mark(fix)} ", palette.white.on(palette.tank))
+      map.put(square, "{fix_mark(fix)} ", palette.white.on(palette.tank))
     }
   }
 
-  frame
+  map.finish()
 }

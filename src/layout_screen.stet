@@ -1,10 +1,9 @@
 // The map and the panel for laying out the neighborhood.
 import extra/tui { Frame, Style }
-import ./flood_map
 import ./grid { Direction, Square }
 import ./labels { centimeters, describe }
 import ./layout { Layout, Plot }
-import ./live_map
+import ./map_frame { MapFrame, checkered, cover_color }
 import ./model { Model }
 import ./palette
 import ./sewer { Link, Sewer }
@@ -25,18 +24,18 @@ pub fn direction_at(sewer: Sewer, square: Square) -> Direction? {
   })
 }
 
-pub fn draw_pipes(model: Model) -> Frame {
-  var frame = Frame.new((window.map_width, window.map_height))
+pub fn draw_pipes(model: Model, cursor: Square) -> Frame {
+  var map = MapFrame.new(cursor)
   for square, plot in model.layout.plots {
-    background = live_map.cover_color(plot.cover)
+    background = cover_color(plot.cover)
     pipe = plot.pipe else {
-      marks = match plot.cover {
-        :roof => "░░"
-        :lawn => " ,"
-        :paving => "  "
+      style = background.toward(palette.white, 22).on(background)
+      match plot.cover {
+        :roof => map.put_roof(square, style)
+        :lawn => map.put(square, " ,", style)
+        :paving => map.put(square, "  ", style)
       }
 
-      live_map.put(edit frame, square, marks, background.toward(palette.white, 22).on(background))
       continue
     }
 
@@ -55,34 +54,30 @@ pub fn draw_pipes(model: Model) -> Frame {
       palette.white
     }
 
-    live_map.put(edit frame, square, "{mark}{pipe.size}", ink.on(background))
+    map.put(square, "{mark}{pipe.size}", ink.on(background))
   }
 
-  live_map.draw_creek(edit frame, 0)
-  frame
+  map.finish()
 }
 
-pub fn draw_heights(plan: Layout) -> Frame {
-  var frame = Frame.new((window.map_width, window.map_height))
+pub fn draw_heights(plan: Layout, cursor: Square) -> Frame {
+  var map = MapFrame.new(cursor)
   var lowest = layout.max_height, highest = 0
   for plot in plan.plots {
     (lowest, highest) = (min(lowest, plot.height), max(highest, plot.height))
   }
 
   for square, plot in plan.plots {
-    percent = (plot.height - lowest) * 100 / (highest - lowest + 1)
-    color = if plot.cover is :roof {
-      palette.paving
+    if plot.cover is :roof {
+      map.put_roof(square, checkered(square, palette.paving))
     } else {
-      palette.tank.toward(palette.hilltop, percent)
+      percent = (plot.height - lowest) * 100 / (highest - lowest + 1)
+      color = palette.tank.toward(palette.hilltop, percent)
+      map.put(square, "{plot.height / 100}".pad_start(2), checkered(square, color))
     }
-
-    text = if plot.cover is :roof { "░░" } else { "{plot.height / 100}".pad_start(2) }
-    flood_map.put_number(edit frame, square, text, color)
   }
 
-  live_map.draw_creek(edit frame, 0)
-  frame
+  map.finish()
 }
 
 fn pipe_text(model: Model, square: Square, plot: Plot) -> Text {

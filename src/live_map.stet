@@ -1,70 +1,46 @@
 // The neighborhood as it is now. Each square is two cells: its background is the ground and the
 // water on it, and its marks are the pipes and fixes.
 import extra/tui { Frame, Style }
-import ./fixes { Fix }
 import ./floods
 import ./grid { Direction, Square, square_count }
 import ./ground
 import ./labels { gauge }
-import ./layout { Cover, Layout, Pipe }
+import ./layout { Layout, Pipe }
+import ./map_frame { MapFrame, cover_color, fix_mark }
 import ./palette { Rgb }
 import ./pools { Place }
 import ./run { Run }
 import ./study { Study }
-import ./window
 
 // These are indexed by the sides that are joined: 1 for north, 2 east, 4 south and 8 west.
 const pipe_marks = "·│─└││┌├─┘─┴┐┤┬┼".char_list()
 const full_pipe_marks = "•┃━┗┃┃┏┣━┛━┻┓┫┳╋".char_list()
 
-pub fn put(edit frame: Frame, square: Square, marks: Str, style: Style) {
-  frame.put(2 * grid.column_of(square), grid.row_of(square), marks, style)
+pub fn draw(study: Study, run: Run, cursor: Square? = none) -> Frame {
+  var map = MapFrame.new(cursor, study.tick)
+  for square in 0..square_count { draw_square(edit map, study, run, square) }
+  draw_outfalls(edit map, run)
+  map.finish()
 }
 
-pub table cover_color(cover: Cover) -> Rgb {
-  :lawn   => palette.lawn
-  :paving => palette.paving
-  :roof   => palette.roof
-}
-
-pub table fix_mark(fix: Fix) -> Char {
-  :barrel => 'b'
-  :garden => '✿'
-  :tank   => 'T'
-}
-
-pub fn draw(study: Study, run: Run) -> Frame {
-  var frame = Frame.new((window.map_width, window.map_height))
-  for square in 0..square_count {
-    (marks, style) = picture(study, run, square)
-    put(edit frame, square, marks, style)
-  }
-
-  draw_creek(edit frame, study.tick)
-  draw_outfalls(edit frame, run)
-  frame
-}
-
-fn picture(study: Study, run: Run, square: Square) -> (Text, Style) {
+fn draw_square(edit map: MapFrame, study: Study, run: Run, square: Square) {
   plot = run.model.layout.plots[square]
   background = background_at(study, run, square)
+  is_dyed = study.dyed.has(square)
   if run.model.fixes.on[square] is some(fix) {
     contents = gauge(run.water.liters.stores[square], fix.liters)
-    is_violet = has_dye(run, :store(square)) and not study.dyed.has(square)
+    is_violet = has_dye(run, :store(square)) and not is_dyed
     ink = if is_violet { palette.pale_violet } else { palette.white }
-    return ("{fix_mark(fix)}{contents}", Style { ..ink.on(background), bold: true })
+    map.put(square, "{fix_mark(fix)}{contents}", Style { ..ink.on(background), bold: true })
+  } else if plot.cover is :roof {
+    map.put_roof(square, background.toward(palette.white, 22).on(background), is_dyed)
+  } else if plot.pipe is some(pipe) {
+    (marks, style) = pipe_picture(run, square, pipe, background)
+    map.put(square, marks, style)
+  } else {
+    style = background.toward(palette.white, 35).on(background)
+    map.put(square, ground_marks(study, run, square), style)
   }
-
-  if plot.pipe is some(pipe) and plot.cover is not :roof {
-    return pipe_picture(run, square, pipe, background)
-  }
-
-  if plot.cover is :roof {
-    marks = if study.dyed.has(square) { "▓▓" } else { "░░" }
-    return (marks, background.toward(palette.white, 22).on(background))
-  }
-
-  (ground_marks(study, run, square), background.toward(palette.white, 35).on(background))
 }
 
 fn background_at(study: Study, run: Run, square: Square) -> Rgb {
@@ -148,22 +124,11 @@ fn pipe_picture(run: Run, square: Square, pipe: Pipe, background: Rgb) -> (Text,
   ("{first}{second}", Style { ..ink.on(background), bold: is_spilling })
 }
 
-pub fn draw_creek(edit frame: Frame, tick: Size) {
-  style = palette.shallows.on(palette.depths.toward(palette.black, 45))
-  frame.put(-(tick / 4 % 4), grid.rows, "~   ".repeat(window.map_width / 4 + 1), style)
-  frame.put(1, grid.rows, " creek ", style)
-}
-
-fn draw_outfalls(edit frame: Frame, run: Run) {
+fn draw_outfalls(edit map: MapFrame, run: Run) {
   for column in 0..grid.columns {
     outfall = grid.square_at(column, grid.rows - 1)
     if run.water.liters.pipes[outfall] == 0 { continue }
     dye = run.dye_per_mille(:pipe(outfall))
-    frame.put(
-      2 * column - 1,
-      grid.rows,
-      "≈≈≈",
-      palette.white.on(palette.shallows.under_water(50, dye)),
-    )
+    map.put_in_creek(2 * column - 1, "≈≈≈", palette.white.on(palette.shallows.under_water(50, dye)))
   }
 }

@@ -5,7 +5,7 @@ import ./app { App, Mode }
 import ./chart
 import ./file_names
 import ./flood_map
-import ./grid { Square }
+import ./grid
 import ./help_screen
 import ./labels
 import ./layout { PipeSize }
@@ -192,15 +192,18 @@ fn status_text(state: App) -> Text {
 }
 
 fn draw_layout(edit frame: Frame, state: App) {
-  model = state.study.yours.model
+  (model, cursor) = (state.study.yours.model, state.cursor)
   (title, map) = if state.shows_heights {
-    ("Layout: ground height, in tenths of a meter", layout_screen.draw_heights(model.layout))
+    (
+      "Layout: ground height, in tenths of a meter",
+      layout_screen.draw_heights(model.layout, cursor),
+    )
   } else {
-    ("Layout: pipes and their sizes", layout_screen.draw_pipes(model))
+    ("Layout: pipes and their sizes", layout_screen.draw_pipes(model, cursor))
   }
 
-  draw_map(edit frame, 0, title, map, state.cursor)
-  frame.put_frame(panel_column, 1, layout_screen.draw_panel(model, state.cursor))
+  draw_map(edit frame, 0, title, map)
+  frame.put_frame(panel_column, 1, layout_screen.draw_panel(model, cursor))
   pen = if state.is_pen_down {
     "The pen is down, so each move uses: {state.tool.title()}. Enter lifts it."
   } else {
@@ -222,35 +225,29 @@ fn draw_maps(edit frame: Frame, state: App) {
 }
 
 fn draw_yours(edit frame: Frame, state: App) {
-  study = state.study
+  (study, cursor) = (state.study, state.cursor)
   (title, map) = match state.lens {
-    :live => ("Yours, now", live_map.draw(study, study.yours))
-    :peaks => ("Yours, peak depth in cm", flood_map.draw_peaks(study, study.your_floods))
-    :change => ("Change in peak, cm: a bare number is lower", flood_map.draw_change(study))
+    :live => ("Yours, now", live_map.draw(study, study.yours, cursor))
+    :peaks => ("Yours, peak depth in cm", flood_map.draw_peaks(study, study.your_floods, cursor))
+    :change => ("Change in peak, cm: a bare number is lower", flood_map.draw_change(study, cursor))
   }
 
-  draw_map(edit frame, 0, title, map, state.cursor)
+  draw_map(edit frame, 0, title, map)
 }
 
 fn draw_untouched(edit frame: Frame, column: Size, state: App) {
-  study = state.study
+  (study, cursor) = (state.study, state.cursor)
   (title, map) = match state.lens {
-    :live => ("Untouched, now", live_map.draw(study, study.untouched))
+    :live => ("Untouched, now", live_map.draw(study, study.untouched, cursor))
     :peaks | :change =>
-      ("Untouched, peak depth in cm", flood_map.draw_peaks(study, study.untouched_floods))
+      ("Untouched, peak depth in cm", flood_map.draw_peaks(study, study.untouched_floods, cursor))
   }
 
-  draw_map(edit frame, column, title, map, state.cursor)
+  draw_map(edit frame, column, title, map)
 }
 
-fn draw_map(edit frame: Frame, column: Size, title: Str, take map: Frame, cursor: Square) {
+fn draw_map(edit frame: Frame, column: Size, title: Str, map: Frame) {
   frame.put(column, map_row - 1, title, Style { bold: true })
-  line = map.text().lines()[grid.row_of(cursor)].pad_end(window.map_width).char_list()
-  at = 2 * grid.column_of(cursor)
-
-  // A roof's shading would hide the cursor.
-  marks = if line[at] is '░' | '▓' { "  " } else { "{line[at]}{line[at + 1]}" }
-  live_map.put(edit map, cursor, marks, Style { reverse: true })
   frame.put_frame(column, map_row, map)
 }
 

@@ -1,5 +1,5 @@
 import system { FakeDisk }
-import ./grid { square_at }
+import ./grid { Square, square_at }
 import ./layout { Pipe, Plot }
 import ./plans { lay }
 import ./sample
@@ -173,6 +173,15 @@ test "each map is of the neighborhood that its title names" {
     expect_map(narrow.frame_after("{keys}u"), 0, untouched_title, untouched)
     expect_map(narrow.frame_after("u"), 0, your_title, yours)
   }
+}
+
+test "every map shows the cursor in reverse, and without a roof's shading" {
+  var screen = Screen.new()
+  keys = each("", "v", "\t", "\t\t", "u", "l", "l\t")
+  looks = scenes.squares_on(screen.frame_after("{to_house}{keys}"), 0, map_row)
+  expect looks[house] == scenes.Look { marks: "  ", style: Style { reverse: true } }
+  expect looks[square_at(23, 9)].marks == if keys == "v" { "▓▓" } else { "░░" }
+  expect looks.count(look => look.style.reverse) == 1
 }
 
 test "the panel and the chart are about the square under the cursor" {
