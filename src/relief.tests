@@ -333,6 +333,25 @@ test "a pipe with a drain isn't taken for a relief pipe if the main has relief a
   expect corner_mm_and_discharge(plan) == (219, 182_475)
 }
 
+test "a drain can cost a relief pipe a little if that's the shortest way for other pipes" {
+  var plan = sample.neighborhood()
+  lay(edit plan, 9, [(14, 10)])
+  lay(edit plan, 6, [(14, 11), (14, 14)])
+  expect corner_peak_mm(plan) == 147
+  add_drains(edit plan, [square_at(14, 11)])
+  expect corner_peak_mm(plan) == 159
+}
+
+test "widening a pipe can deepen a flood, by turning relief pipes round" {
+  var plan = sample.neighborhood()
+  lay(edit plan, 9, [(17, 10)])
+  lay(edit plan, 9, [(8, 7), (16, 7)])
+  lay(edit plan, 9, [(7, 11), (7, 14)])
+  expect corner_peak_mm(plan) == 230
+  lay(edit plan, 6, [(17, 11)])
+  expect corner_peak_mm(plan) == 254
+}
+
 test "a layout with relief pipes and its mirror image flood alike" {
   var plan = with_detour(2)
   lay(edit plan, 3, [(18, 5), (22, 5), (22, 14)])

@@ -205,6 +205,17 @@ test "two buildings beside one tank each have half of its room in a downpour" {
   expect liters.discharged == 128_174
 }
 
+test "a pipe that doesn't reach the creek only drains a dip into a tank on lower ground" {
+  (dip, tank) = (square_at(4, 5), square_at(10, 5))
+  (lowered_mm, peak_mm) = each((450, 0), (350, 360))
+  var plan = with_buildings([block((4, 2), (7, 4))])
+  plan.plots[dip].height -= 400
+  plan.plots[tank].height -= lowered_mm
+  lay(edit plan, 9, [(4, 5), (10, 5)])
+  add_drains(edit plan, [dip])
+  expect finished(started(plan, tanks: [tank])).your_floods.peaks[dip].depth_mm() == peak_mm
+}
+
 test "rewinding keeps the fixes and the dye, and dries everything" {
   var study = started()
   study.set_dye(square_at(1, 0), true)

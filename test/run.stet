@@ -1,8 +1,9 @@
 // Types into the built program, PROGRAM, on a terminal of its own, and checks what it draws.
 //
-// It runs the largest storm that can be designed, which is a day at 300 mm an hour, on the sample
-// with a relief pipe. It saves that, pads the file to the largest that opens, and runs it again.
-// On the way, it narrows a pipe and takes that back, which should change no liter.
+// It runs the largest storm that can be designed, which is a day at 300 mm an hour, on the sample,
+// and then on the sample with a relief pipe. It saves that, pads the file to the largest that
+// opens, and runs it again. On the way, it narrows a pipe and takes that back, which should change
+// no liter.
 import exec
 import io
 import net
@@ -37,6 +38,24 @@ fn on_terminal<E>(command: exec.Command, use: fn(net.Conn) fails E) {
   if not exec.wait_for_end(child) is :exited(0) { panic("it didn't end cleanly") }
 }
 
+fn run_largest_storm(terminal: net.Conn, edit screen: tui.Pane) {
+  heaviest_bar = "\x1b[5~".repeat(12) + "\x1b[C"
+  terminal.add("s{heaviest_bar.repeat(24)}{"]".repeat(55)}".bytes)
+  wait_for(terminal, edit screen, "7200.0 mm over 24:00")
+  terminal.add("se".bytes)
+  wait_for(terminal, edit screen, "Rained    64,800,000 64,800,000")
+}
+
+fn flood_the_sample(terminal: net.Conn) {
+  var screen = tui.Pane.new(80, 24, 0)
+  wait_for(terminal, edit screen, "paused")
+  run_largest_storm(terminal, edit screen)
+  wait_for(terminal, edit screen, "Discharged62,646,001 62,646,001")
+  wait_for(terminal, edit screen, "Deepest      69.6 cm    69.6 cm")
+  wait_for(terminal, edit screen, "Flooded     5,500 m²   5,500 m²")
+  terminal.add("qq".bytes)
+}
+
 // Returns the panel's row of the liters discharged.
 fn design_and_save(terminal: net.Conn) -> Text {
   var screen = tui.Pane.new(80, 24, 0)
@@ -48,11 +67,7 @@ fn design_and_save(terminal: net.Conn) -> Text {
   wait_for(terminal, edit screen, "→9→9→9↓9")
   terminal.add("l".bytes)
 
-  heaviest_bar = "\x1b[5~".repeat(12) + "\x1b[C"
-  terminal.add("s{heaviest_bar.repeat(24)}{"]".repeat(55)}".bytes)
-  wait_for(terminal, edit screen, "7200.0 mm over 24:00")
-  terminal.add("se".bytes)
-  wait_for(terminal, edit screen, "Rained    64,800,000 64,800,000")
+  run_largest_storm(terminal, edit screen)
   terminal.add("q".bytes)
   wait_for(terminal, edit screen, "Press q again")
   terminal.add("Sday.txt\r".bytes)
@@ -80,6 +95,7 @@ fn open_and_run(terminal: net.Conn, expected: Str) {
 
 fn main() {
   program = settings.text("PROGRAM") else panic("PROGRAM isn't set")
+  on_terminal("{program}", terminal => flood_the_sample(terminal))
   var discharged = ""
   on_terminal("{program}", terminal => { discharged = design_and_save(terminal) })
   io.save("day.txt", io.read_text("day.txt").pad_start(1_000_000, '\n'))
