@@ -17,7 +17,7 @@
 These are the ones that neither SPEC.md nor README.md gives.
 
 ### Rain, roofs and streets
-- A square is 5 m on a side. The creek never backs up, and no water crosses the map's other edges.
+- The map is 24 by 15 squares of 5 m. The creek along its south edge never backs up, and no water crosses the other edges.
 - The same rain falls on every square, in whole liters. A run ends an hour after the last rain, even if water is still standing.
 - Roof squares that share a side are one building. It sheds onto the lowest garden or tank beside it that has room, and when all are full, onto the lowest of them. With none, it sheds onto the lowest ground there. Squares that tie share its water equally, and take turns at the odd liters. Water that's standing on a garden's or a tank's square counts against its room, and the buildings beside it each have an equal part of what's left.
 - A lawn soaks up 15 mm an hour, and holds 3 mm that never runs off. Paving soaks up nothing, and holds 5 liters a square. A drain, a garden or a tank on the square takes that water too.
@@ -48,7 +48,7 @@ These are the ones that neither SPEC.md nor README.md gives.
 
 ### Saving and opening
 - Unsaved work is any difference in layout, storm, fixes or dye from what was last saved or opened, or else from the sample. `q` and `O` name it when they ask, and `O` asks before it reads the file.
-- `S` and `O` pause the storm, and it stays paused whatever the answer. They offer the last name saved or opened, which typing or pasting adds to, and take a name from the folder where the program was started. Only `y` agrees to their questions. Any other key cancels, and does nothing else.
+- `S` and `O` pause the storm, and it stays paused whatever the answer. They offer the last name saved or opened, which typing or pasting adds to. A name is taken as it's typed, from the folder where the program was started. Only `y` agrees to their questions. Any other key cancels, and does nothing else.
 - `S` knows the last file by any name, and goes by its bytes to tell whether it has changed. Only an ordinary file, or a link to one, is opened or replaced, and never a folder, a pipe or a device.
 - Opening a file empties both undos and lifts the pen, but keeps the screen, the cursor and the speed.
 - Once there's a file, its name replaces the title. A name that doesn't fit, there or in a message, loses its beginning.
