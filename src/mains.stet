@@ -2,8 +2,6 @@
 // they'd be. Those are the mains.
 part of routes
 
-import arrays
-
 // How hard a pipe's way to the creek is. `overload` is the liters a second by which its tightest
 // place is too small when the drains are running, and is below 0 if there's room to spare.
 data Rank { overload: Int, length: Size }
@@ -28,7 +26,9 @@ type Mains {
 
 // This counts every drain.
 fn Mains.new(layout: Layout, shortest: Routes) -> Mains {
-  Mains.counting(layout, shortest, arrays.map(layout.plots, plot => plot.has(:drain)))
+  var is_draining = [false; square_count]
+  for square in shortest.pipes { is_draining[square] = layout.plots[square].has(:drain) }
+  Mains.counting(layout, shortest, is_draining)
 }
 
 fn Mains.without_drains_on(self, squares: Set<Square>) -> Mains {

@@ -26,7 +26,7 @@ pub fn begin_quitting(edit state: App) {
   if state.unsaved_work() is none { ui.quit() } else { state.prompt = :confirm_quit }
 }
 
-// Returns whether the prompt took the event. None takes Ctrl-C.
+// Returns whether the prompt took the event. No prompt takes Ctrl-C.
 pub fn handle(edit state: App, asking: Prompt, event: Event) -> Bool {
   match asking {
     :name(errand, name) if event is :paste(text) =>
